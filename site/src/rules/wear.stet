@@ -1,0 +1,41 @@
+// Which parts of a berg the sea and the seabed take away.
+import ./berg { Berg, outline, wedge_angle }
+import ./ice { Ice }
+import ./sea { Sea }
+import ./shape { Shape, wedge_count }
+import ./vector { Vector, toward }
+
+// A wall that takes a grounding square on loses this part of its wedge, for each unit of speed.
+const breakage_per_speed = 0.006
+
+// How many meters an hour the eddies are taking from each wedge.
+pub fn eddy_melt(sea: Sea, berg: Berg, shape: Shape, hours: F64) -> List<F64> {
+  corners = outline(shape, berg.angle)
+  List.filled_by(wedge_count, wedge => {
+    sea.eddy_melt_at(berg.position + corners[wedge], facing(berg, wedge), hours)
+  })
+}
+
+pub fn melt_for_a_minute(edit ice: Ice, sea: Sea, berg: Berg, hours: F64) {
+  open_melt = sea.open_melt_at(berg.position)
+  for wedge, melt in eddy_melt(sea, berg, ice.shape, hours) {
+    meters = (open_melt + melt) / 60.0
+
+    // A wedge's weight goes by the square of its reach.
+    part = 2.0 * meters / F64(max(ice.shape.reach(wedge), 1))
+    ice.lose(wedge, tons_in(ice.shape.wedges[wedge], part), :melting)
+  }
+}
+
+// Breaks ice from the side of the berg that struck, which is the one that looks along `landward`.
+pub fn scrape(edit ice: Ice, berg: Berg, landward: Vector, impact: F64) {
+  for wedge in 0..wedge_count {
+    exposure = max(0.0, facing(berg, wedge).along(landward)).powi(4)
+    part = impact * breakage_per_speed * exposure
+    ice.lose(wedge, tons_in(ice.shape.wedges[wedge], part), :breaking)
+  }
+}
+
+fn facing(berg: Berg, wedge: Int) -> Vector { toward(berg.angle + wedge_angle(wedge)) }
+
+fn tons_in(whole: Int, part: F64) -> Int { (F64(whole) * part).round().to_int_clamped(0, whole) }
