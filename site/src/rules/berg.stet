@@ -21,7 +21,7 @@ pub data Berg { position: Vector, velocity: Vector = Vector {}, angle: F64 = 0.0
 
 // What the water makes of a shape. It has the drag that the berg meets at a speed of 1 along each
 // of its own two axes, and how far a lopsided one is turned aside.
-pub data Bulk { mass: F64, radius: F64, drag_x: F64, drag_y: F64, sheer: F64 }
+pub data Bulk { mass: F64, reaches: List<F64>, radius: F64, drag_x: F64, drag_y: F64, sheer: F64 }
 
 pub fn wedge_angle(wedge: Int) -> F64 { tau * F64(wedge) / F64(wedge_count) }
 
@@ -35,9 +35,11 @@ pub fn outline(shape: Shape, angle: F64) -> List<Vector> {
 // Each wall resists the water that meets it square on, by as much as its area.
 pub fn Bulk.of(shape: Shape) -> Bulk {
   corners = outline(shape, 0.0)
+  reaches = corners.map(corner => corner.length())
   var bulk = Bulk {
     mass: F64(shape.tons()) * mass_per_ton,
-    radius: corners.sum(corner => corner.length()) / F64(wedge_count),
+    reaches,
+    radius: reaches.sum() / F64(wedge_count),
     drag_x: 0.0,
     drag_y: 0.0,
     sheer: 0.0,
@@ -56,6 +58,13 @@ pub fn Bulk.of(shape: Shape) -> Bulk {
   }
 
   bulk
+}
+
+// How far the ice reaches at this angle from its first wedge.
+pub fn Bulk.reach(self, angle: F64) -> F64 {
+  place = angle / wedge_angle(1)
+  wedge = place.floor().to_int_clamped().floor_mod(wedge_count)
+  @reaches[wedge] + (@reaches[(wedge + 1) % wedge_count] - @reaches[wedge]) * place.floor_mod(1.0)
 }
 
 fn Berg.drag(self, bulk: Bulk, current: Vector) -> Vector {

@@ -1,0 +1,91 @@
+// The berg, the tug and the line between them, moving together.
+import ./berg { Berg, Bulk }
+import ./cable
+import ./coast { Shore, nearest_shore }
+import ./lap { Bearing, Lap }
+import ./sea { Sea }
+import ./tug { Helm, Tug }
+import ./vector { Vector, compass_degrees }
+import ./weather { Weather, waves }
+
+// The cable counts as taut while it pulls harder than this. An idle tug in a breeze pulls less.
+const taut_force = 130.0
+
+// `hitch` is the angle on the berg that the cable leads from.
+pub type Line = loose | circling(Lap) | fast(hitch: F64)
+
+pub data Tow { berg: Berg, tug: Tug, line: Line = :loose }
+
+// The berg has struck the seabed, on its side that looks along `landward`.
+pub data Grounding { landward: Vector, impact: F64 }
+
+pub fn Tow.to_tug(self) -> Vector { @tug.position - @berg.position }
+
+// The cable's force on the berg.
+pub fn Tow.pull(self) -> Vector {
+  if @line is not :fast(_) { return Vector {} }
+  cable.pull(@to_tug(), @tug.velocity - @berg.velocity)
+}
+
+pub fn Tow.is_taut(self) -> Bool { @pull().length() > taut_force }
+
+// Moves both of them on by `hours`, starting at the hour `now`.
+pub fn Tow.move(
+  edit self,
+  sea: Sea,
+  weather: Weather,
+  bulk: Bulk,
+  helm: Helm,
+  now: F64,
+  hours: F64,
+) -> Grounding? {
+  claim identical(@line, old @line)
+
+  pull = @pull()
+  @berg.drift(bulk, sea.current_at(@berg.position, now), pull, hours)
+  if @line is :fast(hitch) { @berg.swing(hitch, pull, hours) }
+
+  wind = weather.wind_at(@tug.position, now)
+  @tug.steam(helm, wind + waves(wind, now) - pull, hours)
+  @tug.fend_off(@ice_wall(bulk))
+  @tug.fend_off(nearest_shore(sea.islands, @tug.position))
+
+  shore = nearest_shore(sea.islands, @berg.position)
+  impact = @berg.ground_on(shore, bulk)
+  if impact > 0.0 { Grounding { landward: shore.seaward * -1.0, impact } } else { none }
+}
+
+// To the tug, the berg is one more shore. Ramming it moves only the tug.
+fn Tow.ice_wall(self, bulk: Bulk) -> Shore {
+  offset = @to_tug()
+  Shore {
+    clearance: offset.length() - bulk.reach(offset.angle() - @berg.angle),
+    seaward: offset.unit(),
+  }
+}
+
+pub fn Tow.bearing_of_tug(self) -> Bearing { compass_degrees(@to_tug().angle()) }
+
+// Pays out the line behind a tug that's near the berg, and makes it fast when the circle closes.
+pub fn Tow.lay_line(edit self) {
+  // A line is made fast only by the step that takes a lap to a whole turn.
+  claim if @line is :fast(_) and old @line is not :fast(_) {
+    old @line is :circling(before)
+      and (before.swept + (old @bearing_of_tug() - before.latest + 180).floor_mod(360) - 180).abs()
+        >= 360
+  }
+
+  claim if old @line == :loose and @line is :circling(begun) { begun.swept == 0 }
+  claim if old @line is :fast(_) { identical(@line, old @line) }
+
+  if @line is :fast(_) { return }
+  if @to_tug().length() > lap.range {
+    @line = :loose
+    return
+  }
+
+  bearing = @bearing_of_tug()
+  var laid = if @line is :circling(begun) { begun } else { Lap(bearing) }
+  laid.move_to(bearing)
+  @line = if laid.is_complete() { :fast(@to_tug().angle() - @berg.angle) } else { :circling(laid) }
+}

@@ -1,0 +1,98 @@
+import math { pi, tau }
+import ./sea { straight_stream }
+import ./shape { round_shape }
+import ./vector { north, toward }
+
+const start = Vector { x: 1600.0, y: 4000.0 }
+const full_north = Helm { power: 1.0 }
+
+fn tow_with(line: Line, to_tug: Vector) -> Tow {
+  Tow { berg: Berg { position: start }, tug: Tug { position: start + to_tug }, line }
+}
+
+fn after(
+  take tow: Tow,
+  hours: Int,
+  helm: Helm,
+  sea: Sea = Sea {},
+  weather: Weather = Weather {},
+) -> Tow {
+  bulk = Bulk.of(round_shape(9_600_000))
+  var moved = tow
+  for minute in 0..hours * 60 {
+    _ = moved.move(sea, weather, bulk, helm, F64(minute) / 60.0, 1.0 / 60.0)
+  }
+
+  moved
+}
+
+test "the tug hauls a berg at a sixth of its own free speed" {
+  free = after(tow_with(:loose, Vector { y: -300.0 }), 6, full_north)
+  expect free.tug.velocity.y.is_near(-222.0, 1.0) and free.berg.position == start
+
+  towing = after(tow_with(:fast(north), Vector { y: -300.0 }), 40, full_north)
+  expect towing.berg.velocity.y.is_near(-41.0, 2.0) and towing.is_taut()
+}
+
+test "the current moves only the berg, and the wind moves only the tug" {
+  idle = tow_with(:loose, Vector { x: 300.0 })
+  in_stream = after(idle, 10, Helm {}, sea: Sea { streams: [straight_stream(20.0)] })
+  expect in_stream.berg.position.y < start.y - 80.0 and in_stream.tug == idle.tug
+
+  in_wind = after(idle, 10, Helm {}, weather: Weather { prevailing: Vector { x: 50.0 } })
+  expect in_wind.tug.position.x > idle.tug.position.x + 80.0 and in_wind.berg == idle.berg
+}
+
+test "a tug that steams at the berg can't push it, by the cable or by its bow" {
+  rammed = after(tow_with(:fast(0.0), Vector { y: 339.0 }), 3, full_north)
+  expect rammed.berg.position == start
+  expect 100.0 < rammed.to_tug().length() < 110.0
+}
+
+test "however the tug is steered, the cable never drives the berg away from it" (
+  orders: List<(u8, Bool)>,
+) {
+  bulk = Bulk.of(round_shape(9_600_000))
+  weather = Weather { prevailing: Vector { x: 150.0 } }
+  var tow = tow_with(:fast(0.0), Vector { y: -340.0 })
+  for (course, is_full) in orders[..min(orders.size, 12)] {
+    helm = Helm { course: F64(course), power: if is_full { 1.0 } else { 0.0 } }
+    for minute in 0..90 {
+      var untied = Tow { ..tow, line: :loose }
+      to_tug = tow.to_tug()
+      _ = untied.move(Sea {}, weather, bulk, helm, F64(minute) / 60.0, 1.0 / 60.0)
+      _ = tow.move(Sea {}, weather, bulk, helm, F64(minute) / 60.0, 1.0 / 60.0)
+      expect (tow.berg.velocity - untied.berg.velocity).along(to_tug) >= 0.0
+    }
+  }
+}
+
+// Carries the tug round the berg, clockwise from the east.
+fn circle(edit tow: Tow, radius: F64, degrees: Int) {
+  for degree in 0..=degrees {
+    tow.tug.position = start + toward(F64(degree).to_radians()) * radius
+    tow.lay_line()
+  }
+}
+
+test "a circle round the berg makes the line fast, on the side where it closed" {
+  var tow = tow_with(:loose, Vector {})
+  tow.berg.angle = -pi / 2.0
+  circle(edit tow, 370.0, 359)
+  expect tow.line is :circling(_)
+
+  tow.line = :loose
+  circle(edit tow, 370.0, 400)
+  expect tow.line is :fast(hitch) and hitch.floor_mod(tau).is_near(pi / 2.0, 1e-6)
+}
+
+test "a circle that's too wide lays no line, and straying loses what was laid" {
+  var tow = tow_with(:loose, Vector {})
+  circle(edit tow, 390.0, 400)
+  expect tow.line == :loose
+
+  circle(edit tow, 200.0, 300)
+  tow.tug.position = start + tow.to_tug() * 2.0
+  tow.lay_line()
+  expect tow.line == :loose
+}
