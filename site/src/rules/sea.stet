@@ -5,11 +5,11 @@ import ./coast { Island }
 import ./vector { Vector, toward }
 
 // How fast ice melts in open water, at each end of the sea.
-const southern_melt = 0.04
-const northern_melt = 0.16
+const southern_melt = 0.08
+const northern_melt = 0.28
 
 // A stream from the south is cold, and in the middle of one the ice melts this much less.
-const stream_chill = 0.75
+const stream_chill = 0.5
 
 // An eddy wanders round its home, this far off, once in this many hours.
 const wander_radius = 70.0

@@ -20,10 +20,10 @@ test "a winding stream flows along its own bends" {
 
 test "ice melts faster in the north, and slower in a stream from the south" {
   port = Vector { x: 1600.0, y: 0.0 }
-  expect Sea {}.open_melt_at(Vector { x: 1600.0, y: coast.length }) == 0.04
-  expect Sea {}.open_melt_at(port).is_near(0.16, 1e-9)
-  expect Sea { streams: [straight_stream(20.0)] }.open_melt_at(port).is_near(0.04, 1e-9)
-  expect Sea { streams: [straight_stream(-20.0)] }.open_melt_at(port).is_near(0.16, 1e-9)
+  expect Sea {}.open_melt_at(Vector { x: 1600.0, y: coast.length }) == 0.08
+  expect Sea {}.open_melt_at(port).is_near(0.28, 1e-9)
+  expect Sea { streams: [straight_stream(20.0)] }.open_melt_at(port).is_near(0.14, 1e-9)
+  expect Sea { streams: [straight_stream(-20.0)] }.open_melt_at(port).is_near(0.28, 1e-9)
 }
 
 test "a clockwise eddy runs north on its western side" {

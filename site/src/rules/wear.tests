@@ -17,14 +17,14 @@ fn melted_beside_eddy(angle: F64) -> Ice {
 }
 
 test "an eddy to the east eats the eastern side, whichever wedge that is" {
-  // The wall is about 220 from the center, where ten hours melt 16 m. Open water takes 1 m more.
+  // The wall is about 220 from the center, where ten hours melt 16 m. Open water takes 2 m more.
   ice = melted_beside_eddy(0.0)
   expect round_ice().shape.reach(0) == 119
-  expect ice.shape.reach(0) == 102 and ice.shape.reach(12) == 118
+  expect ice.shape.reach(0) == 101 and ice.shape.reach(12) == 117
   expect ice.broken_off == 0
 
   turned = melted_beside_eddy(pi)
-  expect turned.shape.reach(12) == 102 and turned.shape.reach(0) == 118
+  expect turned.shape.reach(12) == 101 and turned.shape.reach(0) == 117
 }
 
 test "a grounding breaks ice from the side that struck" {

@@ -1,0 +1,119 @@
+// One voyage, which goes forward a minute at a time.
+import math { tau }
+import random
+import ./berg { Berg, Bulk, wedge_angle }
+import ./contract { Contract, anchorage_radius }
+import ./ice { Ice }
+import ./shape { Share, wedge_count }
+import ./tow { Tow }
+import ./tug { Helm, Tug }
+import ./vector { Vector }
+import ./wear
+
+// A berg goes to pieces once it's down to this much of its starting weight.
+pub const breakup_percent = 15
+
+pub type Status = underway | delivered | lost
+
+pub type Voyage {
+  pub readonly contract: Contract,
+  pub readonly ice: Ice,
+  pub readonly tow: Tow,
+  pub readonly minutes: Int = 0,
+  pub readonly status: Status = :underway,
+  pub readonly is_aground: Bool = false,
+}
+  claim @ice.starting_tons == @contract.terms().tons
+
+  // Nothing is delivered along the way, and at the end every ton has been accounted for.
+  claim @status == :delivered or @ice.delivered == 0
+  claim @status == :underway
+    or @ice.delivered + @ice.melted + @ice.broken_off == @contract.terms().tons
+
+  // No line stays on a rolling berg.
+  claim if @ice.balance is :rolling(_) { @tow.line is :loose }
+
+pub fn Voyage.new(contract: Contract) -> Voyage {
+  start = contract.chart().start
+  Voyage {
+    contract,
+    ice: Ice(contract.terms().tons, rough_outline(contract, 0)),
+    tow: Tow {
+      berg: Berg { position: start },
+      tug: Tug { position: start + Vector { x: -230.0, y: 40.0 } },
+    },
+  }
+}
+
+// The lumpy oval that a contract's berg shows after this many rolls.
+fn rough_outline(contract: Contract, rolls: Int) -> List<Share> {
+  claim result.size == wedge_count
+
+  var rng = random.stream(Int(contract) + 7, rolls)
+  (long_way, lumps) = (tau * rng.float(), tau * rng.float())
+  List.filled_by(wedge_count, wedge => {
+    angle = wedge_angle(wedge)
+    reach = 1.0
+      + 0.16 * (2.0 * angle + long_way).cos()
+      + 0.07 * (3.0 * angle + lumps).cos()
+      + 0.12 * rng.float()
+    (1000.0 * reach * reach).to_int_clamped(1, 10_000)
+  })
+}
+
+pub fn Voyage.hours(self) -> F64 { F64(@minutes) / 60.0 }
+
+pub fn Voyage.to_anchorage(self) -> Vector { @contract.chart().anchorage - @tow.berg.position }
+
+pub fn Voyage.advance(edit self, helm: Helm) {
+  claim if old @status != :underway { identical(self, old self) }
+
+  // A berg rolls only at the end of a full warning, and the roll throws off the line.
+  claim @ice.rolls == old @ice.rolls or @ice.rolls == old @ice.rolls + 1
+  claim if @ice.rolls > old @ice.rolls {
+    old @ice.shape.is_unstable()
+      and old @ice.balance is :rocking(minutes)
+      and minutes + 1 >= ice.warning_minutes
+      and @tow.line is :loose
+  }
+
+  // Nothing else does.
+  claim if old @tow.line is :fast(_) and old @ice.balance is not :rolling(_) {
+    @tow.line is :fast(_) or @ice.rolls > old @ice.rolls
+  }
+
+  if @status != :underway { return }
+  @ice.keep_balance(rough_outline(@contract, @ice.rolls + 1), @tow.is_taut())
+  if @ice.balance is :rolling(_) { @tow.line = :loose } else { @tow.lay_line() }
+
+  @move_and_wear(helm)
+  @minutes += 1
+
+  if @to_anchorage().length() <= anchorage_radius {
+    @ice.deliver()
+    @status = :delivered
+  } else if @ice.afloat() * 100 < @ice.starting_tons * breakup_percent {
+    @ice.break_up()
+    @status = :lost
+  }
+}
+
+fn Voyage.move_and_wear(edit self, helm: Helm) {
+  proved require @status == :underway
+
+  chart = @contract.chart()
+  grounding = @tow.move(chart.sea, chart.weather, Bulk.of(@ice.shape), helm, @hours(), 1.0 / 60.0)
+  @is_aground = grounding is not none
+  if grounding is some(struck) {
+    wear.scrape(edit @ice, @tow.berg, struck.landward, struck.impact)
+  }
+
+  wear.melt_for_a_minute(edit @ice, chart.sea, @tow.berg, @hours())
+}
+
+// Lets go of the line, so that it can be made fast on another side.
+pub fn Voyage.cast_off(edit self) {
+  claim identical(@ice, old @ice) and @tow.line is not :fast(_)
+
+  if @tow.line is :fast(_) { @tow.line = :loose }
+}

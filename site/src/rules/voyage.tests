@@ -1,0 +1,100 @@
+import ./coast
+import ./pilot
+
+// A route that has a mark at each of these distances east, from south to north.
+pub fn route_through(eastings: [Int]) -> List<Vector> {
+  List.filled_by(eastings.size, at => Vector { x: F64(eastings[at]), y: F64(4600 - 600 * at) })
+}
+
+pub fn sail_until(contract: Contract, route: [Vector], is_done: fn(Voyage) -> Bool) -> Voyage {
+  var voyage = Voyage(contract)
+  while voyage.status == :underway and not is_done(voyage) {
+    voyage.advance(pilot.helm_for(voyage, route))
+  }
+
+  voyage
+}
+
+pub fn sail(contract: Contract, route: [Vector]) -> Voyage {
+  sail_until(contract, route, _ => false)
+}
+
+fn good_route(contract: Contract) -> List<Vector> {
+  route_through(match contract {
+    :cold_river => [2150, 2300, 1650, 1050, 950, 2000, 1950]
+    :kettles => [1850, 1750, 1750, 1600, 1500, 1000, 850]
+    :teeth => [1425, 1600, 1975, 2700, 2475, 2000, 2125]
+  })
+}
+
+test "every contract has a route that earns three stars, and the straight one earns one at most" {
+  for contract in Contract.all {
+    expect contract.stars_for(sail(contract, good_route(contract)).ice.delivered) == 3
+    expect contract.stars_for(sail(contract, []).ice.delivered) <= 1
+  }
+}
+
+test "a star is earned at its mark, and not a ton short of it" {
+  stars =
+    [0, 5_499_999, 5_500_000, 7_500_000, 9_000_000].map(tons => Contract.cold_river.stars_for(tons))
+  expect stars == [0, 0, 1, 2, 3]
+}
+
+test "a berg rocks for seven hours, throws off the line, and can be circled once it has settled" {
+  var voyage = sail_until(:cold_river, [], it => it.ice.balance is :rocking(_))
+  for _ in 0..420 {
+    expect voyage.ice.balance is :rocking(_) and voyage.tow.line is :fast(_)
+    voyage.advance(Helm { power: 1.0 })
+  }
+
+  // The line was taut, so a tenth has gone.
+  expect voyage.ice.broken_off * 100 / (voyage.ice.afloat() + voyage.ice.broken_off) == 10
+  for _ in 0..120 {
+    expect voyage.ice.balance is :rolling(_) and voyage.tow.line == :loose
+    voyage.advance(pilot.helm_for(voyage, []))
+  }
+
+  for _ in 0..600 { voyage.advance(pilot.helm_for(voyage, [])) }
+  expect voyage.tow.line is :fast(_) and voyage.ice.rolls == 1
+}
+
+test "stopping the engine before a roll saves ice" {
+  voyage = sail_until(:cold_river, [], it => it.ice.rolls == 1)
+  expect voyage.ice.broken_off * 100 / (voyage.ice.afloat() + voyage.ice.broken_off) == 3
+}
+
+test "a berg that's towed onto a skerry loses ice there" {
+  voyage = sail_until(:teeth, [], it => it.is_aground)
+  expect voyage.status == :underway and voyage.ice.rolls == 0 and voyage.ice.broken_off > 100_000
+}
+
+test "a berg that's never towed is lost in the end, with every ton melted or broken off" {
+  var voyage = Voyage(:teeth)
+  while voyage.status == :underway { voyage.advance(Helm {}) }
+  expect voyage.status == :lost and voyage.ice.melted + voyage.ice.broken_off == 9_000_000
+}
+
+type Order = steer(degrees: u16) | stop | cast_off | leave_it_to_the_pilot
+
+test "no steering puts the berg or the tug ashore, or overstretches the cable" (
+  contract: Contract,
+  orders: List<Order>,
+) {
+  set_time_limit(120s)
+  var voyage = sail_until(contract, [], it => it.tow.line is :fast(_))
+  for order in orders[..min(orders.size, 8)] {
+    for _ in 0..8 * 60 {
+      match order {
+        :steer(degrees) => voyage.advance(Helm { course: F64(degrees).to_radians(), power: 1.0 })
+        :stop => voyage.advance(Helm {})
+        :cast_off => voyage.cast_off()
+        :leave_it_to_the_pilot => voyage.advance(pilot.helm_for(voyage, []))
+      }
+
+      islands = contract.chart().sea.islands
+      expect coast.nearest_shore(islands, voyage.tow.berg.position).clearance > 50.0
+      expect coast.nearest_shore(islands, voyage.tow.tug.position).clearance > 0.0
+      expect voyage.tow.line is not :fast(_) or voyage.tow.to_tug().length() < 450.0
+    }
+  }
+}
