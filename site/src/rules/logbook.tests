@@ -1,0 +1,53 @@
+import ./contract { Contract }
+import ./pilot
+
+pub fn logged_voyage(contract: Contract) -> (Voyage, Logbook) {
+  var voyage = Voyage(contract)
+  var logbook = Logbook(voyage)
+  while voyage.status == :underway {
+    before = copy voyage
+    voyage.advance(pilot.helm_for(voyage, []))
+    _ = logbook.record(before, voyage)
+  }
+
+  (voyage, logbook)
+}
+
+fn area(outline: [Vector]) -> F64 {
+  var twice = 0.0
+  for at, corner in outline {
+    twice += corner.sideways().along(outline[(at + 1) % outline.size])
+  }
+
+  twice / 2.0
+}
+
+test "the stamps lie along the track, and dwindle from the starting weight to what was delivered" {
+  (voyage, logbook) = logged_voyage(:cold_river)
+  stamps = logbook.stamps
+  (first, last) = (stamps[0], stamps[stamps.size - 1])
+  expect stamps.size >= 8 and logbook.track.size == voyage.minutes.ceil_div(60) + 1
+  expect first.tons == 12_000_000 and first.place == Vector { x: 1500.0, y: 5200.0 }
+  expect last.tons == voyage.ice.delivered and logbook.track.last() == last.place
+  expect area(last.outline) < 0.75 * area(first.outline)
+  for at in 1..stamps.size {
+    expect stamps[at].tons < stamps[at - 1].tons
+    expect stamps[at].place.distance_to(logbook.track[stamps[at].minutes / 60]) < 80.0
+  }
+}
+
+test "a roll is logged after its warning, with the tons that it broke off" {
+  (voyage, logbook) = logged_voyage(:cold_river)
+  events = logbook.entries.map(entry => entry.event)
+  expect events == [:made_fast, :began_rocking, :rolled(voyage.ice.broken_off), :made_fast]
+  expect logbook.entries[2].minutes - logbook.entries[1].minutes == 420
+}
+
+test "a long scrape along a skerry is logged as one grounding" {
+  (_, logbook) = logged_voyage(:teeth)
+  groundings = logbook.entries.filter(entry => entry.event == :grounded)
+  expect groundings.size >= 2
+  for at in 1..groundings.size {
+    expect groundings[at].minutes - groundings[at - 1].minutes >= 360
+  }
+}
