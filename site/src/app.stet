@@ -18,7 +18,7 @@ fn keep_painting(canvas: HTMLCanvasElement) {
   pen = canvas.get_context("2d", alpha: false) else return
   loop {
     game.resize(fit(pen))
-    paint_scene(pen, game.camera, game.voyage)
+    paint_scene(pen, game.camera, game.passage, game.smooth_tow(), game.smooth_hours())
     _ = await Window.next_frame()
   }
 }
