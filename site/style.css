@@ -16,3 +16,16 @@ main {
   height: 100%;
   touch-action: none;
 }
+
+/* The instruments float over the sea on dark glass. */
+.panel {
+  position: absolute;
+  border: 1px solid rgb(255 255 255 / 0.12);
+  border-radius: 14px;
+  background: rgb(7 22 38 / 0.82);
+  color: #eef6fb;
+  box-shadow: 0 6px 24px rgb(0 0 0 / 0.25);
+  user-select: none;
+}
+
+.panel small { color: #a3bccd; }

@@ -1,0 +1,29 @@
+.controls {
+  bottom: 16px;
+  left: 50%;
+  translate: -50%;
+  display: flex;
+  align-items: center;
+  gap: 6px;
+  padding: 8px 10px 8px 16px;
+  white-space: nowrap;
+}
+
+.course {
+  display: grid;
+  margin: 0 10px 0 0;
+  line-height: 1.15;
+  font-variant-numeric: tabular-nums;
+}
+
+.segmented { background: rgb(255 255 255 / 0.08); }
+
+button[aria-pressed="true"] {
+  background: #ffc94d;
+  color: #1b2430;
+}
+
+@media (max-width: 700px) {
+  .controls { bottom: 8px; gap: 0; padding: 6px 4px 6px 10px; }
+  .course { margin-right: 6px; }
+}

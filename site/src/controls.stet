@@ -1,0 +1,41 @@
+// The bar of buttons along the bottom of the sea.
+import icons { Icon }
+import ./game
+import ./rules/vector { compass_degrees }
+import ./wheel { Engine }
+
+pub view Controls() {
+  <div class="controls panel" role="group" aria-label="Helm">
+    <p class="course">
+      <small>"Course "</small><b id="course">"{compass_degrees(wheel.course).zero_pad(3)}°"</b>
+    </p>
+    <div class="segmented" role="group" aria-label="Engine">
+      for engine in Engine.all {
+        <button aria-pressed={wheel.engine == engine} on.click={wheel.ring(engine)}>
+          {engine.label}
+        </button>
+      }
+    </div>
+    <button
+      class="ghost"
+      aria-label="Cast off"
+      data-tip="Let go, to tow from another side"
+      data-tip-keys="C"
+      disabled={not game.is_towing}
+      on.click={game.cast_off()}
+    >
+      <Icon name={icons.unlink}/><span class="wide-only">"Cast off"</span>
+    </button>
+    <button
+      class="ghost icon"
+      aria-label="Fast forward"
+      data-tip="Fast forward"
+      data-tip-keys="F"
+      aria-pressed={game.is_hurrying}
+      disabled={not game.can_hurry}
+      on.click={game.toggle_hurry()}
+    >
+      <Icon name={icons.fast_forward}/>
+    </button>
+  </div>
+}

@@ -1,0 +1,30 @@
+// Steps that several of the page's tests take. At sea, a second is an hour.
+import test_tabs { BrowserTab, css, open_tab, wait }
+
+pub const sea = "#sea"
+
+// The frames are few, since each has to be painted.
+pub fn set_sail() -> BrowserTab {
+  tab = open_tab("/")
+  tab.set_frame_rate(4)
+  tab
+}
+
+pub fn text_of(tab: BrowserTab, selector: Str) -> Text { tab.texts(css(selector)).join(" ") }
+
+pub fn engine(tab: BrowserTab) -> Text { text_of(tab, ".segmented [aria-pressed=true]") }
+
+// Leads the tug round the berg, which the camera keeps in the middle of the window.
+pub fn circle_berg(tab: BrowserTab) {
+  tab.point_at(css(sea), 480.0, 400.0)
+  tab.pointer_down()
+  for step in 0..80 {
+    if tab.is_enabled("Cast off") { break }
+    angle = 3.6 + F64(step) * 0.2
+    tab.point_at(css(sea), 640.0 + 170.0 * angle.cos(), 400.0 + 170.0 * angle.sin())
+    wait(250ms)
+  }
+
+  tab.pointer_up()
+  expect tab.is_enabled("Cast off")
+}

@@ -1,0 +1,100 @@
+// The player's orders, as given by pointer, keys and buttons.
+import ./camera { Camera }
+import ./rules/tow { Tow }
+import ./rules/tug { Helm }
+import ./rules/vector { Vector, north }
+
+// A held key turns the course by this many radians an hour.
+const key_turn_rate = 1.4
+
+// A loose tug slows down over this distance as it comes up to the pointer.
+const stopping_distance = 70.0
+
+pub table Engine | label: Str | power: F64 {
+  stop           | "Stop"     | 0.0
+  half           | "Half"     | 0.5
+  full           | "Full"     | 1.0
+}
+
+// The finger or mouse that's steering, and where in the window it is.
+data Grip { id: Int, pixel: Vector }
+
+pub var engine = Engine.stop
+pub var course = north
+var grip: Grip? = none
+var held_keys = Set<Text>()
+
+pub fn reset() {
+  @engine = :stop
+  @course = north
+  let_go()
+}
+
+pub fn ring(setting: Engine) { @engine = setting }
+
+pub fn speed_up() {
+  @engine = if @engine == :stop { :half } else { :full }
+}
+
+pub fn slow_down() {
+  @engine = if @engine == :full { :half } else { :stop }
+}
+
+// Pointing somewhere means going there, so this starts an engine that's stopped.
+pub fn take_hold(event: PointerEvent) {
+  if event.button != 0 { return }
+  @grip = Grip { id: event.id, pixel: Vector { x: event.x, y: event.y } }
+  if @engine == :stop { @engine = :full }
+}
+
+pub fn drag(event: PointerEvent) {
+  if @grip?.id == event.id {
+    @grip = Grip { id: event.id, pixel: Vector { x: event.x, y: event.y } }
+  }
+}
+
+pub fn release(event: PointerEvent) {
+  if @grip?.id == event.id { @grip = none }
+}
+
+// Keys are known by their codes, which don't change if Shift goes down while one is held.
+table turn_for(code: Str) -> F64 {
+  "ArrowLeft" or "KeyA"  => -1.0
+  "ArrowRight" or "KeyD" => 1.0
+  else                   => 0.0
+}
+
+pub fn hold_key(event: KeyEvent) {
+  if turn_for(event.code) == 0.0 or event.ctrl or event.meta or event.alt { return }
+  event.prevent_default()
+  @held_keys.add(event.code)
+}
+
+pub fn release_key(event: KeyEvent) { @held_keys.swap_remove(event.code) }
+
+pub fn let_go() {
+  @grip = none
+  @held_keys = Set<Text>()
+}
+
+// Brings the course up to date with what's being held, over the next `hours`.
+pub fn steer(camera: Camera, tow: Tow, hours: F64) {
+  for code in @held_keys { @course += turn_for(code) * key_turn_rate * hours }
+  if way_to_pointer(camera, tow) is some(way) and way.length() > 10.0 { @course = way.angle() }
+}
+
+pub fn helm(camera: Camera, tow: Tow) -> Helm {
+  var power = @engine.power
+  if tow.line is not :fast(_) and way_to_pointer(camera, tow) is some(way) {
+    power *= min(way.length() / stopping_distance, 1.0)
+  }
+
+  Helm { course: @course, power }
+}
+
+// A loose tug makes for the pointer. One that's towing hauls the berg toward it.
+fn way_to_pointer(camera: Camera, tow: Tow) -> Vector? {
+  held = try @grip
+  camera.to_sea(held.pixel)
+    - (if tow.line is :fast(_) { tow.berg.position } else { tow.tug.position })
+}

@@ -1,0 +1,58 @@
+import test_tabs { css, wait }
+import ./helpers { circle_berg, engine, sea, set_sail, text_of }
+
+with test_tabs
+
+test "a click sets the course and starts the engine, and both hold afterward" {
+  tab = set_sail()
+  expect engine(tab) == "Stop" and text_of(tab, "#course") == "000°"
+
+  // The tug starts 167 pixels left of the middle and 29 below it.
+  tab.point_at(css(sea), 173.0, 429.0)
+  tab.pointer_down()
+  tab.pointer_up()
+  expect engine(tab) == "Full" and text_of(tab, "#course") == "270°"
+  tab.point_at(css(sea), 900.0, 100.0)
+  wait(1s)
+  expect engine(tab) == "Full" and text_of(tab, "#course") == "270°"
+}
+
+test "the arrow keys turn the wheel while they're held, and ring the engine up and down" {
+  tab = set_sail()
+  wait(500ms)
+  tab.key_down("right")
+  wait(1s)
+  tab.key_up("right")
+  wait(1s)
+  expect text_of(tab, "#course") == "080°"
+
+  var settings = List<Text>()
+  for key in ["up", "w", "up", "down", "s", "down"] {
+    tab.press(key)
+    settings.push(engine(tab))
+  }
+
+  expect settings == ["Half", "Full", "Full", "Half", "Stop", "Stop"]
+}
+
+test "a second finger takes over the steering, and an interrupted touch lets go" {
+  tab = set_sail()
+  tab.finger_down(css(sea), 473.0, 100.0)
+  tab.finger_down(css(sea), 173.0, 429.0, finger: 2)
+  tab.finger_move(css(sea), 900.0, 100.0)
+  expect text_of(tab, "#course") == "270°"
+  tab.cancel_touch()
+  wait(3s)
+  expect text_of(tab, "#course") == "270°"
+}
+
+test "circling makes the line fast, and casting off lets it go and ends a fast forward" {
+  tab = set_sail()
+  tab.press("f")
+  expect tab.is_disabled("Cast off") and tab.attribute("Fast forward", "aria-pressed") == "false"
+  circle_berg(tab)
+  tab.press("f")
+  expect tab.attribute("Fast forward", "aria-pressed") == "true"
+  tab.click("Cast off")
+  expect tab.is_disabled("Cast off") and tab.attribute("Fast forward", "aria-pressed") == "false"
+}
