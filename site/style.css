@@ -2,6 +2,8 @@
 
 @palette { color: #ffc94d; gray: cool }
 
+:root { --font-heading: "Iowan Old Style", "Palatino Linotype", Palatino, Georgia, serif; }
+
 main {
   position: fixed;
   inset: 0;

@@ -1,12 +1,15 @@
 import widgets/tooltips
 import ./commands
 import ./controls { Controls }
+import ./instruments { AdvicePanel, BergPanel }
 import ./sea_view { SeaView }
 import ./wheel
 
 view Page() {
   <main class="dark" on.keydown={commands.press(event)} on.keyup={wheel.release_key(event)}>
     <SeaView/>
+    <BergPanel/>
+    <AdvicePanel/>
     <Controls/>
     <tooltips.Tooltips/>
   </main>

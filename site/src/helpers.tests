@@ -28,3 +28,9 @@ pub fn circle_berg(tab: BrowserTab) {
   tab.pointer_up()
   expect tab.is_enabled("Cast off")
 }
+
+// Reads a figure such as "1,200 t" or "85%".
+pub fn number_in(tab: BrowserTab, selector: Str) -> Int {
+  (figure, _) = text_of(tab, selector).replace(",", "").replace("%", "").cut(' ')
+  figure.to_int() else panic("{selector} has no number")
+}

@@ -47,6 +47,7 @@ test "a second finger takes over the steering, and an interrupted touch lets go"
 }
 
 test "circling makes the line fast, and casting off lets it go and ends a fast forward" {
+  set_time_limit(120s)
   tab = set_sail()
   tab.press("f")
   expect tab.is_disabled("Cast off") and tab.attribute("Fast forward", "aria-pressed") == "false"

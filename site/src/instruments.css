@@ -1,0 +1,66 @@
+.berg {
+  top: 16px;
+  left: 16px;
+  width: 272px;
+  padding: 12px 16px;
+  pointer-events: none;
+}
+
+header {
+  display: flex;
+  justify-content: space-between;
+  align-items: baseline;
+  gap: 8px;
+  white-space: nowrap;
+  font-variant-numeric: tabular-nums;
+}
+
+h1 { margin: 0; font-size: 1.05rem; }
+
+.stability {
+  display: flex;
+  align-items: center;
+  gap: 10px;
+  margin-top: 10px;
+  padding-top: 10px;
+  border-top: 1px solid rgb(255 255 255 / 0.12);
+  color: #8fe8bf;
+  font-size: 0.875rem;
+}
+
+.stability small { font-size: inherit; }
+.stability b { min-width: 2.6em; text-align: right; }
+.stability.low { color: #ff9d8c; }
+.gauge { flex: 1; height: 6px; border-radius: 3px; background: rgb(255 255 255 / 0.14); }
+.gauge span { display: block; height: 100%; border-radius: inherit; background: currentColor; }
+
+.advice {
+  top: 16px;
+  left: 50%;
+  translate: -50%;
+  display: grid;
+  width: max-content;
+  max-width: calc(100vw - 16px);
+  margin: 0;
+  padding: 8px 20px;
+  text-align: center;
+  pointer-events: none;
+}
+
+.advice span { font-size: 0.875rem; opacity: 0.85; }
+.advice.caution { border-color: #ffc94d; }
+.advice.caution b { color: #ffc94d; }
+.advice.alarm { border-color: #ff9d8c; background: rgb(150 32 24 / 0.92); }
+
+/* There's no room for the advice between the other two panels. */
+@media (max-width: 1000px) {
+  .advice { top: auto; bottom: 78px; padding: 6px 14px; }
+}
+
+@media (max-width: 700px), (max-height: 520px) {
+  .berg { top: 8px; left: 8px; width: 226px; padding: 8px 12px; }
+  h1 { font-size: 0.875rem; }
+  .stability { margin-top: 4px; padding-top: 4px; font-size: 0.75rem; }
+  .advice { bottom: 66px; }
+  .advice span { font-size: 0.8rem; }
+}

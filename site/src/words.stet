@@ -1,0 +1,36 @@
+// How the page words its figures and its news.
+import ./rules/logbook { Event }
+import ./rules/vector { Vector }
+
+const units_per_mile = 25.0
+
+pub fn tons(amount: Int) -> Text { "{amount.with_commas()} t" }
+
+// This rounds down, so that a delivery never looks as if it reached a mark that it missed.
+pub fn million_tons(amount: Int) -> Text { "{amount / 1_000_000}.{amount / 100_000 % 10} Mt" }
+
+pub fn clock(minutes: Int) -> Text {
+  "Day {minutes / 1440 + 1}, {(minutes / 60 % 24).zero_pad(2)}:00"
+}
+
+pub fn duration(minutes: Int) -> Text {
+  (days, hours) = (minutes / 1440, minutes / 60 % 24)
+  "{days.with_noun("day")} and {hours.with_noun("hour")}"
+}
+
+pub fn miles(way: Vector) -> Text { "{(way.length() / units_per_mile).to_fixed(0)} nm" }
+
+pub fn news(event: Event) -> Text {
+  match event {
+    :made_fast => "The tow is made fast."
+    :cast_off => "The line is cast off."
+    :began_rocking => "The berg has begun to rock."
+    :rolled(tons_lost) => "The berg rolled, and {tons(tons_lost)} broke off."
+    :grounded => "The berg ran aground."
+  }
+}
+
+expect million_tons(5_499_999) == "5.4 Mt" and million_tons(12_000_000) == "12.0 Mt"
+expect clock(59) == "Day 1, 00:00" and clock(1440 + 14 * 60) == "Day 2, 14:00"
+expect duration(4 * 1440 + 90) == "4 days and 1 hour"
+expect miles(Vector { x: 300.0, y: -400.0 }) == "20 nm"
