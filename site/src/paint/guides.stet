@@ -25,7 +25,7 @@ pub fn paint_forecast(pen: Pen, camera: Camera, forecast: Forecast, berg_radius:
     if not is_clear[hour] or (will_ground and hour == track.size - 1) { continue }
     circle(pen, track[hour], 4.5)
     fill(pen, color)
-    label(pen, "+{hour} h", track[hour] + Vector { x: 28.0 }, font, color, halo)
+    label(pen, "+{hour} h", track[hour] + Vector { x: 38.0 }, font, color, halo)
   }
 
   if will_ground {

@@ -48,6 +48,14 @@ pub fn stroke(pen: Pen, color: Str, width: F64) {
   pen.stroke()
 }
 
+// For hundreds of strokes, this is quicker than giving each a color of its own.
+pub fn faint_stroke(pen: Pen, opacity: F64, width: F64) {
+  pen.global_alpha = opacity.clamp(0.0, 1.0)
+  pen.line_width = width
+  pen.stroke()
+  pen.global_alpha = 1
+}
+
 pub fn dash(pen: Pen, color: Str, width: F64, on: F64, off: F64) {
   pen.set_line_dash([on, off])
   stroke(pen, color, width)

@@ -6,7 +6,7 @@ import ../rules/coast
 import ../rules/sea { Eddy, Sea, Stream }
 import ../rules/vector { Vector, toward }
 import ../rules/weather { Gale, Weather }
-import ./strokes { Pen, circle, dash, fill, glow, noise, path, stroke, tint }
+import ./strokes { Pen, circle, dash, faint_stroke, fill, glow, noise, path, stroke, tint }
 
 // A ripple that's `age` of the way through its short life, after which it comes back elsewhere.
 data Fleck { place: Vector, age: F64 }
@@ -25,6 +25,7 @@ pub fn paint_water(pen: Pen, camera: Camera, sea: Sea, hours: F64) {
     if camera.sees(eddy.center(hours), eddy.radius) { paint_eddy(pen, eddy, hours) }
   }
 
+  pen.stroke_style = "#d7f4ff"
   for fleck in flecks(camera, 78.0, hours / 5.0, 1) { paint_current(pen, sea, fleck, hours) }
 }
 
@@ -89,13 +90,14 @@ fn paint_current(pen: Pen, sea: Sea, fleck: Fleck, hours: F64) {
   head = middle + sea.current_at(middle, hours)
   opacity = (fleck.age * pi).sin() * min(current.length() / 60.0, 0.4)
   path(pen, [tail, middle, head])
-  stroke(pen, tint("205 240 255", opacity), 2.0)
-  circle(pen, head, 1.2)
-  stroke(pen, tint("230 250 255", opacity * 1.4), 3.0)
+  faint_stroke(pen, opacity, 2.0)
+  path(pen, [head, head + current.unit()])
+  faint_stroke(pen, opacity * 1.4, 5.0)
 }
 
 // Crests run with the wind, and turn white where it's strong.
 pub fn paint_waves(pen: Pen, camera: Camera, weather: Weather, hours: F64) {
+  pen.stroke_style = "#fff"
   for fleck in flecks(camera, 105.0, hours / 2.6, 2) {
     wind = weather.wind_at(fleck.place, hours)
     force = wind.length()
@@ -104,11 +106,7 @@ pub fn paint_waves(pen: Pen, camera: Camera, weather: Weather, hours: F64) {
     bulge = middle + wind.unit() * 8.0
     path(pen, [middle - across])
     pen.quadratic_curve_to(bulge.x, bulge.y, middle.x + across.x, middle.y + across.y)
-    stroke(
-      pen,
-      tint("255 255 255", (fleck.age * pi).sin() * (0.06 + force / 260.0)),
-      1.6 + force / 90.0,
-    )
+    faint_stroke(pen, (fleck.age * pi).sin() * (0.06 + force / 260.0), 1.6 + force / 90.0)
   }
 }
 
