@@ -31,3 +31,12 @@ main {
 }
 
 .panel small { color: #a3bccd; }
+
+/* This is the shape of the area that paint/paper.stet draws. */
+.chart {
+  display: block;
+  width: 100%;
+  aspect-ratio: 4 / 7;
+  border-radius: 8px;
+  background: #f4ecd8;
+}

@@ -1,4 +1,5 @@
 import widgets/tooltips
+import ./charts { ChartPanel }
 import ./commands
 import ./controls { Controls }
 import ./instruments { AdvicePanel, BergPanel }
@@ -10,6 +11,7 @@ view Page() {
     <SeaView/>
     <BergPanel/>
     <AdvicePanel/>
+    <ChartPanel/>
     <Controls/>
     <tooltips.Tooltips/>
   </main>

@@ -1,5 +1,5 @@
 // Steps that several of the page's tests take. At sea, a second is an hour.
-import test_tabs { BrowserTab, css, open_tab, wait }
+import test_tabs { BrowserTab, TestColor, css, open_tab, wait }
 
 pub const sea = "#sea"
 
@@ -33,4 +33,10 @@ pub fn circle_berg(tab: BrowserTab) {
 pub fn number_in(tab: BrowserTab, selector: Str) -> Int {
   (figure, _) = text_of(tab, selector).replace(",", "").replace("%", "").cut(' ')
   figure.to_int() else panic("{selector} has no number")
+}
+
+// The color of a place at sea, on a chart that shows 3,800 units across from (-300, -420).
+pub fn color_on_chart(tab: BrowserTab, selector: Str, x: F64, y: F64) -> TestColor {
+  scale = tab.bounding_box(css(selector)).width / 3800.0
+  tab.color_at(css(selector), (x + 300.0) * scale, (y + 420.0) * scale)
 }

@@ -6,6 +6,7 @@ import ./voyage { Voyage }
 // The berg's outline is stamped on the chart each time that it has got this far from the last
 // stamp.
 const stamp_spacing = 520.0
+const standard_height = 250.0
 
 // A berg that scrapes along a shore has grounded just once, unless it floats free for this long.
 const refloat_minutes = 6 * 60
@@ -82,12 +83,15 @@ fn Logbook.stamp_ending(edit self, before: Voyage, after: Voyage) {
   @stamps.push(last)
 }
 
+// A berg that rolls comes up lower and broader. So each outline is scaled as if the berg had one
+// standard height, which makes its area stand for its weight.
 fn stamp_of(voyage: Voyage) -> Stamp {
-  berg = voyage.tow.berg
+  (berg, shape) = (voyage.tow.berg, voyage.ice.shape)
+  scale = (F64(shape.height) / standard_height).sqrt()
   Stamp {
     minutes: voyage.minutes,
     place: berg.position,
-    outline: outline(voyage.ice.shape, berg.angle),
+    outline: outline(shape, berg.angle).map(corner => corner * scale),
     tons: voyage.ice.afloat(),
   }
 }

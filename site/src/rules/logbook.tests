@@ -32,6 +32,7 @@ test "the stamps lie along the track, and dwindle from the starting weight to wh
   expect area(last.outline) < 0.75 * area(first.outline)
   for at in 1..stamps.size {
     expect stamps[at].tons < stamps[at - 1].tons
+    expect area(stamps[at].outline) < area(stamps[at - 1].outline)
     expect stamps[at].place.distance_to(logbook.track[stamps[at].minutes / 60]) < 80.0
   }
 }

@@ -1,0 +1,22 @@
+.inset {
+  top: 16px;
+  right: 16px;
+  width: clamp(100px, 25vh, 210px);
+  padding: 6px;
+  pointer-events: none;
+}
+
+.inset p {
+  display: grid;
+  margin: 6px 0 2px;
+  font-size: 0.875rem;
+  font-variant-numeric: tabular-nums;
+  line-height: 1.25;
+  text-align: center;
+  white-space: nowrap;
+}
+
+@media (max-width: 700px) {
+  .inset { top: 8px; right: 8px; width: min(112px, 100vw - 248px); padding: 4px; border-radius: 10px; }
+  .inset p { margin: 2px 0 0; font-size: 0.75rem; }
+}

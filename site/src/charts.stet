@@ -1,0 +1,45 @@
+// The canvases that hold a paper chart.
+import browser
+import ./game
+import ./paint/paper { Sheet }
+import ./paint/route { paint_progress }
+import ./paint/strokes { fit }
+import ./rules/vector { compass_degrees }
+import ./words
+
+pub view ChartPanel() {
+  live way = game.voyage.to_anchorage()
+
+  <section class="inset panel" aria-label="The way to port">
+    <ProgressChart id="inset-chart"/>
+    <p>
+      <small class="wide-only">"{game.voyage.contract.terms().port} "</small>
+      <span id="way">"{words.miles(@way)}, {compass_degrees(@way.angle()).zero_pad(3)}°"</span>
+    </p>
+  </section>
+}
+
+pub view ProgressChart(...canvas) {
+  <canvas
+    class="chart"
+    role="img"
+    aria-label="A chart of the sea"
+    on.mount={await follow_voyage(element)}
+    ...
+  ></canvas>
+}
+
+// Nothing on so small a chart moves by a pixel in less than a quarter of an hour.
+fn follow_voyage(canvas: HTMLCanvasElement) {
+  pen = canvas.get_context("2d") else return
+  var painted = (game.voyage.contract, -1, 0)
+  loop {
+    wanted = (game.voyage.contract, game.voyage.minutes / 15, Int(canvas.client_width))
+    if wanted != painted {
+      paint_progress(pen, Sheet { width: fit(pen).x }, game.passage)
+    }
+
+    painted = wanted
+    _ = await Window.next_frame()
+  }
+}

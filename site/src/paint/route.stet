@@ -1,0 +1,20 @@
+// What's inked on the paper chart as a voyage goes by.
+import browser
+import ../rules/passage { Passage }
+import ./paper { Sheet, ink, paint_gale, paint_paper }
+import ./strokes { Pen, circle, fill, path, stroke }
+
+// The chart as it stands during a voyage, with the berg, the tug and the gales where they are now.
+pub fn paint_progress(pen: Pen, sheet: Sheet, passage: Passage) {
+  voyage = passage.voyage
+  paint_paper(pen, sheet, voyage.contract, voyage.hours())
+  for gale in voyage.contract.chart().weather.gales { paint_gale(pen, sheet, gale, voyage.hours()) }
+  path(pen, sheet.all_at(passage.logbook.track + [voyage.tow.berg.position]))
+  stroke(pen, ink, 1.5)
+
+  circle(pen, sheet.at(voyage.tow.berg.position), max(3.5, 110.0 * sheet.scale()))
+  fill(pen, "#fff")
+  stroke(pen, "#14608f", 2.0)
+  circle(pen, sheet.at(voyage.tow.tug.position), max(2.0, 50.0 * sheet.scale()))
+  fill(pen, "#e8432e")
+}
