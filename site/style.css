@@ -40,3 +40,31 @@ main {
   border-radius: 8px;
   background: #f4ecd8;
 }
+
+/* The title and the arrival both have words on the left and a chart on the right, with the berg between. */
+.spread {
+  position: absolute;
+  inset: 0;
+  display: flex;
+  justify-content: space-between;
+  align-items: safe center;
+  gap: 16px;
+  padding: 20px clamp(16px, 100vw - 1250px, 8vw);
+  overflow-y: auto;
+}
+
+.spread .panel { position: relative; margin: 0; user-select: text; }
+.page { display: grid; flex: none; gap: 16px; width: 400px; padding: 28px; }
+.page :is(h1, p) { margin: 0; }
+.page > p { color: #c5d7e3; }
+.page .primary { min-height: 44px; font-size: 1.05rem; }
+.sheet { width: clamp(260px, (100dvh - 96px) * 4 / 7, 520px); padding: 10px; }
+
+.toasts { --toasts-inset: auto 16px 84px auto; }
+
+@media (max-width: 700px) {
+  .spread { flex-direction: column; justify-content: start; gap: 8px; padding: 8px; }
+  .page { gap: 12px; width: 100%; padding: 20px; }
+  .sheet { width: 100%; }
+  .toasts { --toasts-inset: auto 8px 150px 8px; }
+}

@@ -1,18 +1,29 @@
+import widgets/toasts
 import widgets/tooltips
 import ./charts { ChartPanel }
 import ./commands
 import ./controls { Controls }
+import ./game
 import ./instruments { AdvicePanel, BergPanel }
+import ./pause { PauseDialog }
 import ./sea_view { SeaView }
+import ./title { Title }
 import ./wheel
 
 view Page() {
   <main class="dark" on.keydown={commands.press(event)} on.keyup={wheel.release_key(event)}>
     <SeaView/>
-    <BergPanel/>
-    <AdvicePanel/>
-    <ChartPanel/>
-    <Controls/>
+    match game.screen {
+      :title => <Title/>
+      :sailing | :paused => {
+        <BergPanel/>
+        <AdvicePanel/>
+        <ChartPanel/>
+        <Controls/>
+      }
+    }
+    if game.screen == :paused { <PauseDialog/> }
+    <toasts.ToastList/>
     <tooltips.Tooltips/>
   </main>
 }

@@ -1,11 +1,69 @@
 import test_tabs { css, open_tab, wait }
+import ./helpers { circle_berg, engine, number_in, sea, set_sail, text_of }
 
 with test_tabs
 
 test "the voyage starts with a white berg in the middle of dark water" {
-  tab = open_tab("/")
-  wait(100ms)
-  water = tab.color_at(css("#sea"), 100.0, 400.0)
+  tab = set_sail()
+  wait(300ms)
+  water = tab.color_at(css(sea), 100.0, 400.0)
   expect water.b > water.r + 30 and water.r < 90
-  expect tab.color_at(css("#sea"), 630.0, 370.0).r > 200
+  expect tab.color_at(css(sea), 630.0, 370.0).r > 200
+}
+
+test "the chosen contract is sailed from its start, whatever the pilot did behind the title" {
+  tab = open_tab("/")
+  tab.set_frame_rate(4)
+  expect tab.texts(css(".offer small")) == [
+    "Port Amparo wants 5.5 of its 12.0 million tons",
+    "Santa Sed wants 6.5 of its 14.0 million tons",
+    "Cinder Bay wants 4.0 of its 9.0 million tons",
+  ]
+
+  tab.click(css(".offer", showing: "The Teeth"))
+  tab.press("up")
+  wait(2s)
+  tab.click("Set sail")
+  expect text_of(tab, "h1") == "The Teeth" and text_of(tab, "#clock") == "Day 1, 00:00"
+  expect number_in(tab, "#kept") == 9_000_000 and engine(tab) == "Stop"
+}
+
+test "nothing melts during a pause, and either key ends it" {
+  tab = set_sail()
+  for key in ["p", "escape"] {
+    wait(1s)
+    tab.press(key)
+    melted = number_in(tab, "#melted")
+    wait(2s)
+    expect tab.is_visible("Carry on") and number_in(tab, "#melted") == melted
+    tab.press(key)
+    wait(1s)
+    expect not tab.is_visible("Carry on") and number_in(tab, "#melted") > melted
+  }
+}
+
+test "a key that's let go during a pause doesn't go on steering" {
+  tab = set_sail()
+  tab.key_down("left")
+  wait(1s)
+  tab.click("Pause")
+  tab.key_up("left")
+  tab.click("Carry on")
+  course = text_of(tab, "#course")
+  wait(1s)
+  expect course != "000°" and text_of(tab, "#course") == course
+}
+
+test "starting over gives back the whole berg, and giving up goes back to the title" {
+  set_time_limit(120s)
+  tab = set_sail()
+  circle_berg(tab)
+  expect tab.is_visible("The tow is made fast.")
+  tab.press("p")
+  tab.click("Start over")
+  expect number_in(tab, "#kept") == 12_000_000 and tab.is_disabled("Cast off")
+  expect engine(tab) == "Stop" and text_of(tab, "#course") == "000°"
+  tab.press("p")
+  tab.click("Give up")
+  expect tab.is_visible("Set sail")
 }

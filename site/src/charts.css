@@ -20,3 +20,19 @@
   .inset { top: 8px; right: 8px; width: min(112px, 100vw - 248px); padding: 4px; border-radius: 10px; }
   .inset p { margin: 2px 0 0; font-size: 0.75rem; }
 }
+
+.key {
+  display: flex;
+  flex-wrap: wrap;
+  justify-content: center;
+  gap: 0 12px;
+  margin: 8px 0 0;
+  color: #c5d7e3;
+  font-size: 0.75rem;
+}
+
+.key i { display: inline-block; width: 9px; height: 9px; margin-right: 5px; border-radius: 50%; }
+.cold { background: #9cc8de; }
+.warm { background: #ee9a6c; }
+.foul { background: #b9a8cf; }
+.gale { background: #9aa0a6; }

@@ -43,3 +43,16 @@ fn follow_voyage(canvas: HTMLCanvasElement) {
     _ = await Window.next_frame()
   }
 }
+
+pub view ChartKey() {
+  <figcaption class="key">
+    <span><i class="cold"></i>"Cold stream"</span>
+    <span><i class="warm"></i>"Warm eddy"</span>
+    if game.voyage.contract.chart().sea.streams.any(stream => stream.speed < 0.0) {
+      <span><i class="foul"></i>"Foul current"</span>
+    }
+    if not game.voyage.contract.chart().weather.gales.is_empty() {
+      <span><i class="gale"></i>"Gale"</span>
+    }
+  </figcaption>
+}

@@ -3,31 +3,35 @@ import widgets/shortcuts { Command }
 import ./game
 import ./wheel
 
-pub type Order = speed_up | slow_down | cast_off | hurry
+pub type Order = speed_up | slow_down | cast_off | hurry | pause
 
 pub const commands: List<Command<Order>> = [
   Command { id: :speed_up, label: "More power", keys: "up" },
   Command { id: :slow_down, label: "Less power", keys: "down" },
   Command { id: :cast_off, label: "Cast off the line", keys: "c" },
   Command { id: :hurry, label: "Fast forward", keys: "f" },
+  Command { id: :pause, label: "Pause", keys: "p" },
 ]
 
-// These go with A and D, for steering with the left hand.
-const left_handed: List<Command<Order>> = [
+// These do the same as others, so the help doesn't list them.
+const alternatives: List<Command<Order>> = [
   Command { id: :speed_up, label: "More power", keys: "w" },
   Command { id: :slow_down, label: "Less power", keys: "s" },
+  Command { id: :pause, label: "Pause", keys: "escape" },
 ]
 
 var listener = shortcuts.Listener()
 
 pub fn press(event: KeyEvent) {
+  if game.screen != :sailing { return }
   wheel.hold_key(event)
-  order = @listener.press(event, commands + left_handed) else return
+  order = @listener.press(event, commands + alternatives) else return
   if event.repeat { return }
   match order {
     :speed_up => wheel.speed_up()
     :slow_down => wheel.slow_down()
     :cast_off => game.cast_off()
     :hurry => game.toggle_hurry()
+    :pause => game.pause()
   }
 }

@@ -37,5 +37,14 @@ pub view Controls() {
     >
       <Icon name={icons.fast_forward}/>
     </button>
+    <button
+      class="ghost icon"
+      aria-label="Pause"
+      data-tip="Pause, for the chart and help"
+      data-tip-keys="P"
+      on.click={game.pause()}
+    >
+      <Icon name={icons.pause}/>
+    </button>
   </div>
 }

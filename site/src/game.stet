@@ -1,11 +1,15 @@
 // The voyage that's being sailed, and the clock that drives it.
+import widgets/toasts
 import ./camera { Camera }
 import ./rules/contract { Contract }
 import ./rules/forecast { Forecast, forecast }
 import ./rules/passage { Passage }
 import ./rules/tow { Tow }
 import ./rules/vector { Vector }
+import ./rules/logbook { Event }
+import ./rules/pilot
 import ./wheel
+import ./words
 
 // An hour at sea takes a second, or a third of one in a hurry.
 const minutes_a_second = 60.0
@@ -14,7 +18,13 @@ const hurry_factor = 3.0
 // A hidden tab gets no frames, so a long gap between two counts as no more than this.
 const longest_frame_seconds = 0.25
 
-pub var passage = Passage(Contract.cold_river)
+// Behind the title, the pilot is already this far into a voyage.
+const demo_head_start = 15 * 60
+
+pub type Screen = title | sailing | paused
+
+pub var screen = Screen.title
+pub var passage = demo(:cold_river)
 pub live voyage = @passage.voyage
 pub var camera = Camera.framing(@voyage.tow, Vector { x: 1280.0, y: 800.0 })
 pub var is_hurrying = false
@@ -29,6 +39,34 @@ pub live can_hurry = @is_towing and @voyage.ice.balance == :upright
 
 pub live outlook: Forecast = forecast(@voyage, wheel.helm(@camera, @voyage.tow))
 
+fn demo(contract: Contract) -> Passage {
+  var shown = Passage(contract)
+  for _ in 0..demo_head_start { _ = shown.advance(pilot.helm_for(shown.voyage, [])) }
+  shown
+}
+
+pub fn show_title(contract: Contract) { begin(demo(contract), :title) }
+pub fn set_sail() { begin(Passage(@voyage.contract), :sailing) }
+
+fn begin(take fresh: Passage, first_screen: Screen) {
+  @passage = fresh
+  @screen = first_screen
+  @camera = Camera.framing(@voyage.tow, @camera.size)
+  @is_hurrying = false
+  @spare_minutes = 0.0
+  wheel.reset()
+}
+
+// A key or a finger that's let go during the pause may never be reported.
+pub fn pause() {
+  wheel.let_go()
+  if @screen == :sailing { @screen = :paused }
+}
+
+pub fn resume() {
+  if @screen == :paused { @screen = :sailing }
+}
+
 pub fn toggle_hurry() { @is_hurrying = @can_hurry and not @is_hurrying }
 
 pub fn cast_off() {
@@ -38,6 +76,7 @@ pub fn cast_off() {
 
 // A tap may be over before the next frame, so it sets the course at once.
 pub fn take_hold(event: PointerEvent) {
+  if @screen != :sailing { return }
   wheel.take_hold(event)
   wheel.steer(@camera, @voyage.tow, 0.0)
 }
@@ -57,6 +96,8 @@ pub fn resize(size: Vector) {
 }
 
 task keep_time {
+  run while @screen != :paused
+
   var last_frame = await Window.next_frame()
   loop {
     now = await Window.next_frame()
@@ -65,11 +106,10 @@ task keep_time {
   }
 }
 
-// A key that's let go in another window is never reported.
-task watch_focus {
+task pause_when_left {
   loop {
     await Window.wait_for(["blur"])
-    wheel.let_go()
+    pause()
   }
 }
 
@@ -78,12 +118,24 @@ fn pass(seconds: F64) {
   @spare_minutes += seconds * minutes_a_second * pace
   while @spare_minutes >= 1.0 {
     @spare_minutes -= 1.0
-
-    // The wheel turns at the same rate under the player's hand, whatever the pace.
-    wheel.steer(@camera, @voyage.tow, 1.0 / 60.0 / pace)
-    _ = @passage.advance(wheel.helm(@camera, @voyage.tow))
-    if not @can_hurry { @is_hurrying = false }
+    if @screen == :title { pass_demo_minute() } else { pass_minute(pace) }
   }
 
   @camera.follow(smooth_tow(), seconds * pace)
+}
+
+fn pass_demo_minute() {
+  _ = @passage.advance(pilot.helm_for(@voyage, []))
+  if @voyage.status != :underway { show_title(@voyage.contract) }
+}
+
+fn pass_minute(pace: F64) {
+  // The wheel turns at the same rate under the player's hand, whatever the pace.
+  wheel.steer(@camera, @voyage.tow, 1.0 / 60.0 / pace)
+  for event in @passage.advance(wheel.helm(@camera, @voyage.tow)) { announce(event) }
+  if not @can_hurry { @is_hurrying = false }
+}
+
+fn announce(event: Event) {
+  if event is :made_fast | :rolled(_) { toasts.show(words.news(event), duration: 4s) }
 }

@@ -7,6 +7,7 @@ pub const sea = "#sea"
 pub fn set_sail() -> BrowserTab {
   tab = open_tab("/")
   tab.set_frame_rate(4)
+  tab.click("Set sail")
   tab
 }
 

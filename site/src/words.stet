@@ -7,7 +7,7 @@ const units_per_mile = 25.0
 pub fn tons(amount: Int) -> Text { "{amount.with_commas()} t" }
 
 // This rounds down, so that a delivery never looks as if it reached a mark that it missed.
-pub fn million_tons(amount: Int) -> Text { "{amount / 1_000_000}.{amount / 100_000 % 10} Mt" }
+pub fn millions(amount: Int) -> Text { "{amount / 1_000_000}.{amount / 100_000 % 10}" }
 
 pub fn clock(minutes: Int) -> Text {
   "Day {minutes / 1440 + 1}, {(minutes / 60 % 24).zero_pad(2)}:00"
@@ -30,7 +30,7 @@ pub fn news(event: Event) -> Text {
   }
 }
 
-expect million_tons(5_499_999) == "5.4 Mt" and million_tons(12_000_000) == "12.0 Mt"
+expect millions(5_499_999) == "5.4" and millions(12_000_000) == "12.0"
 expect clock(59) == "Day 1, 00:00" and clock(1440 + 14 * 60) == "Day 2, 14:00"
 expect duration(4 * 1440 + 90) == "4 days and 1 hour"
 expect miles(Vector { x: 300.0, y: -400.0 }) == "20 nm"

@@ -4,7 +4,7 @@ import math { tau }
 import ../rules/berg { shallows }
 import ../rules/coast { Side }
 import ../rules/contract { Contract, anchorage_radius }
-import ../rules/sea { Eddy, Stream }
+import ../rules/sea { Eddy, Sea, Stream }
 import ../rules/vector { Vector, north, toward }
 import ../rules/weather { Gale }
 import ./land { island_outline, mainland }
@@ -40,15 +40,10 @@ pub fn paint_paper(pen: Pen, sheet: Sheet, contract: Contract, hours: F64) {
   for stream in chart.sea.streams { paint_stream(pen, sheet, stream) }
   for eddy in chart.sea.eddies { paint_eddy(pen, sheet, eddy, hours) }
 
-  for (inland, color) in [(-shallows, "rgb(110 175 185 / 0.35)"), (0.0, "#dcc392")] {
-    outlines = Side.all.map(side => mainland(side, inland, top_left, top_left + extent))
-    for outline in outlines + chart.sea.islands.map(island => island_outline(island, inland)) {
-      polygon(pen, sheet.all_at(outline))
-      if inland == 0.0 { stroke(pen, "#8a7446", 1.4) }
-      fill(pen, color)
-    }
-  }
-
+  // Each layer covers the one before, which hides the seams where two coasts meet.
+  each_land(pen, sheet, chart.sea, -shallows, () => fill(pen, "rgb(110 175 185 / 0.35)"))
+  each_land(pen, sheet, chart.sea, 0.0, () => stroke(pen, "#8a7446", 1.6))
+  each_land(pen, sheet, chart.sea, 0.0, () => fill(pen, "#dcc392"))
   polygon(pen, sheet.all_at(mainland(:south, 0.0, top_left, top_left + extent)))
   stroke(pen, "#7d9bb0", 1.4)
   fill(pen, "#fbfaf4")
@@ -60,6 +55,14 @@ pub fn paint_paper(pen: Pen, sheet: Sheet, contract: Contract, hours: F64) {
     town = Vector { x: chart.anchorage.x, y: -220.0 }
     label(pen, contract.terms().port, sheet.at(town), sheet.font("bold", 15.0), ink, "#dcc392")
     paint_rose(pen, sheet.at(Vector { x: 3170.0, y: 5990.0 }), sheet.scale() * 150.0)
+  }
+}
+
+fn each_land(pen: Pen, sheet: Sheet, sea: Sea, inland: F64, paint: fn()) {
+  coasts = Side.all.map(side => mainland(side, inland, top_left, top_left + extent))
+  for outline in coasts + sea.islands.map(island => island_outline(island, inland)) {
+    polygon(pen, sheet.all_at(outline))
+    paint()
   }
 }
 

@@ -1,0 +1,48 @@
+// The pause, with a larger chart and the help.
+import widgets/dialog
+import widgets/shortcuts
+import ./charts { ChartKey, ProgressChart }
+import ./commands
+import ./game
+
+pub view PauseDialog() {
+  <dialog.Dialog
+    class="pause"
+    aria-label="Paused"
+    on.close={game.resume()}
+    on.keydown={resume_on_p(event)}
+  >
+    <div class="help">
+      <h2>"Paused"</h2>
+      <div class="row">
+        <button class="primary" autofocus on.click={game.resume()}>"Carry on"</button>
+        <button on.click={game.set_sail()}>"Start over"</button>
+        <button on.click={game.show_title(game.voyage.contract)}>"Give up"</button>
+      </div>
+      <ul>
+        <li>
+          <b>"Steer"</b>
+          " by pressing on the sea, or by holding ← or →. The tug keeps its course when you let go."
+        </li>
+        <li>
+          <b>"Circle the berg"</b>
+          " to make fast. She swings to lead with the side where you closed the circle, and tows fastest narrow end first."
+        </li>
+        <li>
+          <b>"Turn early."</b>
+          " She follows the deep currents, and takes hours to answer the cable."
+        </li>
+        <li>
+          <b>"When she rocks,"</b> " she's about to roll. Stop the engine, and less will break off."
+        </li>
+      </ul>
+      <shortcuts.Sheet class="wide-only" commands={commands.commands}/>
+    </div>
+    <figure><ProgressChart id="pause-chart"/><ChartKey/></figure>
+  </dialog.Dialog>
+}
+
+// A dialog keeps its keys from the rest of the page.
+fn resume_on_p(event: KeyEvent) {
+  if shortcuts.keys_of(event) == "p" and not event.repeat { game.resume() }
+}

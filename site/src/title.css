@@ -1,0 +1,20 @@
+h1 { font-size: 1.6rem; font-weight: 400; line-height: 1.05; }
+h1 em { display: block; color: #bfeaff; font-size: 2.6rem; font-weight: 700; }
+
+.contracts { display: grid; gap: 8px; }
+
+.offer {
+  display: grid;
+  grid-template-columns: 1fr auto;
+  gap: 0 8px;
+  padding: 10px 14px;
+  border: 1px solid rgb(255 255 255 / 0.16);
+  border-radius: 10px;
+  text-align: left;
+}
+
+.offer small { grid-column: 1 / -1; }
+.offer:hover { background: rgb(255 255 255 / 0.06); }
+.offer[aria-pressed="true"] { border-color: #ffc94d; background: rgb(255 201 77 / 0.12); }
+
+.brief { min-height: 3em; font-style: italic; }
