@@ -53,7 +53,7 @@ main {
   overflow-y: auto;
 }
 
-.spread .panel { position: relative; margin: 0; user-select: text; }
+.spread .panel { position: relative; margin: 0; background: rgb(7 22 38 / 0.93); user-select: text; }
 .page { display: grid; flex: none; gap: 16px; width: 400px; padding: 28px; }
 .page :is(h1, p) { margin: 0; }
 .page > p { color: #c5d7e3; }

@@ -1,5 +1,6 @@
 import widgets/toasts
 import widgets/tooltips
+import ./arrival { Arrival }
 import ./charts { ChartPanel }
 import ./commands
 import ./controls { Controls }
@@ -15,6 +16,7 @@ view Page() {
     <SeaView/>
     match game.screen {
       :title => <Title/>
+      :arrival => <Arrival/>
       :sailing | :paused => {
         <BergPanel/>
         <AdvicePanel/>

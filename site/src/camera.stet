@@ -19,8 +19,7 @@ pub fn Camera.framing(tow: Tow, size: Vector) -> Camera {
   Camera { center, span: 1100.0 + min(strayed, 600.0), size }
 }
 
-pub fn Camera.follow(edit self, tow: Tow, seconds: F64) {
-  wanted = Camera.framing(tow, @size)
+pub fn Camera.ease_to(edit self, wanted: Camera, seconds: F64) {
   @center += (wanted.center - @center) * (1.0 - (-1.6 * seconds).exp())
   @span += (wanted.span - @span) * (1.0 - (-0.9 * seconds).exp())
 }

@@ -21,7 +21,7 @@ const longest_frame_seconds = 0.25
 // Behind the title, the pilot is already this far into a voyage.
 const demo_head_start = 15 * 60
 
-pub type Screen = title | sailing | paused
+pub type Screen = title | sailing | paused | arrival
 
 pub var screen = Screen.title
 pub var passage = demo(:cold_river)
@@ -29,7 +29,8 @@ pub live voyage = @passage.voyage
 pub var camera = Camera.framing(@voyage.tow, Vector { x: 1280.0, y: 800.0 })
 pub var is_hurrying = false
 
-// The part of a minute that has passed since the voyage last advanced.
+// The time since the voyage last advanced. It goes on growing after the end, to keep the sea
+// moving.
 var spare_minutes = 0.0
 
 pub live is_towing = @voyage.tow.line is :fast(_)
@@ -86,8 +87,9 @@ pub fn smooth_hours() -> F64 { @voyage.hours() + @spare_minutes / 60.0 }
 
 pub fn smooth_tow() -> Tow {
   var tow = copy @voyage.tow
-  tow.berg.position += tow.berg.velocity * (@spare_minutes / 60.0)
-  tow.tug.position += tow.tug.velocity * (@spare_minutes / 60.0)
+  hours = min(@spare_minutes, 1.0) / 60.0
+  tow.berg.position += tow.berg.velocity * hours
+  tow.tug.position += tow.tug.velocity * hours
   tow
 }
 
@@ -116,12 +118,22 @@ task pause_when_left {
 fn pass(seconds: F64) {
   pace = if @is_hurrying { hurry_factor } else { 1.0 }
   @spare_minutes += seconds * minutes_a_second * pace
-  while @spare_minutes >= 1.0 {
+  while @spare_minutes >= 1.0 and @screen != :arrival {
     @spare_minutes -= 1.0
     if @screen == :title { pass_demo_minute() } else { pass_minute(pace) }
   }
 
-  @camera.follow(smooth_tow(), seconds * pace)
+  @camera.ease_to(framing(), seconds * pace)
+}
+
+// After a delivery the camera turns to the town.
+fn framing() -> Camera {
+  if @voyage.status != :delivered { return Camera.framing(smooth_tow(), @camera.size) }
+  Camera {
+    center: Vector { x: @voyage.tow.berg.position.x, y: 300.0 },
+    span: 1300.0,
+    size: @camera.size,
+  }
 }
 
 fn pass_demo_minute() {
@@ -134,6 +146,12 @@ fn pass_minute(pace: F64) {
   wheel.steer(@camera, @voyage.tow, 1.0 / 60.0 / pace)
   for event in @passage.advance(wheel.helm(@camera, @voyage.tow)) { announce(event) }
   if not @can_hurry { @is_hurrying = false }
+  if @voyage.status != :underway { arrive() }
+}
+
+fn arrive() {
+  @screen = :arrival
+  @is_hurrying = false
 }
 
 fn announce(event: Event) {

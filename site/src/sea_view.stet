@@ -25,7 +25,7 @@ fn keep_painting(canvas: HTMLCanvasElement) {
   loop {
     game.resize(fit(pen))
     paint_scene(pen, game.camera, game.passage, game.smooth_tow(), game.smooth_hours())
-    if game.screen != :title { paint_guides(pen) }
+    if game.screen is :sailing | :paused { paint_guides(pen) }
     _ = await Window.next_frame()
   }
 }

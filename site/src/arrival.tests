@@ -1,0 +1,63 @@
+import test_tabs { BrowserTab, TestColor, css, role, wait }
+import ./helpers { circle_berg, color_on_chart, number_in, sea, set_sail, text_of }
+import ./rules/tug { Helm }
+import ./rules/vector { Vector, toward }
+import ./rules/voyage { sail }
+
+// Plays as a beginner would, by heading for the port on the bearing that the page gives.
+fn tow_to_port(tab: BrowserTab) {
+  for _ in 0..200 {
+    if tab.count(css("#story")) > 0 { return }
+    if tab.is_disabled("Cast off") {
+      // This gives a rolling berg time to settle, and the camera time to center on it.
+      tab.click("Stop")
+      wait(3s)
+      circle_berg(tab)
+    }
+
+    (_, bearing) = text_of(tab, "#way").replace("°", "").cut_text(", ")
+    angle = ((bearing else "").to_float() else panic("no bearing")).to_radians()
+    tab.point_at(css(sea), 640.0 + 300.0 * angle.sin(), 500.0 - 300.0 * angle.cos())
+    tab.pointer_down()
+    tab.pointer_up()
+    if tab.attribute("Fast forward", "aria-pressed") == "false" { tab.press("f") }
+    wait(3s)
+  }
+}
+
+test "a whole voyage ends in a chart, and in figures that add up to the starting weight"
+    with test_tabs {
+  set_time_limit(300s)
+  tab = set_sail()
+  tow_to_port(tab)
+  wait(3s)
+  (delivered, melted, broken) =
+    (number_in(tab, "#kept"), number_in(tab, "#melted"), number_in(tab, "#broken"))
+  expect delivered + melted + broken == 12_000_000 and number_in(tab, "#start") == 12_000_000
+  expect 5_500_000 <= delivered < 7_500_000 and melted > broken > 0
+  expect text_of(tab, "h1") == "Order filled" and tab.is_visible(role(:img, "1 of 3 stars"))
+  expect text_of(tab, "#next-star") == "Deliver 7,500,000 t for another star."
+
+  // The first stamp is where the berg started, and the last somewhere on the edge of the anchorage.
+  ice = TestColor { r: 240, g: 251, b: 255, a: 255 }
+  expect color_on_chart(tab, "#arrival-chart", 1500.0, 5320.0) == ice
+  edge = List.filled_by(24, at => Vector { x: 1900.0, y: 420.0 } + toward(F64(at) * 0.26) * 280.0)
+  expect edge.any(place => color_on_chart(tab, "#arrival-chart", place.x, place.y) == ice)
+  expect color_on_chart(tab, "#arrival-chart", 1500.0, 5550.0) != ice
+
+  tab.click("Next contract")
+  expect text_of(tab, ".offer[aria-pressed=true] b") == "The Kettles"
+}
+
+test "the verdict and the story fit each way that a voyage can end" {
+  // The straight route delivers 6,320,547 tons in 115 hours.
+  filled = sail(:cold_river, [])
+  expect verdict(filled) == "Order filled"
+  expect story(filled)
+    == "You reached Port Amparo in 4 days and 19 hours, with 1 roll. That's a year's water for 42,100 homes."
+  expect verdict(sail(:teeth, [])) == "Short weight"
+
+  var adrift = Voyage(:teeth)
+  while adrift.status == :underway { adrift.advance(Helm {}) }
+  expect verdict(adrift) == "Lost at sea" and story(adrift).ends_with("Cinder Bay stays thirsty.")
+}

@@ -1,0 +1,105 @@
+// The chart of a finished voyage: its route, with the berg's outline stamped along it.
+import browser
+import ../rules/coast
+import ../rules/logbook { Entry, Stamp }
+import ../rules/passage { Passage }
+import ../rules/vector { Vector }
+import ../words
+import ./paper { Sheet, ink, paint_paper, paper }
+import ./strokes { Pen, circle, dash, fill, label, path, polygon, stroke }
+
+// At their own size the outlines would be too small to compare.
+const enlargement = 2.1
+
+const red_ink = "#b8402a"
+
+// This inks in the voyage as far as `minutes`, so that it can be shown being drawn.
+pub fn paint_arrival(pen: Pen, sheet: Sheet, passage: Passage, minutes: Int) {
+  (voyage, logbook) = (passage.voyage, passage.logbook)
+  stamps = logbook.stamps.filter(stamp => stamp.minutes <= minutes)
+  paint_paper(pen, sheet, voyage.contract, 0.0)
+  paint_caption(pen, sheet, passage)
+  path(pen, sheet.all_at(logbook.track[..min(minutes / 60 + 2, logbook.track.size)]))
+  stroke(pen, ink, 2.0)
+  for stamp in stamps { paint_stamp(pen, sheet, stamp, logbook.stamps[0]) }
+  for entry in logbook.entries {
+    if entry.minutes <= minutes { paint_mishap(pen, sheet, entry) }
+  }
+
+  for stamp in stamps { paint_weight(pen, sheet, stamp, logbook.stamps) }
+}
+
+// The dotted line round each stamp is the berg as it set out.
+fn paint_stamp(pen: Pen, sheet: Sheet, stamp: Stamp, first: Stamp) {
+  circle(pen, sheet.at(stamp.place), mean_radius(first) * sheet.scale())
+  dash(pen, "rgb(20 96 143 / 0.55)", 1.0, 0.5, 3.0)
+  polygon(pen, sheet.all_at(stamp.outline.map(corner => stamp.place + corner * enlargement)))
+  if stamp.tons == 0 {
+    dash(pen, red_ink, 1.6, 3.0, 3.0)
+  } else {
+    fill(pen, "#f0fbff")
+    stroke(pen, "#14608f", 1.6)
+  }
+}
+
+fn mean_radius(stamp: Stamp) -> F64 {
+  stamp.outline.sum(corner => corner.length()) / F64(stamp.outline.size) * enlargement
+}
+
+// The weight goes inside the outline, and the day beside the first stamp of each day.
+fn paint_weight(pen: Pen, sheet: Sheet, stamp: Stamp, all: [Stamp]) {
+  weight = if stamp.tons == 0 { "Lost" } else { words.millions(stamp.tons) }
+  label(pen, weight, sheet.at(stamp.place), sheet.font("bold", 12.0), "#14608f", "#f0fbff")
+
+  day = stamp.minutes / 1440
+  if all.any(other => other.minutes < stamp.minutes and other.minutes / 1440 == day) { return }
+  sides = [-440.0, 440.0]
+    .map(x => stamp.place + Vector { x })
+    .filter(place => 0.0 < place.x < coast.width)
+  roomiest = sides.max_by(place => room_at(place, stamp, all)) else return
+  label(pen, "Day {day + 1}", sheet.at(roomiest), sheet.font("italic", 12.0), ink, paper)
+}
+
+fn room_at(place: Vector, beside: Stamp, all: [Stamp]) -> F64 {
+  others = all.filter(other => other.minutes != beside.minutes)
+  others.map(other => other.place.distance_to(place)).min() else 0.0
+}
+
+fn paint_mishap(pen: Pen, sheet: Sheet, entry: Entry) {
+  center = sheet.at(entry.place)
+  match entry.event {
+    :rolled(_) => {
+      circle(pen, center, 5.0)
+      stroke(pen, paper, 3.0)
+      fill(pen, red_ink)
+    }
+    :grounded => for lean in [-4.0, 4.0] {
+      path(pen, [center - Vector { x: lean, y: 4.0 }, center + Vector { x: lean, y: 4.0 }])
+      stroke(pen, red_ink, 2.4)
+    }
+    else => {}
+  }
+}
+
+// The caption is on the ice shelf, so that a saved chart says what it is.
+fn paint_caption(pen: Pen, sheet: Sheet, passage: Passage) {
+  voyage = passage.voyage
+  result = "{words.tons(voyage.ice.delivered)} of {words.tons(voyage.ice.starting_tons)} delivered"
+  shelf = "#fbfaf4"
+  label(
+    pen,
+    voyage.contract.terms().title,
+    sheet.at(Vector { x: 1600.0, y: 5950.0 }),
+    sheet.font("bold", 15.0),
+    ink,
+    shelf,
+  )
+  label(
+    pen,
+    result,
+    sheet.at(Vector { x: 1600.0, y: 6110.0 }),
+    sheet.font("italic", 12.0),
+    ink,
+    shelf,
+  )
+}
