@@ -26,6 +26,9 @@ pub view Arrival() {
     <section class="panel page">
       <header><h1>{verdict(voyage)}</h1><Stars count={stars}/></header>
       <p id="story">{story(voyage)}</p>
+      if game.is_new_record {
+        <p><span class="badge primary">"Your best on this contract"</span></p>
+      }
       <div><Ledger voyage={voyage}/></div>
       if [terms.order, terms.good, terms.best].get(stars) is some(mark) {
         <p id="next-star">
@@ -46,6 +49,7 @@ pub view Arrival() {
           "Sail again"
         </button>
         <button on.click={game.show_title(voyage.contract)}>"Contracts"</button>
+        <button on.click={await save_chart()}>"Save chart"</button>
       </div>
     </section>
     <figure class="panel sheet">
@@ -83,6 +87,21 @@ fn story(voyage: Voyage) -> Text {
 
   homes = (voyage.ice.delivered / tons_a_home).round_down(100).with_commas()
   "You reached {port} in {time}, {rolls}. That's a year's water for {homes} homes."
+}
+
+// The saved chart is drawn afresh, so that it's whole and sharp whatever is on the screen.
+fn save_chart() {
+  canvas = document.create_element("canvas")
+  canvas.width = 1200
+  canvas.height = 2100
+  pen = canvas.get_context("2d") else return
+  pen.scale(3, 3)
+  pen.line_cap = :round
+  pen.line_join = :round
+  paint_arrival(pen, Sheet { width: 400.0 }, game.passage, game.voyage.minutes)
+  name = "{game.voyage.contract.terms().title}.png"
+  picture = await canvas.blob("image/png") else return
+  Files.download(File([picture], name, type: "image/png"))
 }
 
 fn ink_in(canvas: HTMLCanvasElement) {

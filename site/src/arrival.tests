@@ -1,4 +1,4 @@
-import test_tabs { BrowserTab, TestColor, css, role, wait }
+import test_tabs { BrowserTab, TestColor, becomes_true, css, role, wait }
 import ./helpers { circle_berg, color_on_chart, number_in, sea, set_sail, text_of }
 import ./rules/tug { Helm }
 import ./rules/vector { Vector, toward }
@@ -45,8 +45,16 @@ test "a whole voyage ends in a chart, and in figures that add up to the starting
   expect edge.any(place => color_on_chart(tab, "#arrival-chart", place.x, place.y) == ice)
   expect color_on_chart(tab, "#arrival-chart", 1500.0, 5550.0) != ice
 
+  tab.click("Save chart")
+  expect becomes_true(5s, () => tab.downloads().size == 1)
+  expect tab.downloads()[0].name == "The Cold River.png"
+    and tab.downloads()[0].body[1..4] == "PNG".bytes
+
+  expect tab.is_visible("Your best on this contract")
   tab.click("Next contract")
   expect text_of(tab, ".offer[aria-pressed=true] b") == "The Kettles"
+  tab.reload()
+  expect tab.texts(css(".best")) == ["Best 5.{delivered / 100_000 % 10}"]
 }
 
 test "the verdict and the story fit each way that a voyage can end" {

@@ -1,4 +1,5 @@
 // The voyage that's being sailed, and the clock that drives it.
+import storage
 import widgets/toasts
 import ./camera { Camera }
 import ./rules/contract { Contract }
@@ -8,6 +9,7 @@ import ./rules/tow { Tow }
 import ./rules/vector { Vector }
 import ./rules/logbook { Event }
 import ./rules/pilot
+import ./rules/records { Records }
 import ./wheel
 import ./words
 
@@ -28,6 +30,10 @@ pub var passage = demo(:cold_river)
 pub live voyage = @passage.voyage
 pub var camera = Camera.framing(@voyage.tow, Vector { x: 1280.0, y: 800.0 })
 pub var is_hurrying = false
+
+live saved_records = storage.slot("records", Records())
+pub live records = @saved_records.value
+pub var is_new_record = false
 
 // The time since the voyage last advanced. It goes on growing after the end, to keep the sea
 // moving.
@@ -150,6 +156,8 @@ fn pass_minute(pace: F64) {
 }
 
 fn arrive() {
+  (contract, delivered) = (@voyage.contract, @voyage.ice.delivered)
+  @is_new_record = @saved_records.change(it => it.add(contract, delivered))
   @screen = :arrival
   @is_hurrying = false
 }

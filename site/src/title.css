@@ -13,6 +13,8 @@ h1 em { display: block; color: #bfeaff; font-size: 2.6rem; font-weight: 700; }
   text-align: left;
 }
 
+.record { display: flex; align-items: center; gap: 8px; }
+.best { color: #ffc94d; font-size: 0.8rem; }
 .offer small { grid-column: 1 / -1; }
 .offer:hover { background: rgb(255 255 255 / 0.06); }
 .offer[aria-pressed="true"] { border-color: #ffc94d; background: rgb(255 201 77 / 0.12); }

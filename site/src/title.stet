@@ -3,6 +3,7 @@ import icons { Icon }
 import ./charts { ChartKey, ProgressChart }
 import ./game
 import ./rules/contract { Contract }
+import ./stars { Stars }
 import ./words
 
 pub view Title() {
@@ -26,6 +27,7 @@ pub view Title() {
 
 view Offer(contract: Contract) {
   terms = contract.terms()
+  best = game.records.best(contract)
 
   <button
     class="plain offer"
@@ -33,6 +35,10 @@ view Offer(contract: Contract) {
     on.click={game.show_title(contract)}
   >
     <b>"{terms.title} "</b>
+    <span class="record">
+      if best > 0 { <span class="best">"Best {words.millions(best)} "</span> }
+      <Stars count={contract.stars_for(best)}/>
+    </span>
     <small>
       "{terms.port} wants {words.millions(terms.order)} of its {words.millions(terms.tons)} million tons"
     </small>
