@@ -1,15 +1,17 @@
 // The keys that give an order, apart from those that are held down to steer.
 import widgets/shortcuts { Command }
 import ./game
+import ./sounds
 import ./wheel
 
-pub type Order = speed_up | slow_down | cast_off | hurry | pause
+pub type Order = speed_up | slow_down | cast_off | hurry | mute | pause
 
 pub const commands: List<Command<Order>> = [
   Command { id: :speed_up, label: "More power", keys: "up" },
   Command { id: :slow_down, label: "Less power", keys: "down" },
   Command { id: :cast_off, label: "Cast off the line", keys: "c" },
   Command { id: :hurry, label: "Fast forward", keys: "f" },
+  Command { id: :mute, label: "Sound on or off", keys: "m" },
   Command { id: :pause, label: "Pause", keys: "p" },
 ]
 
@@ -32,6 +34,7 @@ pub fn press(event: KeyEvent) {
     :slow_down => wheel.slow_down()
     :cast_off => game.cast_off()
     :hurry => game.toggle_hurry()
+    :mute => sounds.toggle_mute()
     :pause => game.pause()
   }
 }

@@ -10,6 +10,7 @@ import ./rules/vector { Vector }
 import ./rules/logbook { Event }
 import ./rules/pilot
 import ./rules/records { Records }
+import ./sounds
 import ./wheel
 import ./words
 
@@ -77,7 +78,7 @@ pub fn resume() {
 pub fn toggle_hurry() { @is_hurrying = @can_hurry and not @is_hurrying }
 
 pub fn cast_off() {
-  _ = @passage.cast_off()
+  for event in @passage.cast_off() { announce(event) }
   @is_hurrying = false
 }
 
@@ -158,10 +159,12 @@ fn pass_minute(pace: F64) {
 fn arrive() {
   (contract, delivered) = (@voyage.contract, @voyage.ice.delivered)
   @is_new_record = @saved_records.change(it => it.add(contract, delivered))
+  sounds.play_ending(@voyage.status == :delivered)
   @screen = :arrival
   @is_hurrying = false
 }
 
 fn announce(event: Event) {
+  sounds.play_event(event)
   if event is :made_fast | :rolled(_) { toasts.show(words.news(event), duration: 4s) }
 }

@@ -1,0 +1,13 @@
+import test_tabs
+import ./helpers { set_sail }
+
+test "the sound can be turned off by key or in the pause, and stays as it was left" with test_tabs {
+  tab = set_sail()
+  tab.press("m")
+  tab.reload()
+  tab.click("Set sail")
+  tab.press("p")
+  expect not tab.is_checked("Sound")
+  tab.click("Sound")
+  expect tab.is_checked("Sound")
+}
