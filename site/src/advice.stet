@@ -19,19 +19,24 @@ pub fn advise(voyage: Voyage, forecast: Forecast, is_engine_stopped: Bool) -> Ad
     :rolling(_) =>
       say(:alarm, "She's rolling!", "The line is off. Circle her again once she settles.")
     :rocking(minutes) => {
-      detail = if not is_towing {
-        "She'll throw off any line that you lay."
-      } else if is_engine_stopped {
-        "Keep the line slack, and she'll lose less ice."
-      } else {
-        "Stop the engine. A taut line will tear off more ice."
-      }
-
-      say(:alarm, "Rocking! She rolls in {(warning_minutes - minutes).ceil_div(60)} h", detail)
+      hours_left = (warning_minutes - minutes).ceil_div(60)
+      say(
+        :alarm,
+        "Rocking! She rolls in {hours_left} h",
+        before_roll(is_towing, is_engine_stopped, voyage.tow.is_taut()),
+      )
     }
     :upright if is_towing => towing_advice(voyage, forecast, is_engine_stopped)
     :upright => circling_advice(voyage)
   }
+}
+
+// A gale or a strong current can keep the line taut even with the engine stopped.
+table before_roll(is_towing: Bool, is_engine_stopped: Bool, is_taut: Bool) -> Str {
+  false | _     | _     => "She'll throw off any line that you lay."
+  true  | false | _     => "Stop the engine. A taut line will tear off more ice."
+  true  | true  | true  => "The line is still taut. Cast off to spare the ice."
+  true  | true  | false => "Keep the line slack, and she'll lose less ice."
 }
 
 fn circling_advice(voyage: Voyage) -> Advice {
@@ -43,7 +48,7 @@ fn circling_advice(voyage: Voyage) -> Advice {
     )
     _ if voyage.tow.to_tug().length() > lap.range =>
       say(:caution, "Get back to the berg", "The line can only be laid inside the yellow ring.")
-    _ => say(:calm, "Circle the berg to make fast", "Drag round it, or steer with the arrow keys.")
+    _ => say(:calm, "Circle the berg to make fast", "Drag round it, or press ↑ and steer with ← →.")
   }
 }
 

@@ -20,6 +20,7 @@ test "the countdown to a roll runs from seven hours to one, and outranks a groun
   last = sail_until(:cold_river, [], it => it.ice.balance == :rocking(419))
   expect advise(first, shoals, false).headline == "Rocking! She rolls in 7 h"
   expect advise(first, shoals, false).detail.starts_with("Stop the engine")
+  expect advise(first, shoals, true).detail.starts_with("The line is still taut")
   expect advise(last, shoals, true).headline == "Rocking! She rolls in 1 h"
   expect advise(last, shoals, true).detail.starts_with("Keep the line slack")
 

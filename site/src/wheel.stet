@@ -4,8 +4,9 @@ import ./rules/tow { Tow }
 import ./rules/tug { Helm }
 import ./rules/vector { Vector, north }
 
-// A held key turns the course by this many radians an hour.
-const key_turn_rate = 1.4
+// A held key turns the course by this many radians an hour. At full power, that makes a circle that
+// just fits round a berg.
+const key_turn_rate = 1.1
 
 // A loose tug slows down over this distance as it comes up to the pointer.
 const stopping_distance = 70.0

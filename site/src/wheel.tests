@@ -24,7 +24,7 @@ test "the arrow keys turn the wheel while they're held, and ring the engine up a
   wait(1s)
   tab.key_up("right")
   wait(1s)
-  expect text_of(tab, "#course") == "080°"
+  expect text_of(tab, "#course") == "063°"
 
   var settings = List<Text>()
   for key in ["up", "w", "up", "down", "s", "down"] {
