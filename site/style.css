@@ -63,7 +63,7 @@ main {
 .toasts { --toasts-inset: auto 16px 84px auto; }
 
 @media (max-width: 700px) {
-  .spread { flex-direction: column; justify-content: start; gap: 8px; padding: 8px; }
+  .spread { flex-direction: column; justify-content: start; gap: 8px; padding: 36dvh 8px 8px; }
   .page { gap: 12px; width: 100%; padding: 20px; }
   .sheet { width: 100%; }
   .toasts { --toasts-inset: auto 8px 150px 8px; }

@@ -67,3 +67,26 @@ test "starting over gives back the whole berg, and giving up goes back to the ti
   tab.click("Give up")
   expect tab.is_visible("Set sail")
 }
+
+test "leaving the window pauses the voyage" {
+  tab = set_sail()
+  tab.hide()
+  tab.show()
+  expect tab.is_visible("Carry on")
+}
+
+test "the panels stay in the window and clear of each other, on phones and tablets" {
+  set_time_limit(120s)
+  tab = set_sail()
+  for (width, height) in [(360, 640), (844, 390), (768, 1024), (1024, 768)] {
+    tab.resize(width, height)
+    wait(300ms)
+    panels = tab.bounding_boxes(css(".panel"))
+    expect panels.size == 4
+    for at, panel in panels {
+      expect panel.x >= 0.0 and panel.x + panel.width <= F64(width)
+      expect panel.y >= 0.0 and panel.y + panel.height <= F64(height)
+      expect not panels[..at].any(other => other.overlaps(panel))
+    }
+  }
+}

@@ -3,6 +3,9 @@ import ./rules/lap
 import ./rules/tow { Tow }
 import ./rules/vector { Vector }
 
+// The style sheets change their layout at the same width.
+const phone_width = 700.0
+
 // `span` is how much of the sea fits in the window's height, and `size` is the window's, in pixels.
 pub data Camera { center: Vector, span: F64, size: Vector }
 
@@ -17,6 +20,11 @@ pub fn Camera.framing(tow: Tow, size: Vector) -> Camera {
   strayed = max(0.0, tow.to_tug().length() - lap.range)
   center = tow.berg.position + tow.to_tug().unit() * strayed
   Camera { center, span: 1100.0 + min(strayed, 600.0), size }
+}
+
+// On a phone the title's panel covers all but the top of the window, so this moves the view up there.
+pub fn Camera.make_room_for_panel(edit self) {
+  if @size.x <= phone_width { @center.y += 0.36 * @size.y / @scale() }
 }
 
 pub fn Camera.ease_to(edit self, wanted: Camera, seconds: F64) {

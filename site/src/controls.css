@@ -23,7 +23,10 @@ button[aria-pressed="true"] {
   color: #1b2430;
 }
 
-@media (max-width: 700px) {
+.segmented button { color: #dbe8f0; }
+.segmented button[aria-pressed="true"] { color: #1b2430; }
+
+@media (max-width: 700px), (max-height: 520px) {
   .controls { bottom: 8px; gap: 0; padding: 6px 4px 6px 10px; }
   .course { margin-right: 6px; }
 }

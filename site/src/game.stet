@@ -24,6 +24,9 @@ const longest_frame_seconds = 0.25
 // Behind the title, the pilot is already this far into a voyage.
 const demo_head_start = 15 * 60
 
+// After a delivery the camera looks this far south of the shore, to take in the town.
+const town_view_y = 330.0
+
 pub type Screen = title | sailing | paused | arrival
 
 pub var screen = Screen.title
@@ -59,9 +62,9 @@ pub fn set_sail() { begin(Passage(@voyage.contract), :sailing) }
 fn begin(take fresh: Passage, first_screen: Screen) {
   @passage = fresh
   @screen = first_screen
-  @camera = Camera.framing(@voyage.tow, @camera.size)
   @is_hurrying = false
   @spare_minutes = 0.0
+  @camera = framing()
   wheel.reset()
 }
 
@@ -101,7 +104,9 @@ pub fn smooth_tow() -> Tow {
 }
 
 pub fn resize(size: Vector) {
-  if @camera.size != size { @camera.size = size }
+  if @camera.size == size { return }
+  @camera.size = size
+  @camera = framing()
 }
 
 task keep_time {
@@ -133,14 +138,14 @@ fn pass(seconds: F64) {
   @camera.ease_to(framing(), seconds * pace)
 }
 
-// After a delivery the camera turns to the town.
 fn framing() -> Camera {
-  if @voyage.status != :delivered { return Camera.framing(smooth_tow(), @camera.size) }
-  Camera {
-    center: Vector { x: @voyage.tow.berg.position.x, y: 300.0 },
-    span: 1300.0,
-    size: @camera.size,
+  var wanted = Camera.framing(smooth_tow(), @camera.size)
+  if @voyage.status == :delivered {
+    wanted = Camera { ..wanted, center: Vector { x: @voyage.tow.berg.position.x, y: town_view_y } }
   }
+
+  if @screen is :title | :arrival { wanted.make_room_for_panel() }
+  wanted
 }
 
 fn pass_demo_minute() {

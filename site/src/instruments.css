@@ -60,7 +60,15 @@ h1 { margin: 0; font-size: 1.05rem; }
 @media (max-width: 700px), (max-height: 520px) {
   .berg { top: 8px; left: 8px; width: 226px; padding: 8px 12px; }
   h1 { font-size: 0.875rem; }
+
+  /* The bar shows the losses well enough, and the sea ahead needs the room. */
+  .berg :global(.loss) { display: none; }
   .stability { margin-top: 4px; padding-top: 4px; font-size: 0.75rem; }
   .advice { bottom: 66px; }
   .advice span { font-size: 0.8rem; }
+}
+
+/* On a phone that's on its side, the advice would cover the berg. */
+@media (min-width: 701px) and (max-height: 520px) {
+  .advice { inset: 152px auto auto 8px; translate: none; width: 226px; text-align: left; }
 }

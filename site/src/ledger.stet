@@ -20,10 +20,10 @@ pub view Ledger(voyage: Voyage) {
       </dt>
       <dd id="kept">{words.tons(kept)}</dd>
     </div>
-    <div>
+    <div class="loss">
       <dt><span class="melted"></span>"Melted"</dt><dd id="melted">{words.tons(ice.melted)}</dd>
     </div>
-    <div>
+    <div class="loss">
       <dt><span class="broken"></span>"Broken off"</dt>
       <dd id="broken">{words.tons(ice.broken_off)}</dd>
     </div>

@@ -20,3 +20,10 @@ h1 em { display: block; color: #bfeaff; font-size: 2.6rem; font-weight: 700; }
 .offer[aria-pressed="true"] { border-color: #ffc94d; background: rgb(255 201 77 / 0.12); }
 
 .brief { min-height: 3em; font-style: italic; }
+
+@media (max-height: 520px) {
+  .page { gap: 10px; padding: 16px; }
+  h1, h1 em { display: inline; font-size: 1.5rem; }
+  h1 + p { display: none; }
+  .offer { padding-block: 4px; }
+}
