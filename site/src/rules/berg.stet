@@ -67,6 +67,16 @@ pub fn Bulk.reach(self, angle: F64) -> F64 {
   @reaches[wedge] + (@reaches[(wedge + 1) % wedge_count] - @reaches[wedge]) * place.floor_mod(1.0)
 }
 
+// How far ahead of its middle the berg's foremost ice is, when it moves at this angle.
+fn Bulk.extent(self, angle: F64) -> F64 {
+  var furthest = 0.0
+  for wedge, reach in @reaches {
+    furthest = max(furthest, reach * (wedge_angle(wedge) - angle).cos())
+  }
+
+  furthest
+}
+
 fn Berg.drag(self, bulk: Bulk, current: Vector) -> Vector {
   flow = (current - @velocity).turned(-@angle)
   force = Vector {
@@ -90,7 +100,10 @@ pub fn Berg.swing(edit self, hitch: F64, pull: Vector, hours: F64) {
 
 // Stops the berg at the edge of the shallows, and returns the speed at which it struck, or 0.
 pub fn Berg.ground_on(edit self, shore: Shore, bulk: Bulk) -> F64 {
-  overlap = bulk.radius + shallows - shore.clearance
+  if shore.clearance > 2.0 * bulk.radius + shallows { return 0.0 }
+
+  // Going by the part that's nearest the shore leaves a channel through which the tug can circle.
+  overlap = bulk.extent((shore.seaward * -1.0).angle() - @angle) + shallows - shore.clearance
   if overlap <= 0.0 { return 0.0 }
 
   impact = max(0.0, -@velocity.along(shore.seaward))

@@ -3,7 +3,7 @@ import ./berg { outline }
 import ./vector { Vector }
 import ./voyage { Voyage }
 
-// The berg's outline is stamped on the chart each time that it has got this far from the last
+// The berg's outline is stamped on the chart each time that it has got this far from every other
 // stamp.
 const stamp_spacing = 520.0
 const standard_height = 250.0

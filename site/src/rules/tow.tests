@@ -96,3 +96,28 @@ test "a circle that's too wide lays no line, and straying loses what was laid" {
   tow.lay_line()
   expect tow.line == :loose
 }
+
+test "a lopsided berg that's been pressed on a shore, at any angle, leaves the tug room to circle it" {
+  // Half of the berg is eaten away, so the other half reaches well beyond its mean radius.
+  var shape = round_shape(14_000_000)
+  for wedge in 0..14 { _ = shape.shave(wedge, 450_000) }
+  bulk = Bulk.of(shape)
+  onshore = Sea { streams: [straight_stream(30.0)] }
+  for turn in 0..12 {
+    var tow = tow_with(:loose, Vector {})
+    tow.berg = Berg {
+      position: Vector { x: 1400.0 + 37.0 * F64(turn), y: 100.0 },
+      angle: F64(turn) * 0.52,
+    }
+
+    tow.tug.position = tow.berg.position + Vector { y: 280.0 }
+    for _ in 0..12 * 60 {
+      // The tug hugs the ice, as it has to in so narrow a channel.
+      helm = Helm { course: tow.to_tug().angle() + pi / 2.0 + 0.4, power: 1.0 }
+      _ = tow.move(onshore, Weather {}, bulk, helm, 0.0, 1.0 / 60.0)
+      tow.lay_line()
+    }
+
+    expect tow.line is :fast(_)
+  }
+}
