@@ -77,10 +77,19 @@ pub fn Voyage.advance(edit self, helm: Helm) {
       and @tow.line is :loose
   }
 
-  // Nothing else does.
+  // The warning is counted in the voyage's own minutes, and starts from nothing.
+  claim if old @status == :underway { @minutes == old @minutes + 1 }
+  claim if old @status == :underway and @ice.balance is :rocking(minutes) {
+    minutes == 0 or old @ice.balance is :rocking(before) and minutes == before + 1
+  }
+
+  // Only a roll throws off the line.
   claim if old @tow.line is :fast(_) and old @ice.balance is not :rolling(_) {
     @tow.line is :fast(_) or @ice.rolls > old @ice.rolls
   }
+
+  // Ice that has melted or broken off never comes back.
+  claim @ice.melted >= old @ice.melted and @ice.broken_off >= old @ice.broken_off
 
   if @status != :underway { return }
   @ice.keep_balance(rough_outline(@contract, @ice.rolls + 1), @tow.is_taut())
@@ -100,6 +109,8 @@ pub fn Voyage.advance(edit self, helm: Helm) {
 
 fn Voyage.move_and_wear(edit self, helm: Helm) {
   proved require @status == :underway
+
+  claim @ice.melted >= old @ice.melted and @ice.broken_off >= old @ice.broken_off
 
   chart = @contract.chart()
   grounding = @tow.move(chart.sea, chart.weather, Bulk.of(@ice.shape), helm, @hours(), 1.0 / 60.0)
