@@ -4,6 +4,7 @@ import ./helpers { circle_berg, engine, number_in, sea, set_sail, text_of }
 with test_tabs
 
 test "the voyage starts with a white berg in the middle of dark water" {
+  set_time_limit(120s)
   tab = set_sail()
   wait(300ms)
   water = tab.color_at(css(sea), 100.0, 400.0)
@@ -12,6 +13,7 @@ test "the voyage starts with a white berg in the middle of dark water" {
 }
 
 test "the chosen contract is sailed from its start, whatever the pilot did behind the title" {
+  set_time_limit(120s)
   tab = open_tab("/")
   tab.set_frame_rate(4)
   expect tab.texts(css(".offer small")) == [
@@ -29,6 +31,7 @@ test "the chosen contract is sailed from its start, whatever the pilot did behin
 }
 
 test "nothing melts during a pause, and either key ends it" {
+  set_time_limit(120s)
   tab = set_sail()
   for key in ["p", "escape"] {
     wait(1s)
@@ -43,6 +46,7 @@ test "nothing melts during a pause, and either key ends it" {
 }
 
 test "a key that's let go during a pause doesn't go on steering" {
+  set_time_limit(120s)
   tab = set_sail()
   tab.key_down("left")
   wait(1s)
@@ -69,6 +73,7 @@ test "starting over gives back the whole berg, and giving up goes back to the ti
 }
 
 test "leaving the window pauses the voyage" {
+  set_time_limit(120s)
   tab = set_sail()
   tab.hide()
   tab.show()

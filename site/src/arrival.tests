@@ -38,6 +38,11 @@ test "a whole voyage ends in a chart, and in figures that add up to the starting
   expect text_of(tab, "h1") == "Order filled" and tab.is_visible(role(:img, "1 of 3 stars"))
   expect text_of(tab, "#next-star") == "Deliver 7,500,000 t for another star."
 
+  bar = tab.bounding_box(css(".bar")).width
+  for (part, tons) in [("kept", delivered), ("melted", melted), ("broken", broken)] {
+    expect (tab.bounding_box(css(".bar .{part}")).width / bar).is_near(F64(tons) / 12e6, 0.005)
+  }
+
   // The first stamp is where the berg started, and the last somewhere on the edge of the anchorage.
   ice = TestColor { r: 240, g: 251, b: 255, a: 255 }
   expect color_on_chart(tab, "#arrival-chart", 1500.0, 5320.0) == ice

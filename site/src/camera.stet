@@ -22,7 +22,8 @@ pub fn Camera.framing(tow: Tow, size: Vector) -> Camera {
   Camera { center, span: 1100.0 + min(strayed, 600.0), size }
 }
 
-// On a phone the title's panel covers all but the top of the window, so this moves the view up there.
+// On a phone the title's panel covers all but the top of the window, so this moves the view up
+// there.
 pub fn Camera.make_room_for_panel(edit self) {
   if @size.x <= phone_width { @center.y += 0.36 * @size.y / @scale() }
 }

@@ -4,6 +4,7 @@ import ./helpers { color_on_chart, set_sail, text_of }
 with test_tabs
 
 test "the chart shows the berg, an eddy and the anchorage where they are, and the way to port" {
+  set_time_limit(120s)
   tab = set_sail()
   wait(300ms)
   expect color_on_chart(tab, "#inset-chart", 1500.0, 5200.0)

@@ -4,9 +4,10 @@ import test_tabs { BrowserTab, TestColor, css, open_tab, wait }
 pub const sea = "#sea"
 
 // The frames are few, since each has to be painted.
-pub fn set_sail() -> BrowserTab {
+pub fn set_sail(contract: Str = "The Cold River") -> BrowserTab {
   tab = open_tab("/")
   tab.set_frame_rate(4)
+  tab.click(css(".offer", showing: contract))
   tab.click("Set sail")
   tab
 }

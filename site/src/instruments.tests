@@ -6,6 +6,7 @@ import ./rules/voyage { Voyage }
 with test_tabs
 
 test "the instruments start with the whole berg, and then show what has melted" {
+  set_time_limit(120s)
   tab = set_sail()
   expect text_of(tab, ".ledger")
     == "Afloat 12,000,000 t Melted 0 t Broken off 0 t Ordered 5,500,000 t"

@@ -19,7 +19,15 @@ pub view PauseDialog() {
         <button class="primary" autofocus on.click={game.resume()}>"Carry on"</button>
         <button on.click={game.set_sail()}>"Start over"</button>
         <button on.click={game.show_title(game.voyage.contract)}>"Give up"</button>
-        <label class="end"><input type="checkbox" role="switch" checked={not sounds.is_muted} on.change={sounds.toggle_mute()}/>"Sound"</label>
+        <label class="end">
+          <input
+            type="checkbox"
+            role="switch"
+            checked={not sounds.is_muted}
+            on.change={sounds.toggle_mute()}
+          />
+          "Sound"
+        </label>
       </div>
       <ul>
         <li>

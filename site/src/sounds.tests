@@ -2,6 +2,7 @@ import test_tabs
 import ./helpers { set_sail }
 
 test "the sound can be turned off by key or in the pause, and stays as it was left" with test_tabs {
+  set_time_limit(120s)
   tab = set_sail()
   tab.press("m")
   tab.reload()

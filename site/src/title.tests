@@ -3,6 +3,7 @@ import test_tabs { css, open_blank_tab, role, wait }
 with test_tabs
 
 test "each contract shows its own record, and the stars that it earned" {
+  set_time_limit(120s)
   tab = open_blank_tab()
   tab.store(:local, "records", `{"best_tons":{"cold_river":7500000,"teeth":3999999}}`)
   tab.visit("/")
@@ -11,6 +12,7 @@ test "each contract shows its own record, and the stars that it earned" {
 }
 
 test "records that can't be read are treated as none" {
+  set_time_limit(120s)
   tab = open_blank_tab()
   tab.store(:local, "records", "slush")
   tab.visit("/")

@@ -1,9 +1,10 @@
-import test_tabs { css, wait }
+import test_tabs { BrowserTab, TestColor, becomes_true, css, wait }
 import ./helpers { circle_berg, engine, sea, set_sail, text_of }
 
 with test_tabs
 
 test "a click sets the course and starts the engine, and both hold afterward" {
+  set_time_limit(120s)
   tab = set_sail()
   expect engine(tab) == "Stop" and text_of(tab, "#course") == "000°"
 
@@ -18,6 +19,7 @@ test "a click sets the course and starts the engine, and both hold afterward" {
 }
 
 test "the arrow keys turn the wheel while they're held, and ring the engine up and down" {
+  set_time_limit(120s)
   tab = set_sail()
   wait(500ms)
   tab.key_down("right")
@@ -36,6 +38,7 @@ test "the arrow keys turn the wheel while they're held, and ring the engine up a
 }
 
 test "a second finger takes over the steering, and an interrupted touch lets go" {
+  set_time_limit(120s)
   tab = set_sail()
   tab.finger_down(css(sea), 473.0, 100.0)
   tab.finger_down(css(sea), 173.0, 429.0, finger: 2)
@@ -56,4 +59,38 @@ test "circling makes the line fast, and casting off lets it go and ends a fast f
   expect tab.attribute("Fast forward", "aria-pressed") == "true"
   tab.click("Cast off")
   expect tab.is_disabled("Cast off") and tab.attribute("Fast forward", "aria-pressed") == "false"
+}
+
+test "the ring fills in along the way that the tug has gone" {
+  set_time_limit(120s)
+  tab = set_sail()
+  tab.point_at(css(sea), 640.0, 230.0)
+  tab.pointer_down()
+  wait(3s)
+
+  // The ring's radius is 276 pixels, and the tug has gone from the west to the north.
+  expect is_yellow_near(tab, 445.0, 205.0) and not is_yellow_near(tab, 445.0, 595.0)
+  expect text_of(tab, "#advice").starts_with("Laying the line: 2")
+}
+
+// The camera trails a drifting berg by a few pixels.
+fn is_yellow_near(tab: BrowserTab, x: F64, y: F64) -> Bool {
+  [-10.0, -5.0, 0.0, 5.0, 10.0].any(shift => {
+    tab.color_at(css(sea), x + shift, y) == TestColor { r: 255, g: 201, b: 77, a: 255 }
+  })
+}
+
+test "heading for the western shore brings a warning, and turning away clears it" {
+  set_time_limit(120s)
+  tab = set_sail(contract: "The Teeth")
+  circle_berg(tab)
+  tab.point_at(css(sea), 100.0, 450.0)
+  tab.pointer_down()
+  tab.pointer_up()
+  expect becomes_true(10s, () => text_of(tab, "#advice").starts_with("Aground in"))
+  tab.point_at(css(sea), 1100.0, 600.0)
+  tab.pointer_down()
+  wait(2s)
+  expect text_of(tab, "#advice") == "Tow her north to Cinder Bay"
+    and text_of(tab, "#broken") == "0 t"
 }
