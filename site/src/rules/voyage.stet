@@ -77,6 +77,15 @@ pub fn Voyage.advance(edit self, helm: Helm) {
       and @tow.line is :loose
   }
 
+  // An unstable berg does start to rock, and does roll once the warning is over.
+  claim if @status == :underway and old @ice.shape.is_unstable() {
+    match old @ice.balance {
+      :upright => @ice.balance == :rocking(0)
+      :rocking(minutes) => minutes + 1 < ice.warning_minutes or @ice.rolls > old @ice.rolls
+      :rolling(_) => true
+    }
+  }
+
   // The warning is counted in the voyage's own minutes, and starts from nothing.
   claim if old @status == :underway { @minutes == old @minutes + 1 }
   claim if old @status == :underway and @ice.balance is :rocking(minutes) {
