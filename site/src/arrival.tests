@@ -6,8 +6,17 @@ import ./rules/voyage { sail }
 
 // Plays as a beginner would, by heading for the port on the bearing that the page gives.
 fn tow_to_port(tab: BrowserTab) {
+  var was_warned = false
   for _ in 0..200 {
-    if tab.count(css("#story")) > 0 { return }
+    if tab.count(css("#story")) > 0 { break }
+    if text_of(tab, "#advice").starts_with("Rocking") {
+      // A warning ends a fast forward, so that it can't be missed.
+      expect tab.is_disabled("Fast forward")
+        and tab.attribute("Fast forward", "aria-pressed") == "false"
+      expect text_of(tab, "#stability") == "Unstable"
+      was_warned = true
+    }
+
     if tab.is_disabled("Cast off") {
       // This gives a rolling berg time to settle, and the camera time to center on it.
       tab.click("Stop")
@@ -23,11 +32,13 @@ fn tow_to_port(tab: BrowserTab) {
     if tab.attribute("Fast forward", "aria-pressed") == "false" { tab.press("f") }
     wait(3s)
   }
+
+  expect was_warned
 }
 
 test "a whole voyage ends in a chart, and in figures that add up to the starting weight"
     with test_tabs {
-  set_time_limit(300s)
+  set_time_limit(480s)
   tab = set_sail()
   tow_to_port(tab)
   wait(3s)

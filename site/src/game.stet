@@ -4,12 +4,12 @@ import widgets/toasts
 import ./camera { Camera }
 import ./rules/contract { Contract }
 import ./rules/forecast { Forecast, forecast }
-import ./rules/passage { Passage }
-import ./rules/tow { Tow }
-import ./rules/vector { Vector }
 import ./rules/logbook { Event }
+import ./rules/passage { Passage }
 import ./rules/pilot
 import ./rules/records { Records }
+import ./rules/tow { Tow }
+import ./rules/vector { Vector }
 import ./sounds
 import ./wheel
 import ./words
@@ -171,5 +171,5 @@ fn arrive() {
 
 fn announce(event: Event) {
   sounds.play_event(event)
-  if event is :made_fast | :rolled(_) { toasts.show(words.news(event), duration: 4s) }
+  if words.news(event) is some(news) { toasts.show(news, duration: 4s) }
 }

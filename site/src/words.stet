@@ -20,16 +20,16 @@ pub fn duration(minutes: Int) -> Text {
 
 pub fn miles(way: Vector) -> Text { "{(way.length() / units_per_mile).to_fixed(0)} nm" }
 
-pub fn news(event: Event) -> Text {
+// The other events need no notice, since the advice tells of them for as long as they matter.
+pub fn news(event: Event) -> Text? {
   match event {
     :made_fast => "The tow is made fast."
-    :cast_off => "The line is cast off."
-    :began_rocking => "The berg has begun to rock."
     :rolled(tons_lost) => "The berg rolled, and {tons(tons_lost)} broke off."
-    :grounded => "The berg ran aground."
+    :cast_off | :began_rocking | :grounded => none
   }
 }
 
+expect news(:rolled(260_552)) == "The berg rolled, and 260,552 t broke off."
 expect millions(5_499_999) == "5.4" and millions(12_000_000) == "12.0"
 expect clock(59) == "Day 1, 00:00" and clock(1440 + 14 * 60) == "Day 2, 14:00"
 expect duration(4 * 1440 + 90) == "4 days and 1 hour"

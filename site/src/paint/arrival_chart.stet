@@ -55,7 +55,7 @@ fn paint_weight(pen: Pen, sheet: Sheet, stamp: Stamp, all: [Stamp]) {
   if all.any(other => other.minutes < stamp.minutes and other.minutes / 1440 == day) { return }
   sides = [-440.0, 440.0]
     .map(x => stamp.place + Vector { x })
-    .filter(place => 0.0 < place.x < coast.width)
+    .filter(place => 100.0 < place.x < coast.width - 100.0)
   roomiest = sides.max_by(place => room_at(place, stamp, all)) else return
   label(pen, "Day {day + 1}", sheet.at(roomiest), sheet.font("italic", 12.0), ink, paper)
 }
