@@ -72,12 +72,17 @@ test "starting over gives back the whole berg, and giving up goes back to the ti
   expect tab.is_visible("Set sail")
 }
 
-test "leaving the window pauses the voyage" {
+test "leaving the window pauses the voyage, and forgets a key that was held" {
   set_time_limit(120s)
   tab = set_sail()
+  tab.key_down("left")
+  wait(1s)
   tab.hide()
   tab.show()
-  expect tab.is_visible("Carry on")
+  tab.click("Carry on")
+  course = text_of(tab, "#course")
+  wait(1s)
+  expect course != "000°" and text_of(tab, "#course") == course
 }
 
 test "the panels stay in the window and clear of each other, on phones and tablets" {
