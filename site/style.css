@@ -57,7 +57,7 @@ main {
 .page { display: grid; flex: none; gap: 16px; width: 400px; padding: 28px; }
 .page :is(h1, p) { margin: 0; }
 .page > p { color: #c5d7e3; }
-.page .primary { min-height: 44px; font-size: 1.05rem; }
+.page button.primary { min-height: 44px; font-size: 1.05rem; }
 .sheet { width: clamp(260px, (100dvh - 96px) * 4 / 7, 520px); padding: 10px; }
 
 .toasts { --toasts-inset: auto 16px 84px auto; }
