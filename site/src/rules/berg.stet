@@ -1,6 +1,7 @@
 // How a berg moves. It floats so deep that it feels only the current, the cable and the seabed.
 import math { tau }
 import ./coast { Shore }
+import ./lean { leans }
 import ./shape { Shape, wedge_count }
 import ./vector { Vector, toward, turn_between }
 
@@ -34,6 +35,8 @@ pub fn outline(shape: Shape, angle: F64) -> List<Vector> {
 
 // Each wall resists the water that meets it square on, by as much as its area.
 pub fn Bulk.of(shape: Shape) -> Bulk {
+  claim result.mass == F64(shape.tons()) * mass_per_ton
+
   corners = outline(shape, 0.0)
   reaches = corners.map(corner => corner.length())
   var bulk = Bulk {
@@ -92,6 +95,34 @@ pub fn Berg.drift(edit self, bulk: Bulk, current: Vector, pull: Vector, hours: F
   @position += @velocity * hours
 }
 
+// This is `drift` in a form that a claim can call.
+pub fn Berg.drifted(self, bulk: Bulk, current: Vector, pull: Vector, hours: F64) -> Berg {
+  var berg = copy self
+  berg.drift(bulk, current, pull, hours)
+  berg
+}
+
+// A berg gives way to a force, and never goes against it.
+pub proof fn gives_way(
+  berg: Berg,
+  bulk: Bulk,
+  current: Vector,
+  pull: Vector,
+  hours: F64,
+  way: Vector,
+) {
+  require leans(pull, Vector {}, way), not (hours / bulk.mass < 0.0)
+
+  spec alone = berg.drifted(bulk, current, Vector {}, hours)
+  claim leans(berg.drifted(bulk, current, pull, hours).velocity, alone.velocity, way)
+
+  drag = berg.drag(bulk, current)
+  (pulled, plain, gain) = (drag + pull, drag + Vector {}, hours / bulk.mass)
+  lean.after_adding(pull, Vector {}, way, drag)
+  lean.after_scaling(pulled, plain, way, gain)
+  lean.after_adding(pulled * gain, plain * gain, way, berg.velocity)
+}
+
 // The cable turns the berg until the side that it's hitched to faces the tug.
 pub fn Berg.swing(edit self, hitch: F64, pull: Vector, hours: F64) {
   @angle += turn_between(@angle + hitch, pull.angle()).sin() * pull.length() * swing_per_force
@@ -100,6 +131,13 @@ pub fn Berg.swing(edit self, hitch: F64, pull: Vector, hours: F64) {
 
 // Stops the berg at the edge of the shallows, and returns the speed at which it struck, or 0.
 pub fn Berg.ground_on(edit self, shore: Shore, bulk: Bulk) -> F64 {
+  // Unless the berg strikes, its velocity still leans wherever it did.
+  claim result > 0.0 or every plain: Vector {
+    every way: Vector {
+      if leans(old @velocity, plain, way) { leans(@velocity, plain, way) }
+    }
+  }
+
   if shore.clearance > 2.0 * bulk.radius + shallows { return 0.0 }
 
   // Going by the part that's nearest the shore leaves a channel through which the tug can circle.

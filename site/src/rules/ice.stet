@@ -107,6 +107,7 @@ pub fn Ice.deliver(edit self) {
   claim @delivered == old @delivered + old @afloat() and @afloat() == 0
   claim @delivered + @melted + @broken_off == old @starting_tons
   claim @melted == old @melted and @broken_off == old @broken_off and @rolls == old @rolls
+  claim @balance == :upright and @starting_tons == old @starting_tons
 
   @delivered += @afloat()
   @shape = no_shape()
@@ -118,6 +119,7 @@ pub fn Ice.break_up(edit self) {
   claim @broken_off == old @broken_off + old @afloat() and @afloat() == 0
   claim @delivered + @melted + @broken_off == old @starting_tons
   claim @melted == old @melted and @delivered == old @delivered and @rolls == old @rolls
+  claim @balance == :upright and @starting_tons == old @starting_tons
 
   @broken_off += @afloat()
   @shape = no_shape()

@@ -3,10 +3,11 @@ import ./berg { Berg, Bulk }
 import ./cable
 import ./coast { Shore, nearest_shore }
 import ./lap { Bearing, Lap }
+import ./lean { leans }
 import ./sea { Sea }
-import ./tug { Helm, Tug }
+import ./tug { Helm, Tug, fender }
 import ./vector { Vector, compass_degrees }
-import ./weather { Weather, waves }
+import ./weather { Weather }
 
 // The cable counts as taut while it pulls harder than this. An idle tug in a breeze pulls less.
 const taut_force = 130.0
@@ -23,6 +24,9 @@ pub fn Tow.to_tug(self) -> Vector { @tug.position - @berg.position }
 
 // The cable's force on the berg.
 pub fn Tow.pull(self) -> Vector {
+  claim leans(result, Vector {}, @tug.position - @berg.position)
+  claim if @line is not :fast(_) { result == Vector {} }
+
   if @line is not :fast(_) { return Vector {} }
   cable.pull(@to_tug(), @tug.velocity - @berg.velocity)
 }
@@ -39,14 +43,35 @@ pub fn Tow.move(
   now: F64,
   hours: F64,
 ) -> Grounding? {
+  proved require hours > 0.0 and not (hours / bulk.mass < 0.0)
+
   claim identical(@line, old @line)
 
+  // The force on each end is only ever toward the other.
+  spec to_tug = old @tug.position - old @berg.position
+  spec to_berg = old @berg.position - old @tug.position
+  spec blown = weather.force_at(old @tug.position, now)
+  claim before Berg.drift(_, _, _, force, _) { leans(force, Vector {}, to_tug) }
+  claim before Tug.steam(_, _, force, _) { leans(force, blown, to_berg) }
+
+  // So, unless it strikes something, that's the only way its velocity differs from having no cable.
+  spec flow = sea.current_at(old @berg.position, now)
+  claim if result is none {
+    leans(@berg.velocity, (old @berg).drifted(bulk, flow, Vector {}, hours).velocity, to_tug)
+  }
+
+  claim if every Tug.fend_off(_, shore) returned _ { shore.clearance >= fender } {
+    leans(@tug.velocity, (old @tug).steamed(helm, blown, hours).velocity, to_berg)
+  }
+
   pull = @pull()
+  proof berg.gives_way(@berg, bulk, flow, pull, hours, to_tug)
   @berg.drift(bulk, sea.current_at(@berg.position, now), pull, hours)
   if @line is :fast(hitch) { @berg.swing(hitch, pull, hours) }
 
-  wind = weather.wind_at(@tug.position, now)
-  @tug.steam(helm, wind + waves(wind, now) - pull, hours)
+  proof lean.reaction(pull, old @berg.position, @tug.position, blown)
+  proof tug.gives_way(@tug, helm, blown - pull, blown, hours, to_berg)
+  @tug.steam(helm, weather.force_at(@tug.position, now) - pull, hours)
   @tug.fend_off(@ice_wall(bulk))
   @tug.fend_off(nearest_shore(sea.islands, @tug.position))
 

@@ -4,9 +4,10 @@ import random
 import ./berg { Berg, Bulk, wedge_angle }
 import ./contract { Contract, anchorage_radius }
 import ./ice { Ice }
+import ./lean { leans }
 import ./shape { Share, wedge_count }
 import ./tow { Tow }
-import ./tug { Helm, Tug }
+import ./tug { Helm, Tug, fender }
 import ./vector { Vector }
 import ./wear
 
@@ -65,8 +66,38 @@ pub fn Voyage.hours(self) -> F64 { F64(@minutes) / 60.0 }
 
 pub fn Voyage.to_anchorage(self) -> Vector { @contract.chart().anchorage - @tow.berg.position }
 
+// What the next minute would do to the berg and the tug, if there were no cable between them.
+spec fn Voyage.berg_alone(self) -> Berg {
+  current = @contract.chart().sea.current_at(@tow.berg.position, @hours())
+  @tow.berg.drifted(Bulk.of(@ice.shape), current, Vector {}, 1.0 / 60.0)
+}
+
+spec fn Voyage.tug_alone(self, helm: Helm) -> Tug {
+  @tow.tug.steamed(helm, @weather_on_tug(), 1.0 / 60.0)
+}
+
+spec fn Voyage.weather_on_tug(self) -> Vector {
+  @contract.chart().weather.force_at(@tow.tug.position, @hours())
+}
+
 pub fn Voyage.advance(edit self, helm: Helm) {
   claim if old @status != :underway { identical(self, old self) }
+
+  // The cable never pushes. The force on each end is only ever toward the other.
+  spec to_tug = old @tow.tug.position - old @tow.berg.position
+  spec to_berg = old @tow.berg.position - old @tow.tug.position
+  claim before Berg.drift(_, _, _, force, _) { leans(force, Vector {}, to_tug) }
+  claim before Tug.steam(_, _, force, _) { leans(force, old @weather_on_tug(), to_berg) }
+
+  // Nor does anything else in the minute drive them apart, short of a collision or a roll.
+  claim if old @status == :underway and not @is_aground and @ice.rolls == old @ice.rolls {
+    leans(@tow.berg.velocity, old @berg_alone().velocity, to_tug)
+  }
+
+  claim if old @status == :underway
+      and every Tug.fend_off(_, shore) returned _ { shore.clearance >= fender } {
+    leans(@tow.tug.velocity, old @tug_alone(helm).velocity, to_berg)
+  }
 
   // A berg rolls only at the end of a full warning, and the roll throws off the line.
   claim @ice.rolls == old @ice.rolls or @ice.rolls == old @ice.rolls + 1
@@ -106,6 +137,17 @@ pub fn Voyage.advance(edit self, helm: Helm) {
 
   @move_and_wear(helm)
   @minutes += 1
+  @end_if_over()
+}
+
+fn Voyage.end_if_over(edit self) {
+  proved require @status == :underway
+
+  claim identical(self, Voyage { ..old self, ice: @ice, status: @status })
+  claim if @status == :underway { identical(@ice, old @ice) } else { @ice.balance == :upright }
+  claim @ice.rolls == old @ice.rolls
+    and @ice.melted == old @ice.melted
+    and @ice.broken_off >= old @ice.broken_off
 
   if @to_anchorage().length() <= anchorage_radius {
     @ice.deliver()
@@ -120,6 +162,11 @@ fn Voyage.move_and_wear(edit self, helm: Helm) {
   proved require @status == :underway
 
   claim @ice.melted >= old @ice.melted and @ice.broken_off >= old @ice.broken_off
+  claim @ice.balance == old @ice.balance and @ice.rolls == old @ice.rolls
+  claim identical(@tow.line, old @tow.line)
+  claim if not @is_aground {
+    leans(@tow.berg.velocity, old @berg_alone().velocity, old @tow.to_tug())
+  }
 
   chart = @contract.chart()
   grounding = @tow.move(chart.sea, chart.weather, Bulk.of(@ice.shape), helm, @hours(), 1.0 / 60.0)

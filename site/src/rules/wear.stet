@@ -18,6 +18,7 @@ pub fn eddy_melt(sea: Sea, berg: Berg, shape: Shape, hours: F64) -> List<F64> {
 
 pub fn melt_for_a_minute(edit ice: Ice, sea: Sea, berg: Berg, hours: F64) {
   claim ice.melted >= old ice.melted and ice.broken_off == old ice.broken_off
+  claim ice.balance == old ice.balance and ice.rolls == old ice.rolls
 
   open_melt = sea.open_melt_at(berg.position)
   for wedge, melt in eddy_melt(sea, berg, ice.shape, hours) {
@@ -32,6 +33,7 @@ pub fn melt_for_a_minute(edit ice: Ice, sea: Sea, berg: Berg, hours: F64) {
 // Breaks ice from the side of the berg that struck, which is the one that looks along `landward`.
 pub fn scrape(edit ice: Ice, berg: Berg, landward: Vector, impact: F64) {
   claim ice.melted == old ice.melted and ice.broken_off >= old ice.broken_off
+  claim ice.balance == old ice.balance and ice.rolls == old ice.rolls
 
   for wedge in 0..wedge_count {
     exposure = max(0.0, facing(berg, wedge).along(landward)).powi(4)

@@ -33,6 +33,12 @@ pub fn Weather.wind_at(self, place: Vector, hours: F64) -> Vector {
   wind
 }
 
+// The wind and its waves together.
+pub fn Weather.force_at(self, place: Vector, hours: F64) -> Vector {
+  wind = @wind_at(place, hours)
+  wind + waves(wind, hours)
+}
+
 // Waves run with the wind and grow with it. They shove the tug to and fro, and from side to side.
 pub fn waves(wind: Vector, hours: F64) -> Vector {
   wind * (1.3 * (hours * 4.4).sin()) + wind.sideways() * (0.7 * (hours * 2.9).sin())
