@@ -91,17 +91,30 @@ fn Tow.ice_wall(self, bulk: Bulk) -> Shore {
 
 pub fn Tow.bearing_of_tug(self) -> Bearing { compass_degrees(@to_tug().angle()) }
 
+// Whether the line has gone from `before` to `after` by the rule for circling. Within 380 of the
+// berg, a lap starts from nothing and follows the tug's bearing by the shorter way round. The line
+// is made fast when that comes to a whole turn in either direction, and at no other time.
+pub spec fn is_laid_by_rule(before: Tow, after: Line) -> Bool {
+  bearing = before.bearing_of_tug()
+  match before.line {
+    :fast(_) => identical(after, before.line)
+    _ if before.berg.position.distance_to(before.tug.position) > 380.0 => after is :loose
+    :loose => after is :circling(begun) and begun.swept == 0 and begun.latest == bearing
+    :circling(so_far) => {
+      swept = so_far.swept + (bearing - so_far.latest + 180).floor_mod(360) - 180
+      if swept.abs() >= 360 {
+        after is :fast(_)
+      } else {
+        after is :circling(laid) and laid.swept == swept and laid.latest == bearing
+      }
+    }
+  }
+}
+
 // Pays out the line behind a tug that's near the berg, and makes it fast when the circle closes.
 pub fn Tow.lay_line(edit self) {
-  // A line is made fast only by the step that takes a lap to a whole turn.
-  claim if @line is :fast(_) and old @line is not :fast(_) {
-    old @line is :circling(before)
-      and (before.swept + (old @bearing_of_tug() - before.latest + 180).floor_mod(360) - 180).abs()
-        >= 360
-  }
-
-  claim if old @line == :loose and @line is :circling(begun) { begun.swept == 0 }
-  claim if old @line is :fast(_) { identical(@line, old @line) }
+  claim is_laid_by_rule(old self, @line)
+  claim identical(@berg, old @berg) and identical(@tug, old @tug)
 
   if @line is :fast(_) { return }
   if @to_tug().length() > lap.range {

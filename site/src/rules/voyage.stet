@@ -6,7 +6,7 @@ import ./contract { Contract, anchorage_radius }
 import ./ice { Ice }
 import ./lean { leans }
 import ./shape { Share, wedge_count }
-import ./tow { Tow }
+import ./tow { Tow, is_laid_by_rule }
 import ./tug { Helm, Tug, fender }
 import ./vector { Vector }
 import ./wear
@@ -35,6 +35,9 @@ pub type Voyage {
   claim if @ice.balance is :rolling(_) { @tow.line is :loose }
 
 pub fn Voyage.new(contract: Contract) -> Voyage {
+  claim result.status == :underway and result.minutes == 0 and result.tow.line is :loose
+  claim result.ice.afloat() == contract.terms().tons and result.ice.balance == :upright
+
   start = contract.chart().start
   Voyage {
     contract,
@@ -123,6 +126,16 @@ pub fn Voyage.advance(edit self, helm: Helm) {
     minutes == 0 or old @ice.balance is :rocking(before) and minutes == before + 1
   }
 
+  // Unless the berg is rolling, a whole turn round it makes the line fast, and nothing else does.
+  claim if old @status == :underway {
+    if @ice.rolls > old @ice.rolls
+        or old @ice.balance is :rolling(minutes) and minutes + 1 < 2 * 60 {
+      @tow.line is :loose
+    } else {
+      is_laid_by_rule(old @tow, @tow.line)
+    }
+  }
+
   // Only a roll throws off the line.
   claim if old @tow.line is :fast(_) and old @ice.balance is not :rolling(_) {
     @tow.line is :fast(_) or @ice.rolls > old @ice.rolls
@@ -181,6 +194,8 @@ fn Voyage.move_and_wear(edit self, helm: Helm) {
 // Lets go of the line, so that it can be made fast on another side.
 pub fn Voyage.cast_off(edit self) {
   claim identical(@ice, old @ice) and @tow.line is not :fast(_)
+  claim identical(self, Voyage { ..old self, tow: Tow { ..old @tow, line: @tow.line } })
+  claim if old @tow.line is :fast(_) { @tow.line is :loose } else { identical(self, old self) }
 
   if @tow.line is :fast(_) { @tow.line = :loose }
 }

@@ -74,6 +74,41 @@ test "a berg that's never towed is lost in the end, with every ton melted or bro
   expect voyage.status == :lost and voyage.ice.melted + voyage.ice.broken_off == 9_000_000
 }
 
+// Steers round the berg for a minute, and returns how many degrees clockwise that took the tug.
+// It measures them without the bearings that a lap goes by.
+fn go_round(edit voyage: Voyage, is_clockwise: Bool) -> F64 {
+  from = voyage.tow.tug.position - voyage.tow.berg.position
+  along = from.unit().sideways() * (if is_clockwise { 1.0 } else { -1.0 })
+  inward = from.unit() * ((200.0 - from.length()) / 70.0 - 0.3)
+  voyage.advance(Helm { course: (along + inward).angle(), power: 1.0 })
+  to = voyage.tow.tug.position - voyage.tow.berg.position
+  (from.x * to.y - from.y * to.x).atan2(from.x * to.x + from.y * to.y).to_degrees()
+}
+
+type Legs = List<(Bool, u8)> where it.size <= 4
+
+test "however the tug doubles back, the line is made fast when it has gone once round" (
+  contract: Contract,
+  legs: Legs,
+  ends_clockwise: Bool,
+) {
+  var voyage = Voyage(contract), degrees = 0.0
+  ways = legs.flat_map(((is_clockwise, minutes)) => List.filled(Int(minutes), is_clockwise))
+  for is_clockwise in ways + List.filled(24 * 60, ends_clockwise) {
+    // A bearing is rounded to a degree, at each end of the lap.
+    so_far = degrees.abs()
+    degrees += go_round(edit voyage, is_clockwise)
+    if voyage.tow.line is :fast(_) {
+      expect so_far >= 359.0
+      break
+    }
+
+    expect so_far <= 361.0
+  }
+
+  expect voyage.tow.line is :fast(_)
+}
+
 type Order = steer(degrees: u16) | stop | cast_off | leave_it_to_the_pilot
 
 test "no steering puts the berg or the tug ashore, or overstretches the cable" (
