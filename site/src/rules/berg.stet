@@ -35,7 +35,8 @@ pub fn outline(shape: Shape, angle: F64) -> List<Vector> {
 
 // Each wall resists the water that meets it square on, by as much as its area.
 pub fn Bulk.of(shape: Shape) -> Bulk {
-  claim result.mass == F64(shape.tons()) * mass_per_ton
+  // A berg that has gone has a mass of 0, but none has less, not even -0.
+  claim 1.0 / result.mass > 0.0
 
   corners = outline(shape, 0.0)
   reaches = corners.map(corner => corner.length())

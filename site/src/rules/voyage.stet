@@ -83,6 +83,11 @@ spec fn Voyage.weather_on_tug(self) -> Vector {
   @contract.chart().weather.force_at(@tow.tug.position, @hours())
 }
 
+spec fn Voyage.is_in_anchorage(self) -> Bool {
+  @tow.berg.position.distance_to(@contract.chart().anchorage) <= 280.0
+}
+
+// The claims write out their figures, so that a change to a constant breaks a proof.
 pub fn Voyage.advance(edit self, helm: Helm) {
   claim if old @status != :underway { identical(self, old self) }
 
@@ -141,6 +146,15 @@ pub fn Voyage.advance(edit self, helm: Helm) {
     @tow.line is :fast(_) or @ice.rolls > old @ice.rolls
   }
 
+  // A berg is delivered just when its middle is in the anchorage, whether or not it's under tow.
+  claim if old @status == :underway { (@status == :delivered) == @is_in_anchorage() }
+
+  // Elsewhere it goes to pieces just when it has less than 15% of its weight.
+  spec least = (old @contract).terms().tons * 15
+  claim if old @status == :underway and @status == :underway { @ice.afloat() * 100 >= least }
+  claim if old @status == :underway and @status == :lost { Ice.break_up called }
+  claim before Ice.break_up(left) { left.afloat() * 100 < least }
+
   // Ice that has melted or broken off never comes back.
   claim @ice.melted >= old @ice.melted and @ice.broken_off >= old @ice.broken_off
 
@@ -158,6 +172,8 @@ fn Voyage.end_if_over(edit self) {
 
   claim identical(self, Voyage { ..old self, ice: @ice, status: @status })
   claim if @status == :underway { identical(@ice, old @ice) } else { @ice.balance == :upright }
+  claim (@status == :delivered) == @is_in_anchorage()
+  claim if @status == :delivered { @ice.delivered == old @ice.afloat() }
   claim @ice.rolls == old @ice.rolls
     and @ice.melted == old @ice.melted
     and @ice.broken_off >= old @ice.broken_off

@@ -109,6 +109,30 @@ test "however the tug doubles back, the line is made fast when it has gone once 
   expect voyage.tow.line is :fast(_)
 }
 
+test "a berg goes to pieces in the minute that takes it under 15% of its weight" {
+  var voyage = Voyage(:teeth), before = Voyage(:teeth)
+  while voyage.status == :underway {
+    before = voyage
+    voyage.advance(Helm {})
+  }
+
+  // That's 1,350,000 of its 9,000,000 tons.
+  pieces = voyage.ice.broken_off - before.ice.broken_off
+  expect voyage.status == :lost and pieces < 1_350_000 <= before.ice.afloat() < 1_351_000
+  expect pieces + voyage.ice.melted - before.ice.melted == before.ice.afloat()
+}
+
+test "a berg that's cast off short of the anchorage is delivered as it coasts over the edge" {
+  anchorage = Vector { x: 1900.0, y: 420.0 }
+  var voyage =
+    sail_until(:cold_river, [], it => it.tow.berg.position.distance_to(anchorage) < 330.0)
+  voyage.cast_off()
+  while voyage.status == :underway { voyage.advance(Helm {}) }
+  (x, y) = (voyage.tow.berg.position.x - 1900.0, voyage.tow.berg.position.y - 420.0)
+  expect voyage.status == :delivered and voyage.tow.line is not :fast(_)
+  expect 279.0 * 279.0 < x * x + y * y <= 280.0 * 280.0
+}
+
 type Order = steer(degrees: u16) | stop | cast_off | leave_it_to_the_pilot
 
 test "no steering puts the berg or the tug ashore, or overstretches the cable" (
