@@ -61,8 +61,8 @@ pub fn Ice.lose(edit self, wedge: Wedge, tons: Int, loss: Loss) {
 pub fn Ice.keep_balance(edit self, underside: [Share], is_line_taut: Bool) {
   require underside.size == wedge_count
 
-  // It rolls exactly when it's unstable and has rocked for the whole warning.
-  spec is_warned = old @balance is :rocking(minutes) and minutes + 1 >= warning_minutes
+  // It rolls exactly when it's unstable and has rocked for seven hours.
+  spec is_warned = old @balance is :rocking(minutes) and minutes + 1 >= 7 * 60
   spec does_roll = old @shape.is_unstable() and is_warned
   claim @rolls == old @rolls + (if does_roll { 1 } else { 0 })
   claim (@balance is :rolling(_) and old @balance is not :rolling(_)) == does_roll
@@ -77,6 +77,10 @@ pub fn Ice.keep_balance(edit self, underside: [Share], is_line_taut: Bool) {
   // Nothing but a roll costs any ice here, and a roll never costs more than a tenth.
   claim does_roll or identical(@shape, old @shape)
   claim old @afloat() * 9 <= @afloat() * 10 <= old @afloat() * 10
+  claim if does_roll {
+    @broken_off == old @broken_off + old @afloat() * (if is_line_taut { 10 } else { 3 }) / 100
+  }
+
   claim @melted == old @melted and @delivered == old @delivered
   claim @starting_tons == old @starting_tons
 

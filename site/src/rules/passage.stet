@@ -26,6 +26,10 @@ pub fn Passage.new(contract: Contract) -> Passage {
 
 // Lets a minute pass, and returns what happened in it.
 pub fn Passage.advance(edit self, helm: Helm) -> List<Event> {
+  // The page's minute is one of the voyage's, so a warning can't go by any faster.
+  claim @voyage.minutes
+    == old @voyage.minutes + (if old @voyage.status == :underway { 1 } else { 0 })
+
   if @voyage.status != :underway { return [] }
 
   before = copy @voyage

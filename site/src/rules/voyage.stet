@@ -107,21 +107,25 @@ pub fn Voyage.advance(edit self, helm: Helm) {
     leans(@tow.tug.velocity, old @tug_alone(helm).velocity, to_berg)
   }
 
-  // A berg rolls only at the end of a full warning, and the roll throws off the line.
+  // A berg rolls only at the end of seven hours' warning, and the roll throws off the line.
   claim @ice.rolls == old @ice.rolls or @ice.rolls == old @ice.rolls + 1
   claim if @ice.rolls > old @ice.rolls {
     old @ice.shape.is_unstable()
       and old @ice.balance is :rocking(minutes)
-      and minutes + 1 >= ice.warning_minutes
+      and minutes + 1 >= 7 * 60
       and @tow.line is :loose
   }
 
-  // An unstable berg does start to rock, and does roll once the warning is over.
-  claim if @status == :underway and old @ice.shape.is_unstable() {
+  // An unstable berg does rock, and does roll once the warning is over, and settles two hours
+  // later. A stable one stays upright.
+  claim if @status == :underway {
     match old @ice.balance {
+      :rolling(minutes) =>
+        @ice.balance == (if minutes + 1 < 2 * 60 { :rolling(minutes + 1) } else { :upright })
+      _ if not old @ice.shape.is_unstable() => @ice.balance == :upright
       :upright => @ice.balance == :rocking(0)
-      :rocking(minutes) => minutes + 1 < ice.warning_minutes or @ice.rolls > old @ice.rolls
-      :rolling(_) => true
+      :rocking(minutes) if minutes + 1 < 7 * 60 => @ice.balance == :rocking(minutes + 1)
+      :rocking(_) => @ice.balance == :rolling(0) and @ice.rolls > old @ice.rolls
     }
   }
 
@@ -214,4 +218,25 @@ pub fn Voyage.cast_off(edit self) {
   claim if old @tow.line is :fast(_) { @tow.line is :loose } else { identical(self, old self) }
 
   if @tow.line is :fast(_) { @tow.line = :loose }
+}
+
+// Nobody is caught out. Whatever the skipper does, a berg that isn't rocking yet won't roll in the
+// next seven hours. Each minute's order is a helm, and whether to cast off first. This is here to
+// be proved, and nothing calls it.
+pub fn rolls_without_warning(take start: Voyage, orders: [(Helm, Bool)]) -> Bool {
+  require start.ice.balance is not :rocking(_), orders.size <= 7 * 60
+
+  claim not result
+
+  rolls = start.ice.rolls
+  var voyage = start
+  for minute, (helm, casts_off) in orders {
+    invariant voyage.ice.rolls == rolls
+    invariant if voyage.ice.balance is :rocking(rocked) { rocked < minute }
+
+    if casts_off { voyage.cast_off() }
+    voyage.advance(helm)
+  }
+
+  voyage.ice.rolls != rolls
 }
