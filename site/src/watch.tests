@@ -1,0 +1,102 @@
+// Plays the page by its keys, and sails a twin of its voyage alongside. A test then knows just where
+// everything is, and can hold the picture to that.
+import test_tabs { BrowserTab, TestColor, css, wait }
+import ./camera { Camera }
+import ./helpers { number_in, sea, set_sail }
+import ./rules/passage { Passage }
+import ./rules/pilot
+import ./rules/tug { Helm }
+import ./rules/vector { Vector, turn_between }
+import ./rules/voyage { Voyage }
+
+// A frame is a quarter of an hour, or three times that in a hurry.
+const frame = 250ms
+
+pub data Watch { tab: BrowserTab, twin: Passage, helm: Helm = Helm {}, is_hurrying: Bool = false }
+
+// A small window is quick to paint.
+pub fn Watch.new() -> Watch {
+  tab = set_sail()
+  tab.resize(320, 240)
+  Watch { tab, twin: Passage(:cold_river) }
+}
+
+// Steers as nearly like the pilot as the keys allow.
+pub fn Watch.sail_until(edit self, is_done: fn(Voyage) -> Bool) {
+  while @twin.voyage.status == :underway and not is_done(@twin.voyage) {
+    wanted = pilot.helm_for(@twin.voyage, [])
+
+    // At half power the keys turn tightly enough to circle the berg.
+    @ring(if @twin.voyage.tow.line is :fast(_) { wanted.power } else { 0.5 })
+    if @can_hurry() and not @is_hurrying {
+      @tab.press("f")
+      @is_hurrying = true
+    }
+
+    off_course = turn_between(@helm.course, wanted.course)
+    @pass_frame(turn: if off_course.abs() < 0.2 { 0.0 } else { off_course.sign() })
+  }
+}
+
+fn Watch.can_hurry(self) -> Bool {
+  @twin.voyage.tow.line is :fast(_) and @twin.voyage.ice.balance == :upright
+}
+
+pub fn Watch.ring(edit self, power: F64) {
+  while @helm.power != power {
+    @tab.press(if power > @helm.power { "up" } else { "down" })
+    @helm.power += if power > @helm.power { 0.5 } else { -0.5 }
+  }
+}
+
+pub fn Watch.cast_off(edit self) {
+  @tab.press("c")
+  _ = @twin.cast_off()
+  @is_hurrying = false
+}
+
+// `turn` is 1 to hold the right key, -1 for the left and 0 for neither.
+pub fn Watch.pass_frame(edit self, turn: F64 = 0.0) {
+  key = if turn > 0.0 { "right" } else { "left" }
+  if turn != 0.0 { @tab.key_down(key) }
+  wait(frame)
+  if turn != 0.0 { @tab.key_up(key) }
+
+  pace = if @is_hurrying { 3 } else { 1 }
+  for _ in 0..15 * pace {
+    @helm.course += turn * 1.1 * (1.0 / 60.0 / F64(pace))
+    _ = @twin.advance(@helm)
+    if not @can_hurry() { @is_hurrying = false }
+  }
+
+  // The least difference between the two would soon show in the tons.
+  expect number_in(@tab, "#kept") == @twin.voyage.ice.afloat() + @twin.voyage.ice.delivered
+}
+
+// The sea's canvas, as it stands during a pause.
+pub data Picture { tab: BrowserTab, camera: Camera }
+
+pub fn Picture.color_at(self, place: Vector) -> TestColor {
+  pixel = @camera.to_screen(place)
+  @tab.color_at(css(sea), pixel.x, pixel.y)
+}
+
+// The colors along a line, at every unit.
+pub fn Picture.colors_between(self, from: Vector, to: Vector) -> List<TestColor> {
+  steps = from.distance_to(to).to_int_clamped()
+  List.filled_by(steps + 1, step => @color_at(from + (to - from).unit() * F64(step)))
+}
+
+// Pauses for a close look. A change of size puts the camera straight onto its mark.
+pub fn Watch.pause(self) -> Picture {
+  @tab.press("p")
+  @tab.resize(1400, 1400)
+  wait(frame)
+  Picture { tab: @tab, camera: Camera.framing(@twin.voyage.tow, Vector { x: 1400.0, y: 1400.0 }) }
+}
+
+pub fn Watch.resume(edit self) {
+  @tab.resize(320, 240)
+  @tab.press("p")
+  @pass_frame()
+}
