@@ -1,5 +1,7 @@
 import test_tabs { TestColor }
+import ./rules/forecast { forecast }
 import ./rules/tow { Tow }
+import ./rules/vector { Vector }
 import ./watch { Picture, Watch }
 
 with test_tabs
@@ -7,6 +9,8 @@ with test_tabs
 const funnel = TestColor { r: 22, g: 29, b: 40, a: 255 }
 const taut_rope = TestColor { r: 255, g: 224, b: 138, a: 255 }
 const rope = TestColor { r: 255, g: 177, b: 61, a: 255 }
+const clear_water = TestColor { r: 217, g: 255, b: 240, a: 255 }
+const danger = TestColor { r: 255, g: 143, b: 125, a: 255 }
 
 // The colors across the way from the berg to the tug, this far short of the tug.
 fn across_cable(picture: Picture, tow: Tow, short_by: F64, reach: F64) -> List<TestColor> {
@@ -38,4 +42,35 @@ test "the cable is drawn from the berg to the tug, paler while it's taut, until 
   watch.cast_off()
   loose = across_cable(watch.pause(), watch.twin.voyage.tow, 90.0, 40.0)
   expect not loose.has(rope) and not loose.has(taut_rope)
+}
+
+test "the forecast's dots lie where the berg then goes, and turn red when that's onto a shore" {
+  set_time_limit(240s)
+  var watch = Watch()
+  watch.sail_until(it => it.minutes >= 20 * 60)
+
+  // She's going north, so a turn to the west bends the track.
+  for _ in 0..5 { watch.pass_frame(turn: -1.0) }
+  track = forecast(watch.twin.voyage, watch.helm).track
+  turning = watch.pause()
+  for hour in [4, 8, 15] {
+    expect turning.colors_between(track[hour], track[hour + 1]).has(clear_water)
+  }
+
+  var sailed = copy watch.twin.voyage
+  for hour in [6, 12, 18] {
+    for _ in 0..6 * 60 { sailed.advance(watch.helm) }
+    expect sailed.tow.berg.position.distance_to(track[hour]) < 25.0
+
+    // These three marks are larger than the dots between them.
+    spread = Vector { x: 2.0 }
+    expect turning.colors_between(track[hour] - spread, track[hour] + spread)
+      .all(color => color == clear_water)
+  }
+
+  watch.resume()
+  while forecast(watch.twin.voyage, watch.helm).minutes_to_grounding is none { watch.pass_frame() }
+  doomed = forecast(watch.twin.voyage, watch.helm).track
+  colors = watch.pause().colors_between(doomed[8], doomed[9])
+  expect colors.has(danger) and not colors.has(clear_water)
 }
