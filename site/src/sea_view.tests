@@ -1,4 +1,5 @@
 import test_tabs { TestColor }
+import ./rules/berg { outline }
 import ./rules/forecast { forecast }
 import ./rules/tow { Tow }
 import ./rules/vector { Vector }
@@ -73,4 +74,46 @@ test "the forecast's dots lie where the berg then goes, and turn red when that's
   doomed = forecast(watch.twin.voyage, watch.helm).track
   colors = watch.pause().colors_between(doomed[8], doomed[9])
   expect colors.has(danger) and not colors.has(clear_water)
+}
+
+// The colors from the berg's middle out to its waterline, on the nearer of its two long sides.
+fn near_side(edit watch: Watch) -> List<TestColor> {
+  (berg, shape) = (copy watch.twin.voyage.tow.berg, copy watch.twin.voyage.ice.shape)
+  (corners, axis) = (outline(shape, berg.angle), shape.narrowest_axis())
+  nearer = if corners[axis].y > 0.0 { corners[axis] } else { corners[axis + 12] }
+  colors = watch.pause().colors_between(berg.position, berg.position + nearer)
+  watch.resume()
+  colors
+}
+
+// How much blue cliff shows below the white top. There's more of it when the berg leans away, and
+// less when it leans toward us.
+fn cliff_in_sight(edit watch: Watch) -> Int {
+  near_side(edit watch).count(color => color.b > 200 and color.r < 135)
+}
+
+// The berg rolls in an eddy, where the water is red and the spray is white.
+fn is_ice(color: TestColor) -> Bool { color.b > color.r + 20 }
+
+test "the berg is drawn rocking to and fro through its warning, and heeled over as it rolls" {
+  set_time_limit(300s)
+  var watch = Watch()
+  watch.sail_until(it => it.ice.shape.stability() <= 4)
+  expect watch.twin.voyage.ice.balance == :upright
+  level = cliff_in_sight(edit watch)
+
+  // These are the ends of its first swing and of its third, which is wider.
+  var leans = List<Int>()
+  for moment in [26, 79, 236, 289] {
+    watch.sail_until(it => it.ice.balance is :rocking(minutes) and minutes >= moment - 8)
+    leans.push(cliff_in_sight(edit watch) - level)
+  }
+
+  expect leans[2] > leans[0] >= 5 and leans[3] < leans[1] <= -5
+
+  // On its side it looks narrower, so there's water where its cliff will be once it has settled.
+  watch.sail_until(it => it.ice.balance is :rolling(_))
+  expect near_side(edit watch).reversed().find_where(is_ice) is some(short_by) and short_by >= 5
+  watch.sail_until(it => it.ice.balance == :upright)
+  expect near_side(edit watch).reversed().find_where(is_ice) == 0
 }
