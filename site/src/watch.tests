@@ -1,5 +1,5 @@
-// Plays the page by its keys, and sails a twin of its voyage alongside. A test then knows just where
-// everything is, and can hold the picture to that.
+// Plays the page by its keys, and sails a twin of its voyage alongside. A test then knows just
+// where everything is, and can hold the picture to that.
 import test_tabs { BrowserTab, TestColor, css, wait }
 import ./camera { Camera }
 import ./helpers { number_in, sea, set_sail }

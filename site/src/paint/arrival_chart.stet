@@ -15,6 +15,14 @@ const red_ink = "#b8402a"
 
 // This inks in the voyage as far as `minutes`, so that it can be shown being drawn.
 pub fn paint_arrival(pen: Pen, sheet: Sheet, passage: Passage, minutes: Int) {
+  // Each stamp so far is labeled with its own weight. No test can read that back from the picture.
+  claim every stamp in passage.logbook.stamps {
+    stamp.minutes > minutes or any label(_, text, at, _, _, _) returned _ {
+      identical(at, sheet.at(stamp.place))
+        and text == (if stamp.tons == 0 { "Lost" } else { words.millions(stamp.tons) })
+    }
+  }
+
   (voyage, logbook) = (passage.voyage, passage.logbook)
   stamps = logbook.stamps.filter(stamp => stamp.minutes <= minutes)
   paint_paper(pen, sheet, voyage.contract, 0.0)
@@ -83,8 +91,13 @@ fn paint_mishap(pen: Pen, sheet: Sheet, entry: Entry) {
 
 // The caption is on the ice shelf, so that a saved chart says what it is.
 fn paint_caption(pen: Pen, sheet: Sheet, passage: Passage) {
+  spec ice = passage.voyage.ice
+  claim any label(_, text, _, _, _, _) returned _ {
+    text == "{words.tons(ice.delivered)} of {words.tons(ice.starting_tons)} delivered"
+  }
+
   voyage = passage.voyage
-  result = "{words.tons(voyage.ice.delivered)} of {words.tons(voyage.ice.starting_tons)} delivered"
+  figures = "{words.tons(voyage.ice.delivered)} of {words.tons(voyage.ice.starting_tons)} delivered"
   shelf = "#fbfaf4"
   label(
     pen,
@@ -96,7 +109,7 @@ fn paint_caption(pen: Pen, sheet: Sheet, passage: Passage) {
   )
   label(
     pen,
-    result,
+    figures,
     sheet.at(Vector { x: 1600.0, y: 6110.0 }),
     sheet.font("italic", 12.0),
     ink,

@@ -37,6 +37,34 @@ test "the stamps lie along the track, and dwindle from the starting weight to wh
   }
 }
 
+test "the track and each stamp show the berg as it was, and a stamp's area stands for its weight" {
+  for contract in Contract.all {
+    (ended, logbook) = logged_voyage(contract)
+    var voyage = Voyage(contract), checked = 0
+    area_a_ton = area(logbook.stamps[0].outline) / F64(contract.terms().tons)
+    while voyage.status == :underway {
+      berg = copy voyage.tow.berg
+      if voyage.minutes % 60 == 0 { expect logbook.track[voyage.minutes / 60] == berg.position }
+      if logbook.stamps.first_where(stamp => stamp.minutes == voyage.minutes) is some(stamp) {
+        expect stamp.place == berg.position and stamp.tons == voyage.ice.afloat()
+        expect (area(stamp.outline) / F64(stamp.tons) / area_a_ton).is_near(1.0, 0.03)
+
+        // It's the berg's own outline, turned as the berg was, at another size.
+        corners = outline(voyage.ice.shape, berg.angle)
+        scale = (area(stamp.outline) / area(corners)).sqrt()
+        for at, corner in corners { expect stamp.outline[at].distance_to(corner * scale) < 1e-6 }
+        checked += 1
+      }
+
+      voyage.advance(pilot.helm_for(voyage, []))
+    }
+
+    last = logbook.stamps[checked]
+    expect checked == logbook.stamps.size - 1 and last.place == ended.tow.berg.position
+    expect (area(last.outline) / F64(ended.ice.delivered) / area_a_ton).is_near(1.0, 0.03)
+  }
+}
+
 test "a roll is logged after its warning, with the tons that it broke off" {
   (voyage, logbook) = logged_voyage(:cold_river)
   events = logbook.entries.map(entry => entry.event)
