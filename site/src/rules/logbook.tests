@@ -1,5 +1,6 @@
 import ./contract { Contract }
 import ./pilot
+import ./tug { Helm }
 
 pub fn logged_voyage(contract: Contract) -> (Voyage, Logbook) {
   var voyage = Voyage(contract)
@@ -79,4 +80,18 @@ test "a long scrape along a skerry is logged as one grounding" {
   for at in 1..groundings.size {
     expect groundings[at].minutes - groundings[at - 1].minutes >= 360
   }
+}
+
+test "the last stamp of a berg that's lost has no weight, but still has an outline" {
+  var voyage = Voyage(:teeth)
+  var logbook = Logbook(voyage)
+  while voyage.status == :underway {
+    before = copy voyage
+    voyage.advance(Helm {})
+    _ = logbook.record(before, voyage)
+  }
+
+  (first, last) = (logbook.stamps[0], logbook.stamps[logbook.stamps.size - 1])
+  expect first.tons == 9_000_000 and last.tons == 0 and last.place == voyage.tow.berg.position
+  expect (area(last.outline) / area(first.outline)).is_near(0.15, 0.01)
 }

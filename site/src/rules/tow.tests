@@ -43,6 +43,15 @@ test "the current moves only the berg, and the wind moves only the tug" {
   expect in_wind.tug.position.x > idle.tug.position.x + 80.0 and in_wind.berg == idle.berg
 }
 
+test "the waves shove the tug as well as the wind, at times straight into it" {
+  // In this hour the waves are running back, with 1.3 times the wind's force.
+  hour = 1.5 * pi / 4.4
+  weather = Weather { prevailing: Vector { x: 50.0 } }
+  var tow = tow_with(:loose, Vector { x: 300.0 })
+  _ = tow.move(Sea {}, weather, Bulk.of(round_shape(9_600_000)), Helm {}, hour, 0.1)
+  expect tow.tug.velocity.along(weather.wind_at(start, hour).unit()).is_near(-1.5, 1e-6)
+}
+
 test "a tug that steams at the berg can't push it, by the cable or by its bow" {
   rammed = after(tow_with(:fast(0.0), Vector { y: 339.0 }), 3, full_north)
   expect rammed.berg.position == start

@@ -109,6 +109,23 @@ test "however the tug doubles back, the line is made fast when it has gone once 
   expect voyage.tow.line is :fast(_)
 }
 
+test "each roll of a berg that's left adrift brings up a new outline, which is stable" {
+  for contract in Contract.all {
+    var voyage = Voyage(contract)
+    var fattest = Set<Int>()
+    while voyage.status == :underway {
+      voyage.advance(Helm {})
+      if voyage.ice.balance != :rolling(0) { continue }
+
+      shape = voyage.ice.shape
+      expect shape.stability() > 90
+      fattest.add(shape.wedges.find(shape.wedges.max() else 0) else 0)
+    }
+
+    expect voyage.ice.rolls >= 2 and fattest.size >= 2
+  }
+}
+
 test "a berg goes to pieces in the minute that takes it under 15% of its weight" {
   var voyage = Voyage(:teeth), before = Voyage(:teeth)
   while voyage.status == :underway {
