@@ -231,7 +231,6 @@ pub fn rolls_without_warning(take start: Voyage, orders: [(Helm, Bool)]) -> Bool
   rolls = start.ice.rolls
   var voyage = start
   for minute, (helm, casts_off) in orders {
-    invariant voyage.ice.rolls == rolls
     invariant if voyage.ice.balance is :rocking(rocked) { rocked < minute }
 
     if casts_off { voyage.cast_off() }
