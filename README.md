@@ -30,28 +30,45 @@ one has been tried only in Chromium.
 
 ## The rules that it keeps
 
-**The cable can pull and can never push.** It's proved that the cable's tension is never negative,
-that a slack cable has no force, and that no part of its force on the berg points away from the tug.
-Applying that force to the berg and the tug is only tested, as is that ramming the berg doesn't move it.
+**The cable can pull and can never push.** It's proved that a slack cable has no force, and that in
+every minute of a voyage no part of the cable's force on the berg or on the tug points away from the
+other. It's also proved that each ends the minute moving as it would have with no cable, or else more
+toward the other. That second proof leaves out the berg in a minute when it grounds or starts to roll,
+and the tug when it touches ice or shore. That the cable does haul the berg along is only tested, as
+is that ramming the berg doesn't move it, and that no force ever comes out as "not a number".
 
 **The berg rolls only when its melted shape is unstable, and it rocks first.** Unstable means that
-somewhere it's less than 80% as wide as it's tall. It's proved that a berg rolls only when it's
-unstable and has rocked for the whole warning, that it then does roll, and that no line stays on a
-rolling berg. Working out widths from tons is only tested, as is that the warning is seven hours.
-The rocking is drawn from the same state, and the drawing was checked by eye.
+somewhere it's less than 80% as wide as it's tall. It's proved that a stable berg stays upright, and
+that an unstable one rocks for seven hours, rolls for two and settles, unless the voyage ends first.
+No orders can roll a berg in less than seven hours from when it starts to rock, and no line stays on
+a rolling berg. Working out widths from tons is only tested, as is that the berg is drawn rocking.
 
 **Tons delivered plus tons melted or broken off equal the starting weight.** Ice is counted in whole
 tons. It's proved that those three and the tons still afloat always add up to the starting weight,
-that the three alone do once a voyage has ended, and that lost ice never comes back. That the page
-shows those figures is only tested.
+that the three alone do once a voyage has ended, and that lost ice never comes back. It's proved that
+a roll breaks off 3%, or 10% with the line taut, but judging whether it's taut is only tested. That
+the page's panels show those figures is only tested.
 
-**Circling the berg attaches the tow.** It's proved that the step which lays the line makes it fast
-only when the lap reaches a whole turn, counting back any way that the tug has retraced. Measuring
-the tug's bearing is only tested, as is that a whole turn does make it fast.
+**Circling the berg attaches the tow.** It's proved that a whole turn inside the ring makes the line
+fast, unless the berg is rolling, and that nothing else does. Any way that the tug retraces is counted
+back, and leaving the ring starts the lap again. Measuring the tug's bearing is only tested.
 
-Also only tested: the currents, the wind, melting, drag, grounding, the forecast, the charts, the
-controls, and that each contract has a route that earns three stars. The forecast's dots were checked
-by eye. Nobody has listened to the sounds, or played it by hand.
+**A voyage ends in the anchorage, or when the berg is spent.** It's proved that a berg is delivered
+in just the minute that its middle reaches the anchorage, and that elsewhere it goes to pieces in just
+the minute that it falls under 15% of its weight. Measuring a distance, here and for the ring and the
+cable, is only tested.
+
+**The arrival chart shows the route, and the dwindling outline.** It's proved that the chart is given
+a label for each stamp with that stamp's own weight, and a caption with the tons delivered. That each
+stamp holds the berg's true weight and outline is only tested, as are the wording of a number and all
+that's drawn. A test reads the route, each outline and each roll's mark from the screen and from the
+saved picture, for one delivered voyage.
+
+The proofs say nothing about a call that panics. Also only tested: the currents, the wind and waves,
+melting, drag, grounding, the forecast, the controls, the pace of the clock, and that each contract has
+a route that earns three stars. Tests read the cable, the forecast's dots and the rocking from the
+canvas. Nothing checks how a lost berg, a grounding's mark, the days, the forecast's hours or the
+scenery are drawn. Nobody has listened to the sounds, or played it by hand.
 
 ## Where the brief was silent
 
@@ -59,7 +76,7 @@ by eye. Nobody has listened to the sounds, or played it by hand.
 - A roll breaks off 3% of the berg, or 10% if the line is taut. It comes up with a new, stable outline.
 - A berg grounds in the pale shallows, and loses ice on the side that struck. That can unbalance it too.
 - A berg is delivered when its middle enters the anchorage, whether or not it's under tow.
-- A berg that's down to 15% of its weight goes to pieces, and the rest counts as broken off.
+- A berg that's down to less than 15% of its weight goes to pieces, and the rest counts as broken off.
 - Pressing on the sea starts a stopped engine. Leaving the window pauses the voyage.
 - The area of each outline on the arrival chart stands for its weight, and is larger than life.
 - The browser keeps each contract's best delivery and the sound switch, but not a voyage in progress.
@@ -69,6 +86,7 @@ by eye. Nobody has listened to the sounds, or played it by hand.
 - site/src/rules/ is the simulation and its claims, with no vars or views. Start at voyage.stet.
 - site/src/paint/ draws the sea and the charts.
 - site/src/ has the state, in game.stet and wheel.stet, and the views, starting at app.stet.
+- site/src/watch.tests plays the page beside a twin of its voyage, for tests of what's drawn.
 
 It uses Stet's look, icons, dialog, toasts, tooltips and shortcuts. It leaves out extra/gestures and
 extra/zoomable, since a drag steers the tug and the camera moves by itself, and extra/data_table,
