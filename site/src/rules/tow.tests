@@ -130,3 +130,22 @@ test "a lopsided berg that's been pressed on a shore, at any angle, leaves the t
     expect tow.line is :fast(_)
   }
 }
+
+test "a berg that coasts north into a headland strikes it, with its northwestern side" {
+  // It starts in a bay of the western shore, and is even edging a little to the east.
+  bulk = Bulk.of(round_shape(9_600_000))
+  berg = Berg { position: Vector { x: 50.0, y: 4560.0 }, velocity: Vector { x: 1.0, y: -60.0 } }
+  var tow = Tow { berg, tug: Tug { position: start } }
+  var groundings = List<Grounding>()
+  for _ in 0..12 * 60 {
+    if tow.move(Sea {}, Weather {}, bulk, Helm {}, 0.0, 1.0 / 60.0) is some(struck) {
+      groundings.push(struck)
+    }
+  }
+
+  expect tow.berg.position.x > 90.0
+  expect groundings.first() is some(first)
+    and first.impact > 10.0
+    and first.landward.x < -0.2
+    and first.landward.y < -0.2
+}
