@@ -60,6 +60,11 @@ pub fn Tow.move(
     leans(@berg.velocity, (old @berg).drifted(bulk, flow, Vector {}, hours).velocity, to_tug)
   }
 
+  // And it's moved by that velocity alone.
+  claim if result is none {
+    identical(@berg.position, old @berg.position + @berg.velocity * hours)
+  }
+
   claim if every Tug.fend_off(_, shore) returned _ { shore.clearance >= fender } {
     leans(@tug.velocity, (old @tug).steamed(helm, blown, hours).velocity, to_berg)
   }

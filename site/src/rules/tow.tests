@@ -1,4 +1,5 @@
 import math { pi, tau }
+import ./contract { Contract }
 import ./sea { straight_stream }
 import ./shape { round_shape }
 import ./vector { north, toward }
@@ -148,4 +149,27 @@ test "a berg that coasts north into a headland strikes it, with its northwestern
     and first.impact > 10.0
     and first.landward.x < -0.2
     and first.landward.y < -0.2
+}
+
+test "whatever shore a berg meets, at whatever slant, it strikes as fast as it was closing" (
+  contract: Contract,
+  degrees: u16,
+) {
+  bulk = Bulk.of(round_shape(9_600_000))
+  still = Sea { islands: contract.chart().sea.islands }
+  velocity = toward(F64(degrees).to_radians()) * 60.0
+  var tow = Tow { berg: Berg { position: contract.chart().start }, tug: Tug { position: start } }
+  loop {
+    tow.berg.velocity = velocity
+    from = copy tow.berg.position
+    struck = tow.move(still, Weather {}, bulk, Helm {}, 0.0, 1.0 / 60.0) else continue
+
+    // A clearance is measured straight out to sea, which is up to a quarter too far on a slope.
+    closing = 60.0 * (
+      nearest_shore(still.islands, from).clearance
+        - nearest_shore(still.islands, from + velocity / 60.0).clearance
+    )
+    expect 0.75 * closing - 1.0 <= struck.impact <= closing + 1.0
+    break
+  }
 }

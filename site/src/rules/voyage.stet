@@ -102,6 +102,11 @@ pub fn Voyage.advance(edit self, helm: Helm) {
     leans(@tow.berg.velocity, old @berg_alone().velocity, to_tug)
   }
 
+  // Unless the berg is aground, nothing but its own velocity moves it.
+  claim if old @status == :underway and not @is_aground {
+    identical(@tow.berg.position, old @tow.berg.position + @tow.berg.velocity * (1.0 / 60.0))
+  }
+
   claim if old @status == :underway
       and every Tug.fend_off(_, shore) returned _ { shore.clearance >= fender } {
     leans(@tow.tug.velocity, old @tug_alone(helm).velocity, to_berg)
@@ -199,6 +204,7 @@ fn Voyage.move_and_wear(edit self, helm: Helm) {
   claim identical(@tow.line, old @tow.line)
   claim if not @is_aground {
     leans(@tow.berg.velocity, old @berg_alone().velocity, old @tow.to_tug())
+      and identical(@tow.berg.position, old @tow.berg.position + @tow.berg.velocity * (1.0 / 60.0))
   }
 
   chart = @contract.chart()
