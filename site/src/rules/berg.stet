@@ -130,20 +130,16 @@ pub fn Berg.swing(edit self, hitch: F64, pull: Vector, hours: F64) {
     * hours
 }
 
-// Stops the berg at the edge of the shallows, and returns the speed at which it struck, or 0.
-pub fn Berg.ground_on(edit self, shore: Shore, bulk: Bulk) -> F64 {
-  // Unless the berg strikes, its velocity still leans wherever it did.
-  claim result > 0.0 or every plain: Vector {
-    every way: Vector {
-      if leans(old @velocity, plain, way) { leans(@velocity, plain, way) }
-    }
-  }
+// Stops the berg at the edge of the shallows. If it touched them, this returns the speed at which
+// it struck.
+pub fn Berg.ground_on(edit self, shore: Shore, bulk: Bulk) -> F64? {
+  claim if result is none { identical(self, old self) }
 
-  if shore.clearance > 2.0 * bulk.radius + shallows { return 0.0 }
+  if shore.clearance > 2.0 * bulk.radius + shallows { return none }
 
   // Going by the part that's nearest the shore leaves a channel through which the tug can circle.
   overlap = bulk.extent((shore.seaward * -1.0).angle() - @angle) + shallows - shore.clearance
-  if overlap <= 0.0 { return 0.0 }
+  if overlap <= 0.0 { return none }
 
   impact = max(0.0, -@velocity.along(shore.seaward))
   @position += shore.seaward * overlap

@@ -45,7 +45,7 @@ test "a berg that meets the shallows stops, and slides along them" {
   bulk = Bulk.of(round_shape(9_600_000))
   var berg = Berg { position: Vector {}, velocity: Vector { x: -30.0, y: -12.0 } }
   deep = Shore { clearance: bulk.radius + shallows + 1.0, seaward: Vector { x: 1.0 } }
-  expect berg.ground_on(deep, bulk) == 0.0
+  expect berg.ground_on(deep, bulk) is none
   expect berg.ground_on(Shore { ..deep, clearance: deep.clearance - 3.0 }, bulk) == 30.0
   expect berg.velocity == Vector { y: -12.0 } and berg.position.x.is_near(2.0, 1e-9)
 }

@@ -56,3 +56,15 @@ pub fn nearest_shore(islands: [Island], place: Vector) -> Shore {
 
   nearest
 }
+
+// The nearest shore, with `seaward` square to it just there. On a headland that's partly along the
+// coast, so whatever follows the coast meets the headland's face.
+pub fn sloping_shore(islands: [Island], place: Vector) -> Shore {
+  clearance = nearest_shore(islands, place).clearance
+  slope = Vector {
+    x: nearest_shore(islands, place + Vector { x: 0.1 }).clearance - clearance,
+    y: nearest_shore(islands, place + Vector { y: 0.1 }).clearance - clearance,
+  }
+
+  Shore { clearance, seaward: slope.unit() }
+}

@@ -1,7 +1,7 @@
 // The berg, the tug and the line between them, moving together.
 import ./berg { Berg, Bulk }
 import ./cable
-import ./coast { Shore, nearest_shore }
+import ./coast { Shore, nearest_shore, sloping_shore }
 import ./lap { Bearing, Lap }
 import ./lean { leans }
 import ./sea { Sea }
@@ -80,9 +80,9 @@ pub fn Tow.move(
   @tug.fend_off(@ice_wall(bulk))
   @tug.fend_off(nearest_shore(sea.islands, @tug.position))
 
-  shore = nearest_shore(sea.islands, @berg.position)
-  impact = @berg.ground_on(shore, bulk)
-  if impact > 0.0 { Grounding { landward: shore.seaward * -1.0, impact } } else { none }
+  shore = sloping_shore(sea.islands, @berg.position)
+  impact = try @berg.ground_on(shore, bulk)
+  Grounding { landward: shore.seaward * -1.0, impact }
 }
 
 // To the tug, the berg is one more shore. Ramming it moves only the tug.

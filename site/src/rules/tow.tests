@@ -135,7 +135,7 @@ test "a lopsided berg that's been pressed on a shore, at any angle, leaves the t
 test "a berg that coasts north into a headland strikes it, with its northwestern side" {
   // It starts in a bay of the western shore, and is even edging a little to the east.
   bulk = Bulk.of(round_shape(9_600_000))
-  berg = Berg { position: Vector { x: 50.0, y: 4560.0 }, velocity: Vector { x: 1.0, y: -60.0 } }
+  berg = Berg { position: Vector { x: 75.0, y: 4400.0 }, velocity: Vector { x: 1.0, y: -60.0 } }
   var tow = Tow { berg, tug: Tug { position: start } }
   var groundings = List<Grounding>()
   for _ in 0..12 * 60 {

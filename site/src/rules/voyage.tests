@@ -127,15 +127,15 @@ test "each roll of a berg that's left adrift brings up a new outline, which is s
 }
 
 test "a berg goes to pieces in the minute that takes it under 15% of its weight" {
-  var voyage = Voyage(:teeth), before = Voyage(:teeth)
+  var voyage = Voyage(:cold_river), before = Voyage(:cold_river)
   while voyage.status == :underway {
     before = voyage
     voyage.advance(Helm {})
   }
 
-  // That's 1,350,000 of its 9,000,000 tons.
+  // That's 1,800,000 of its 12,000,000 tons. It's in open water, so only melting takes it there.
   pieces = voyage.ice.broken_off - before.ice.broken_off
-  expect voyage.status == :lost and pieces < 1_350_000 <= before.ice.afloat() < 1_351_000
+  expect voyage.status == :lost and pieces < 1_800_000 <= before.ice.afloat() < 1_801_000
   expect pieces + voyage.ice.melted - before.ice.melted == before.ice.afloat()
 }
 
