@@ -1,3 +1,5 @@
+import ./rules/forecast { forecast }
+import ./rules/pilot
 import ./rules/voyage { sail_until }
 
 const all_clear = Forecast { track: [] }
@@ -27,4 +29,13 @@ test "the countdown to a roll runs from seven hours to one, and outranks a groun
   towing = sail_until(:cold_river, [], it => it.minutes == 600)
   expect advise(towing, shoals, false).headline == "Aground in 2 h"
   expect advise(towing, all_clear, true).headline == "The engine is stopped"
+}
+
+test "a berg that's grinding on a skerry is said to be aground the whole time" {
+  var voyage = sail_until(:teeth, [], it => it.is_aground)
+  for _ in 0..8 * 60 {
+    helm = pilot.helm_for(voyage, [])
+    expect advise(voyage, forecast(voyage, helm), false).headline == "Aground!"
+    voyage.advance(helm)
+  }
 }
