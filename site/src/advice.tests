@@ -1,5 +1,7 @@
+import ./rules/contract { Contract }
 import ./rules/forecast { forecast }
 import ./rules/pilot
+import ./rules/tug { Helm }
 import ./rules/voyage { sail_until }
 
 const all_clear = Forecast { track: [] }
@@ -38,4 +40,38 @@ test "a berg that's grinding on a skerry is said to be aground the whole time" {
     expect advise(voyage, forecast(voyage, helm), false).headline == "Aground!"
     voyage.advance(helm)
   }
+}
+
+test "on whatever course she's towed ashore, the advice doesn't flicker as she grinds there" (
+  contract: Contract,
+  degrees: u16,
+) {
+  set_time_limit(120s)
+  helm = Helm { course: F64(degrees).to_radians(), power: 1.0 }
+  var voyage = sail_until(contract, [], it => it.tow.line is :fast(_))
+  while voyage.tow.line is :fast(_) and voyage.status == :underway and not voyage.is_aground {
+    voyage.advance(helm)
+  }
+
+  // It's there at every blow, and then for at least the second that it takes to read.
+  var shown_for = 0
+  for _ in 0..4 * 60 {
+    if voyage.tow.line is not :fast(_) or voyage.ice.balance != :upright { break }
+
+    if advise(voyage, forecast(voyage, helm), false).headline == "Aground!" {
+      shown_for += 1
+    } else {
+      expect not voyage.is_aground and (shown_for == 0 or shown_for >= 60)
+      shown_for = 0
+    }
+
+    voyage.advance(helm)
+  }
+}
+
+test "the advice moves on once she has been hauled clear" {
+  var voyage = sail_until(:teeth, [], it => it.is_aground)
+  astern = Helm { course: 2.0, power: 1.0 }
+  for _ in 0..10 * 60 { voyage.advance(astern) }
+  expect advise(voyage, forecast(voyage, astern), false).headline == "Tow her north to Cinder Bay"
 }
