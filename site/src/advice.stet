@@ -10,6 +10,9 @@ pub const low_stability = 25
 const notable_melt = 0.4
 const notable_wind = 110.0
 
+// The advice goes on saying "Aground!" for this long after a blow, to last until the next.
+const grinding_minutes = 2 * 60
+
 pub type Tone = calm | caution | alarm
 pub data Advice { tone: Tone, headline: Text, detail: Text }
 
@@ -55,7 +58,7 @@ fn circling_advice(voyage: Voyage) -> Advice {
 fn towing_advice(voyage: Voyage, forecast: Forecast, is_engine_stopped: Bool) -> Advice {
   (chart, hours) = (voyage.contract.chart(), voyage.hours())
   melt = eddy_melt(chart.sea, voyage.tow.berg, voyage.ice.shape, hours)
-  if voyage.is_aground {
+  if voyage.was_aground_within(grinding_minutes) {
     say(:alarm, "Aground!", "Ice is breaking off. Haul her away from the shore.")
   } else if forecast.minutes_to_grounding is some(minutes) {
     say(:alarm, "Aground in {minutes.ceil_div(60)} h", "Turn now. She takes hours to come round.")

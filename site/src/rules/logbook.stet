@@ -21,7 +21,6 @@ pub type Logbook {
   pub readonly track: List<Vector>,
   pub readonly stamps: List<Stamp>,
   pub readonly entries: List<Entry> = [],
-  last_aground: Int? = none,
 }
 
 pub fn Logbook.new(voyage: Voyage) -> Logbook {
@@ -40,16 +39,15 @@ pub fn Logbook.record(edit self, before: Voyage, after: Voyage) -> List<Event> {
     @stamps.push(stamp_of(after))
   }
 
-  events = @events_between(before, after)
+  events = events_between(before, after)
   for event in events {
     @entries.push(Entry { minutes: after.minutes, place, event })
   }
 
-  if after.is_aground { @last_aground = after.minutes }
   events
 }
 
-fn Logbook.events_between(self, before: Voyage, after: Voyage) -> List<Event> {
+fn events_between(before: Voyage, after: Voyage) -> List<Event> {
   var events = List<Event>()
   (was_fast, is_fast) = (before.tow.line is :fast(_), after.tow.line is :fast(_))
   if after.ice.rolls > before.ice.rolls {
@@ -62,8 +60,7 @@ fn Logbook.events_between(self, before: Voyage, after: Voyage) -> List<Event> {
     events.push(:began_rocking)
   }
 
-  was_lately_aground = @last_aground is some(minutes) and after.minutes - minutes < refloat_minutes
-  if after.is_aground and not was_lately_aground { events.push(:grounded) }
+  if after.is_aground and not before.was_aground_within(refloat_minutes) { events.push(:grounded) }
   events
 }
 

@@ -23,6 +23,7 @@ pub type Voyage {
   pub readonly minutes: Int = 0,
   pub readonly status: Status = :underway,
   pub readonly is_aground: Bool = false,
+  last_aground: Int? = none,
 }
   claim @ice.starting_tons == @contract.terms().tons
 
@@ -68,6 +69,12 @@ fn rough_outline(contract: Contract, rolls: Int) -> List<Share> {
 pub fn Voyage.hours(self) -> F64 { F64(@minutes) / 60.0 }
 
 pub fn Voyage.to_anchorage(self) -> Vector { @contract.chart().anchorage - @tow.berg.position }
+
+// Each blow breaks off the ice that struck, so a berg that's grinding on a shore touches it only
+// now and then.
+pub fn Voyage.was_aground_within(self, minutes: Int) -> Bool {
+  @last_aground is some(minute) and @minutes - minute <= minutes
+}
 
 // What the next minute would do to the berg and the tug, if there were no cable between them.
 spec fn Voyage.berg_alone(self) -> Berg {
@@ -211,6 +218,7 @@ fn Voyage.move_and_wear(edit self, helm: Helm) {
   grounding = @tow.move(chart.sea, chart.weather, Bulk.of(@ice.shape), helm, @hours(), 1.0 / 60.0)
   @is_aground = grounding is not none
   if grounding is some(struck) {
+    @last_aground = @minutes
     wear.scrape(edit @ice, @tow.berg, struck.landward, struck.impact)
   }
 
