@@ -1,10 +1,10 @@
 // The chart of a finished voyage: its route, with the berg's outline stamped along it.
 import browser
-import ../rules/coast
 import ../rules/logbook { Entry, Stamp }
 import ../rules/passage { Passage }
 import ../rules/vector { Vector }
 import ../words
+import ./lettering { Label, Lettering, font_size }
 import ./paper { Sheet, ink, paint_paper, paper }
 import ./strokes { Pen, circle, dash, fill, label, path, polygon, stroke }
 
@@ -15,11 +15,10 @@ const red_ink = "#b8402a"
 
 // This inks in the voyage as far as `minutes`, so that it can be shown being drawn.
 pub fn paint_arrival(pen: Pen, sheet: Sheet, passage: Passage, minutes: Int) {
-  // Each stamp so far is labeled with its own weight. No test can read that back from the picture.
-  claim every stamp in passage.logbook.stamps {
-    stamp.minutes > minutes or any label(_, text, at, _, _, _) returned _ {
-      identical(at, sheet.at(stamp.place))
-        and text == (if stamp.tons == 0 { "Lost" } else { words.millions(stamp.tons) })
+  // Each label so far is written in its place. No test can read that back from the picture.
+  claim every due in Lettering(sheet, passage.logbook).labels {
+    due.minutes > minutes or any label(_, text, at, _, _, _) returned _ {
+      text == due.text and identical(at, due.patch.center)
     }
   }
 
@@ -34,7 +33,9 @@ pub fn paint_arrival(pen: Pen, sheet: Sheet, passage: Passage, minutes: Int) {
     if entry.minutes <= minutes { paint_mishap(pen, sheet, entry) }
   }
 
-  for stamp in stamps { paint_weight(pen, sheet, stamp, logbook.stamps) }
+  for due in Lettering(sheet, logbook).labels {
+    if due.minutes <= minutes { paint_label(pen, sheet, due) }
+  }
 }
 
 // The dotted line round each stamp is the berg as it set out.
@@ -54,23 +55,13 @@ fn mean_radius(stamp: Stamp) -> F64 {
   stamp.outline.sum(corner => corner.length()) / F64(stamp.outline.size) * enlargement
 }
 
-// The weight goes inside the outline, and the day beside the first stamp of each day.
-fn paint_weight(pen: Pen, sheet: Sheet, stamp: Stamp, all: [Stamp]) {
-  weight = if stamp.tons == 0 { "Lost" } else { words.millions(stamp.tons) }
-  label(pen, weight, sheet.at(stamp.place), sheet.font("bold", 12.0), "#14608f", "#f0fbff")
+fn paint_label(pen: Pen, sheet: Sheet, due: Label) {
+  (style, color, halo) = match due.kind {
+    :weight => ("bold", "#14608f", "#f0fbff")
+    :day => ("italic", ink, paper)
+  }
 
-  day = stamp.minutes / 1440
-  if all.any(other => other.minutes < stamp.minutes and other.minutes / 1440 == day) { return }
-  sides = [-440.0, 440.0]
-    .map(x => stamp.place + Vector { x })
-    .filter(place => 100.0 < place.x < coast.width - 100.0)
-  roomiest = sides.max_by(place => room_at(place, stamp, all)) else return
-  label(pen, "Day {day + 1}", sheet.at(roomiest), sheet.font("italic", 12.0), ink, paper)
-}
-
-fn room_at(place: Vector, beside: Stamp, all: [Stamp]) -> F64 {
-  others = all.filter(other => other.minutes != beside.minutes)
-  others.map(other => other.place.distance_to(place)).min() else 0.0
+  label(pen, due.text, due.patch.center, sheet.font(style, font_size), color, halo)
 }
 
 fn paint_mishap(pen: Pen, sheet: Sheet, entry: Entry) {

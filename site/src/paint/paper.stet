@@ -28,8 +28,10 @@ pub fn Sheet.all_at(self, places: [Vector]) -> List<Vector> { places.map(place =
 // A small chart has no room for lettering.
 pub fn Sheet.is_lettered(self) -> Bool { @width >= 220.0 }
 
+pub fn Sheet.font_pixels(self, size: F64) -> F64 { size * max(@width / 400.0, 0.85) }
+
 pub fn Sheet.font(self, style: Str, size: F64) -> Text {
-  "{style} {(size * max(@width / 400.0, 0.85)).to_fixed(1)}px Palatino, Georgia, serif"
+  "{style} {@font_pixels(size).to_fixed(1)}px Palatino, Georgia, serif"
 }
 
 pub fn paint_paper(pen: Pen, sheet: Sheet, contract: Contract, hours: F64) {
