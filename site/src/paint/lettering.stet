@@ -21,6 +21,10 @@ pub type Kind = weight | day
 pub data Label { kind: Kind, text: Text, minutes: Int, patch: Patch }
 
 pub type Lettering { pub readonly labels: List<Label> = [] }
+  // No label is written over another.
+  claim every later in 0..@labels.size {
+    every earlier in 0..later { not @labels[earlier].patch.overlaps(@labels[later].patch) }
+  }
 
 // The stamps' weights come first, in order, and then the days.
 pub fn Lettering.new(sheet: Sheet, logbook: Logbook) -> Lettering {

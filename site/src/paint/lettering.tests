@@ -51,3 +51,28 @@ test "a weight doesn't hide a roll or a grounding that happened at its stamp" {
   (sheet, logbook) = (Sheet { width: 400.0 }, logbook_of(:teeth, [0, 0, 90]))
   expect hiding_mishaps(Lettering(sheet, logbook).labels, sheet, logbook) == []
 }
+
+type Courses = List<u16> where it.size <= 6
+
+test "on any route and any size of chart, each label is on the sheet, by its stamp, and hides nothing" (
+  contract: Contract,
+  courses: Courses,
+) {
+  set_time_limit(240s)
+  logbook = logbook_of(contract, courses)
+  for width in [240.0, 400.0, 680.0] {
+    sheet = Sheet { width }
+    labels = Lettering(sheet, logbook).labels
+    expect overwritten(labels) == [] and hiding_mishaps(labels, sheet, logbook) == []
+    for label in labels {
+      (center, half) = (label.patch.center, label.patch.half)
+      expect half.x <= center.x <= width - half.x and half.y <= center.y <= width * 1.75 - half.y
+
+      // These are in lines of text.
+      stamp = logbook.stamps.first_where(it => it.minutes == label.minutes) else panic("no stamp")
+      reach = if label.kind == :weight { 3.0 } else { 5.0 }
+      expect center.distance_to(sheet.at(stamp.place)) <= reach * sheet.font_pixels(font_size)
+      expect label.kind == :weight or label.text == "Day {stamp.minutes / (24 * 60) + 1}"
+    }
+  }
+}
