@@ -4,12 +4,9 @@ import ../rules/logbook { Entry, Stamp }
 import ../rules/passage { Passage }
 import ../rules/vector { Vector }
 import ../words
-import ./lettering { Label, Lettering, font_size }
+import ./lettering { Label, Lettering, enlargement, font_size, mean_radius, mishap_radius }
 import ./paper { Sheet, ink, paint_paper, paper }
 import ./strokes { Pen, circle, dash, fill, label, path, polygon, stroke }
-
-// At their own size the outlines would be too small to compare.
-const enlargement = 2.1
 
 const red_ink = "#b8402a"
 
@@ -51,10 +48,6 @@ fn paint_stamp(pen: Pen, sheet: Sheet, stamp: Stamp, first: Stamp) {
   }
 }
 
-fn mean_radius(stamp: Stamp) -> F64 {
-  stamp.outline.sum(corner => corner.length()) / F64(stamp.outline.size) * enlargement
-}
-
 fn paint_label(pen: Pen, sheet: Sheet, due: Label) {
   (style, color, halo) = match due.kind {
     :weight => ("bold", "#14608f", "#f0fbff")
@@ -68,7 +61,7 @@ fn paint_mishap(pen: Pen, sheet: Sheet, entry: Entry) {
   center = sheet.at(entry.place)
   match entry.event {
     :rolled(_) => {
-      circle(pen, center, 5.0)
+      circle(pen, center, mishap_radius)
       stroke(pen, paper, 3.0)
       fill(pen, red_ink)
     }
