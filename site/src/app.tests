@@ -45,6 +45,16 @@ test "nothing melts during a pause, and either key ends it" {
   }
 }
 
+test "holding Escape a moment too long leaves the voyage paused" {
+  set_time_limit(120s)
+  tab = set_sail()
+  tab.key_down("escape")
+  wait(500ms)
+  tab.key_repeat("escape")
+  tab.key_up("escape")
+  expect tab.is_visible("Carry on")
+}
+
 test "a key that's let go during a pause doesn't go on steering" {
   set_time_limit(120s)
   tab = set_sail()

@@ -12,3 +12,11 @@ test "the sound can be turned off by key or in the pause, and stays as it was le
   tab.click("Sound")
   expect tab.is_checked("Sound")
 }
+
+test "M works in the pause, where the help lists it beside the switch" with test_tabs {
+  set_time_limit(120s)
+  tab = set_sail()
+  tab.press("p")
+  tab.press("m")
+  expect not tab.is_checked("Sound")
+}
