@@ -55,6 +55,23 @@ test "holding Escape a moment too long leaves the voyage paused" {
   expect tab.is_visible("Carry on")
 }
 
+test "a key that's held acts just once, at sea and in the pause" {
+  set_time_limit(120s)
+  tab = set_sail()
+  var is_paused = false, has_sound = true
+  for key in ["m", "p", "m", "p", "escape", "m", "escape", "p", "escape", "escape", "p"] {
+    if key == "m" { has_sound = not has_sound } else { is_paused = not is_paused }
+    tab.key_down(key)
+    for _ in 0..3 {
+      tab.key_repeat(key)
+      expect tab.is_visible("Carry on") == is_paused
+      expect not is_paused or tab.is_checked("Sound") == has_sound
+    }
+
+    tab.key_up(key)
+  }
+}
+
 test "a key that's let go during a pause doesn't go on steering" {
   set_time_limit(120s)
   tab = set_sail()
