@@ -11,7 +11,7 @@ pub view PauseDialog() {
     class="pause"
     aria-label="Paused"
     on.close={game.resume()}
-    on.keydown={resume_on_p(event)}
+    on.keydown={press(event)}
   >
     <div class="help">
       <h2>"Paused"</h2>
@@ -53,6 +53,12 @@ pub view PauseDialog() {
 }
 
 // A dialog keeps its keys from the rest of the page.
-fn resume_on_p(event: KeyEvent) {
-  if shortcuts.keys_of(event) == "p" and not event.repeat { game.resume() }
+fn press(event: KeyEvent) {
+  match shortcuts.keys_of(event) else "" {
+    // The browser would close the dialog on a repeat of the Escape that opened it.
+    "escape" if event.repeat => event.prevent_default()
+    "p" if not event.repeat => game.resume()
+    "m" if not event.repeat => sounds.toggle_mute()
+    else => {}
+  }
 }
