@@ -23,7 +23,10 @@ data Grip { id: Int, pixel: Vector }
 pub var engine = Engine.stop
 pub var course = north
 var grip: Grip? = none
-var held_keys = Set<Text>()
+
+// The way that each held key turns. They're known by their codes, which don't change if Shift goes
+// down while one is held.
+var held_keys = Map<Text, F64>()
 
 pub fn reset() {
   @engine = :stop
@@ -58,7 +61,10 @@ pub fn release(event: PointerEvent) {
   if @grip?.id == event.id { @grip = none }
 }
 
-// Keys are known by their codes, which don't change if Shift goes down while one is held.
+fn turn_of(event: KeyEvent) -> F64 {
+  if event.ctrl or event.meta or event.alt { 0.0 } else { turn_for(event.code) }
+}
+
 table turn_for(code: Str) -> F64 {
   "ArrowLeft" or "KeyA"  => -1.0
   "ArrowRight" or "KeyD" => 1.0
@@ -66,21 +72,22 @@ table turn_for(code: Str) -> F64 {
 }
 
 pub fn hold_key(event: KeyEvent) {
-  if turn_for(event.code) == 0.0 or event.ctrl or event.meta or event.alt { return }
+  turn = turn_of(event)
+  if turn == 0.0 { return }
   event.prevent_default()
-  @held_keys.add(event.code)
+  @held_keys[event.code] = turn
 }
 
-pub fn release_key(event: KeyEvent) { @held_keys.swap_remove(event.code) }
+pub fn release_key(event: KeyEvent) { _ = @held_keys.swap_remove(event.code) }
 
 pub fn let_go() {
   @grip = none
-  @held_keys = Set<Text>()
+  @held_keys = Map<Text, F64>()
 }
 
 // Brings the course up to date with what's being held, over the next `hours`.
 pub fn steer(camera: Camera, tow: Tow, hours: F64) {
-  for code in @held_keys { @course += turn_for(code) * key_turn_rate * hours }
+  for _, turn in @held_keys { @course += turn * key_turn_rate * hours }
   if way_to_pointer(camera, tow) is some(way) and way.length() > 10.0 { @course = way.angle() }
 }
 

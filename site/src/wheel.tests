@@ -37,6 +37,11 @@ test "the arrow keys turn the wheel while they're held, and ring the engine up a
   expect settings == ["Half", "Full", "Full", "Half", "Stop", "Stop"]
 }
 
+test "on a Colemak keyboard D steers, and S, which slows the engine, doesn't" {
+  expect turn_of(KeyEvent { key: "s", code: "KeyD" }) == 0.0
+  expect turn_of(KeyEvent { key: "d", code: "KeyG" }) == 1.0
+}
+
 test "a second finger takes over the steering, and an interrupted touch lets go" {
   set_time_limit(120s)
   tab = set_sail()
