@@ -42,6 +42,22 @@ test "on a Colemak keyboard D steers, and S, which slows the engine, doesn't" {
   expect turn_of(KeyEvent { key: "d", code: "KeyG" }) == 1.0
 }
 
+test "A and D steer, and no other letter does, wherever a keyboard puts them" {
+  letters = "abcdefghijklmnopqrstuvwxyz".bytes.map(letter => "{Char(letter)}")
+  for letter in letters {
+    turn = if letter == "a" { -1.0 } else if letter == "d" { 1.0 } else { 0.0 }
+    for place in letters {
+      code = "Key{place.upper_ascii()}"
+      expect turn_of(KeyEvent { key: letter, code }) == turn
+      expect turn_of(KeyEvent { key: letter.upper_ascii(), code, shift: true }) == turn
+      expect turn_of(KeyEvent { key: letter, code, ctrl: true }) == 0.0
+    }
+  }
+
+  // A keyboard with no Latin letters steers by the keys in their usual places.
+  expect turn_of(KeyEvent { key: "ф", code: "KeyA" }) == -1.0
+}
+
 test "a second finger takes over the steering, and an interrupted touch lets go" {
   set_time_limit(120s)
   tab = set_sail()
