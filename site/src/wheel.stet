@@ -61,14 +61,16 @@ pub fn release(event: PointerEvent) {
   if @grip?.id == event.id { @grip = none }
 }
 
+// A key goes by its letter, as the other orders do, or by its place if it has no Latin one.
 fn turn_of(event: KeyEvent) -> F64 {
-  if event.ctrl or event.meta or event.alt { 0.0 } else { turn_for(event.code) }
+  if event.ctrl or event.meta or event.alt { return 0.0 }
+  turn_for(if event.key.size == 1 { event.key.lower_ascii() } else { event.code })
 }
 
-table turn_for(code: Str) -> F64 {
-  "ArrowLeft" or "KeyA"  => -1.0
-  "ArrowRight" or "KeyD" => 1.0
-  else                   => 0.0
+table turn_for(name: Str) -> F64 {
+  "ArrowLeft" or "a" or "KeyA"  => -1.0
+  "ArrowRight" or "d" or "KeyD" => 1.0
+  else                          => 0.0
 }
 
 pub fn hold_key(event: KeyEvent) {
