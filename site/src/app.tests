@@ -1,4 +1,4 @@
-import test_tabs { css, open_tab, wait }
+import test_tabs { BoundingBox, css, open_tab, wait }
 import ./helpers { circle_berg, engine, number_in, sea, set_sail, text_of }
 
 with test_tabs
@@ -126,4 +126,14 @@ test "the panels stay in the window and clear of each other, on phones and table
       expect not panels[..at].any(other => other.overlaps(panel))
     }
   }
+}
+
+test "on a small phone that's on its side, the news doesn't hide the berg" {
+  set_time_limit(120s)
+  tab = set_sail()
+  circle_berg(tab)
+  tab.resize(667, 375)
+  wait(300ms)
+  berg = BoundingBox { x: 303.0, y: 157.0, width: 60.0, height: 60.0 }
+  expect not tab.bounding_box(css(".toast", showing: "The tow is made fast.")).overlaps(berg)
 }
