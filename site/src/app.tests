@@ -137,3 +137,25 @@ test "on a small phone that's on its side, the news doesn't hide the berg" {
   berg = BoundingBox { x: 303.0, y: 157.0, width: 60.0, height: 60.0 }
   expect not tab.bounding_box(css(".toast", showing: "The tow is made fast.")).overlaps(berg)
 }
+
+test "in any window the news is in sight, and clear of the panels and the tug's way round the berg" {
+  set_time_limit(120s)
+  tab = set_sail()
+  circle_berg(tab)
+  for (width, height) in [
+    (360, 640), (390, 844), (568, 320), (640, 360), (844, 390), (768, 1024), (1024, 768),
+    (1280, 800),
+  ] {
+    tab.resize(width, height)
+    wait(250ms)
+    news = tab.bounding_box(css(".toast"))
+    expect news.x >= 0.0 and news.x + news.width <= F64(width)
+    expect news.y >= 0.0 and news.y + news.height <= F64(height)
+    expect not tab.bounding_boxes(css(".panel")).any(panel => panel.overlaps(news))
+
+    // The tug circles within a fifth of the window's shorter side.
+    side = 0.4 * F64(min(width, height))
+    (x, y) = ((F64(width) - side) / 2.0, (F64(height) - side) / 2.0)
+    expect not news.overlaps(BoundingBox { x, y, width: side, height: side })
+  }
+}
