@@ -62,9 +62,19 @@ main {
 
 .toasts { --toasts-inset: auto 16px 84px auto; }
 
+/* The advice moves down to just above the controls, so the news goes above that. */
+@media (max-width: 1000px) {
+  .toasts { --toasts-inset: auto 16px 150px auto; }
+}
+
 @media (max-width: 700px) {
   .spread { flex-direction: column; justify-content: start; gap: 8px; padding: 36dvh 8px 8px; }
   .page { gap: 12px; width: 100%; padding: 20px; }
   .sheet { width: 100%; }
   .toasts { --toasts-inset: auto 8px 150px 8px; }
+}
+
+/* On a phone that's on its side, the only room is at the top, between the two panels. */
+@media (min-width: 480px) and (max-height: 520px) {
+  .toasts { --toasts-inset: 8px auto auto 242px; width: min(336px, 100vw - 392px); }
 }
