@@ -8,8 +8,11 @@ import ./game
 import ./instruments { AdvicePanel, BergPanel }
 import ./pause { PauseDialog }
 import ./sea_view { SeaView }
+import ./sounds { Speaker, WebAudio }
 import ./title { Title }
 import ./wheel
+
+with Speaker = WebAudio {}
 
 view Page() {
   <main class="dark" on.keydown={commands.press(event)} on.keyup={wheel.release_key(event)}>

@@ -6,11 +6,16 @@ import ./rules/logbook { Event }
 live muting = storage.slot("is_muted", false)
 pub live is_muted = @muting.value
 
-// A browser allows sound only after a click or a key press, so this is made for the first note.
-var audio: AudioContext? = none
-
 // A note that slides from one pitch to another as it dies away. Its times are in seconds.
-data Note { from: F64, to: F64, start: F64 = 0.0, length: F64, volume: F64 = 0.12 }
+pub data Note { from: F64, to: F64, start: F64 = 0.0, length: F64, volume: F64 = 0.12 }
+
+// No test can hear the browser, so a test puts a speaker of its own here.
+pub port Speaker {
+  play(notes: List<Note>)
+
+  // Ends every note that has been played, including those that have yet to start.
+  hush()
+}
 
 pub fn toggle_mute() { @muting.set(not @is_muted) }
 
@@ -52,13 +57,32 @@ fn rumble(length: F64) -> List<Note> {
 }
 
 fn play(notes: [Note]) {
-  if @is_muted or not window.supports("AudioContext") { return }
-  if @audio is none { @audio = AudioContext() }
-  context = @audio else return
-  for note in notes { sound(context, note) }
+  if not @is_muted { Speaker.play(notes) }
 }
 
-fn sound(context: AudioContext, note: Note) {
+pub data WebAudio {}
+
+pub WebAudio is Speaker {
+  fn play(self, notes: List<Note>) { start_tones(notes) }
+  fn hush(self) { stop_tones() }
+}
+
+// A browser allows sound only after a click or a key press, so this is made for the first note.
+var audio: AudioContext? = none
+var tones = List<OscillatorNode>()
+
+fn start_tones(notes: [Note]) {
+  if @audio is none and window.supports("AudioContext") { @audio = AudioContext() }
+  context = @audio else return
+  for note in notes { @tones.push(sound(context, note)) }
+}
+
+fn stop_tones() {
+  for tone in @tones { tone.stop() }
+  @tones.clear()
+}
+
+fn sound(context: AudioContext, note: Note) -> OscillatorNode {
   start = context.current_time + note.start
   end = start + note.length
   tone = OscillatorNode(context, type: :sawtooth)
@@ -74,4 +98,5 @@ fn sound(context: AudioContext, note: Note) {
   volume.connect(context.destination)
   tone.start(start)
   tone.stop(end)
+  tone
 }

@@ -1,5 +1,12 @@
 import test_tabs
-import ./helpers { set_sail }
+import ./helpers { circle_berg, set_sail }
+
+shared type FakeSpeaker {}
+
+FakeSpeaker is Speaker {
+  fn play(self, _notes: List<Note>) {}
+  fn hush(self) {}
+}
 
 test "the sound can be turned off by key or in the pause, and stays as it was left" with test_tabs {
   set_time_limit(120s)
@@ -19,4 +26,15 @@ test "M works in the pause, where the help lists it beside the switch" with test
   tab.press("p")
   tab.press("m")
   expect not tab.is_checked("Sound")
+}
+
+test "turning the sound off ends the horn that's sounding"
+    with test_tabs, Speaker = FakeSpeaker {} {
+  set_time_limit(120s)
+  tab = set_sail()
+  circle_berg(tab)
+  expect Speaker.play.calls.size == 1
+  hushes = Speaker.hush.calls.size
+  tab.press("m")
+  expect Speaker.hush.calls.size > hushes
 }
