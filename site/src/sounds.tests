@@ -38,3 +38,25 @@ test "turning the sound off ends the horn that's sounding"
   tab.press("m")
   expect Speaker.hush.calls.size > hushes
 }
+
+test "no note outlasts the sound being on, or its own voyage"
+    with test_tabs, Speaker = FakeSpeaker {} {
+  set_time_limit(120s)
+  tab = set_sail()
+  tab.press("p")
+  way = each("Sound", "Start over", "Give up", "another tab", "Carry on")
+  hushes = Speaker.hush.calls.size
+  if way == "another tab" { tab.store(:local, "is_muted", "true") } else { tab.click(way) }
+  expect (Speaker.hush.calls.size > hushes) == (way != "Carry on")
+}
+
+test "nothing is played while the sound is off" with test_tabs, Speaker = FakeSpeaker {} {
+  set_time_limit(120s)
+  tab = set_sail()
+  tab.press("m")
+  circle_berg(tab)
+  expect Speaker.play.calls.size == 0
+  tab.press("m")
+  tab.click("Cast off")
+  expect Speaker.play.calls.size == 1
+}
