@@ -66,6 +66,7 @@ fn begin(take fresh: Passage, first_screen: Screen) {
   @spare_minutes = 0.0
   @camera = framing()
   wheel.reset()
+  sounds.hush()
 }
 
 // A key or a finger that's let go during the pause may never be reported.

@@ -19,6 +19,15 @@ pub port Speaker {
 
 pub fn toggle_mute() { @muting.set(not @is_muted) }
 
+pub fn hush() { Speaker.hush() }
+
+// Another tab can turn the sound off too.
+task hush_when_muted {
+  run while @is_muted
+
+  hush()
+}
+
 pub fn play_event(event: Event) { play(notes_for(event)) }
 
 pub fn play_ending(is_delivered: Bool) {
