@@ -7,6 +7,9 @@ pub spec fn leans(vector: Vector, plain: Vector, way: Vector) -> Bool {
   leans_on_axis(vector.x, plain.x, way.x) and leans_on_axis(vector.y, plain.y, way.y)
 }
 
+// Whether a vector differs from `plain` in no direction at all.
+pub spec fn is_level(vector: Vector, plain: Vector) -> Bool { leans(vector, plain, Vector {}) }
+
 spec fn leans_on_axis(part: F64, plain: F64, way: F64) -> Bool {
   not (way >= 0.0 and part < plain) and not (way <= 0.0 and part > plain)
 }
@@ -35,4 +38,9 @@ pub proof fn reaction(force: Vector, from: Vector, to: Vector, other: Vector) {
   require leans(force, Vector {}, to - from)
 
   claim leans(other - force, other, from - to)
+}
+
+// No force at all has no reaction.
+pub proof fn no_reaction(force: Vector, other: Vector) {
+  claim if force == Vector {} { is_level(other - force, other) }
 }

@@ -3,7 +3,7 @@ import ./berg { Berg, Bulk }
 import ./cable
 import ./coast { Shore, nearest_shore, sloping_shore }
 import ./lap { Bearing, Lap }
-import ./lean { leans }
+import ./lean { is_level, leans }
 import ./sea { Sea }
 import ./tug { Helm, Tug, fender }
 import ./vector { Vector, compass_degrees }
@@ -22,10 +22,13 @@ pub data Grounding { landward: Vector, impact: F64 }
 
 pub fn Tow.to_tug(self) -> Vector { @tug.position - @berg.position }
 
+// Whether the line is off, or has length to spare.
+pub spec fn Tow.is_slack(self) -> Bool { @line is not :fast(_) or @to_tug().length() <= 340.0 }
+
 // The cable's force on the berg.
 pub fn Tow.pull(self) -> Vector {
   claim leans(result, Vector {}, @tug.position - @berg.position)
-  claim if @line is not :fast(_) { result == Vector {} }
+  claim if @is_slack() { result == Vector {} }
 
   if @line is not :fast(_) { return Vector {} }
   cable.pull(@to_tug(), @tug.velocity - @berg.velocity)
@@ -54,6 +57,12 @@ pub fn Tow.move(
   claim before Berg.drift(_, _, _, force, _) { leans(force, Vector {}, to_tug) }
   claim before Tug.steam(_, _, force, _) { leans(force, blown, to_berg) }
 
+  // A slack line has no force on either.
+  claim if (old self).is_slack() {
+    every Berg.drift(_, _, _, force, _) returned _ { force == Vector {} }
+      and every Tug.steam(_, _, force, _) returned _ { is_level(force, blown) }
+  }
+
   // So, unless it strikes something, that's the only way its velocity differs from having no cable.
   spec flow = sea.current_at(old @berg.position, now)
   claim if result is none {
@@ -75,6 +84,7 @@ pub fn Tow.move(
   if @line is :fast(hitch) { @berg.swing(hitch, pull, hours) }
 
   proof lean.reaction(pull, old @berg.position, @tug.position, blown)
+  proof lean.no_reaction(pull, blown)
   proof tug.gives_way(@tug, helm, blown - pull, blown, hours, to_berg)
   @tug.steam(helm, weather.force_at(@tug.position, now) - pull, hours)
   @tug.fend_off(@ice_wall(bulk))

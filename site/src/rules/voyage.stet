@@ -4,7 +4,7 @@ import random
 import ./berg { Berg, Bulk, wedge_angle }
 import ./contract { Contract, anchorage_radius }
 import ./ice { Ice }
-import ./lean { leans }
+import ./lean { is_level, leans }
 import ./shape { Share, wedge_count }
 import ./tow { Tow, is_laid_by_rule }
 import ./tug { Helm, Tug, fender }
@@ -103,6 +103,12 @@ pub fn Voyage.advance(edit self, helm: Helm) {
   spec to_berg = old @tow.berg.position - old @tow.tug.position
   claim before Berg.drift(_, _, _, force, _) { leans(force, Vector {}, to_tug) }
   claim before Tug.steam(_, _, force, _) { leans(force, old @weather_on_tug(), to_berg) }
+
+  // A line that's slack, or that's off the berg in this minute, has no force on either.
+  claim if Tow { ..old @tow, line: @tow.line }.is_slack() {
+    every Berg.drift(_, _, _, force, _) returned _ { force == Vector {} }
+      and every Tug.steam(_, _, force, _) returned _ { is_level(force, old @weather_on_tug()) }
+  }
 
   // Nor does anything else in the minute drive them apart, short of a collision or a roll.
   claim if old @status == :underway and not @is_aground and @ice.rolls == old @ice.rolls {
@@ -212,6 +218,10 @@ fn Voyage.move_and_wear(edit self, helm: Helm) {
   claim if not @is_aground {
     leans(@tow.berg.velocity, old @berg_alone().velocity, old @tow.to_tug())
       and identical(@tow.berg.position, old @tow.berg.position + @tow.berg.velocity * (1.0 / 60.0))
+  }
+
+  claim if (old @tow).is_slack() {
+    every Tug.steam(_, _, force, _) returned _ { is_level(force, old @weather_on_tug()) }
   }
 
   chart = @contract.chart()
