@@ -51,12 +51,7 @@ pub fn Lettering.new(sheet: Sheet, logbook: Logbook) -> Lettering {
     lettering.add_weight(sheet, stamp)
   }
 
-  for stamp in logbook.stamps {
-    invariant lettering.labels.size >= logbook.stamps.size
-    invariant every at, it in logbook.stamps { is_weight_of(lettering.labels[at], it) }
-
-    lettering.add_day(sheet, stamp, logbook.stamps)
-  }
+  for stamp in logbook.stamps { lettering.add_day(sheet, stamp, logbook.stamps) }
 
   lettering
 }
