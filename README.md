@@ -12,6 +12,21 @@ one has been tried only in Chromium.
     stet test           # runs the tests, some of them in Chromium
     stet release        # writes the site to site/dist
 
+## Questions for the owner
+
+1. **May a grounding make the berg roll?** The brief says that it rolls only when its *melted* shape
+   is unstable. Here ice that's broken off counts too, so a hard grounding can start the warning.
+   The alternative is a grounding that wears all sides alike, and never unbalances it.
+2. **Should stopping the engine always spare the ice?** The help says that it does, but a roll costs
+   10% if the line is taut in that one minute, and waves or a current can make it so. That happened
+   in 11 of 437 trial rolls with the engine stopped. The advice then says to cast off, sometimes
+   only just in time. The alternative is to go by the engine alone.
+3. **Should a circle count after the tug has first gone the other way?** It has to unwind that
+   first, so a quarter turn one way and a whole turn the other doesn't make the line fast. The
+   alternative is to start the lap again wherever the tug turns back.
+4. **Should the last chart be kept?** It's gone on a reload or on leaving the arrival, unless it was
+   saved as a picture. Start over and Give up don't ask first, either.
+
 ## How to play
 
 1. **Circle the berg,** inside the yellow ring, to make the line fast.
@@ -30,12 +45,14 @@ one has been tried only in Chromium.
 
 ## The rules that it keeps
 
-**The cable can pull and can never push.** It's proved that a slack cable has no force, and that in
-every minute of a voyage no part of the cable's force on the berg or on the tug points away from the
-other. It's also proved that each ends the minute moving as it would have with no cable, or else more
-toward the other. That second proof leaves out the berg in a minute when it grounds or starts to roll,
-and the tug when it touches ice or shore. That the cable does haul the berg along is only tested, as
-is that ramming the berg doesn't move it, and that no force ever comes out as "not a number".
+**The cable can pull and can never push.** It's proved that in every minute of a voyage no part of
+the cable's force on the berg or on the tug points away from the other, and that it has no force when
+it's slack or off the berg. It's also proved that each ends the minute moving as it would have with no
+cable, or else more toward the other. That second proof leaves out the berg in a minute when it's
+aground or starts to roll, and the tug when it touches ice or shore. Unless the berg is aground, it's
+proved that only its own velocity moves it. That the cable does haul the berg along is only tested, as
+are the way that it swings the berg round, that ramming the berg doesn't move it, and that no force
+ever comes out as "not a number".
 
 **The berg rolls only when its melted shape is unstable, and it rocks first.** Unstable means that
 somewhere it's less than 80% as wide as it's tall. It's proved that a stable berg stays upright, and
@@ -59,26 +76,33 @@ the minute that it falls under 15% of its weight. Measuring a distance, here and
 cable, is only tested.
 
 **The arrival chart shows the route, and the dwindling outline.** It's proved that the chart is given
-a label for each stamp with that stamp's own weight, and a caption with the tons delivered. That each
-stamp holds the berg's true weight and outline is only tested, as are the wording of a number and all
-that's drawn. A test reads the route, each outline and each roll's mark from the screen and from the
-saved picture, for one delivered voyage.
+a label for each stamp with that stamp's own weight, and a caption with the tons delivered. It's proved
+that the space allowed for a weight or a day never overlaps another's, or a mark that was found. That
+space is estimated from the count of letters. Finding the marks is only tested, as are that each label
+is near its stamp, that each stamp holds the berg's true weight and outline, the wording of a number
+and all that's drawn. A test reads the route, each outline and each roll's mark from the screen and
+from the saved picture, for one delivered voyage.
 
 The proofs say nothing about a call that panics. Also only tested: the currents, the wind and waves,
 melting, drag, grounding, the forecast, the controls, the pace of the clock, and that each contract has
 a route that earns three stars. Tests read the cable, the forecast's dots and the rocking from the
-canvas. Nothing checks how a lost berg, a grounding's mark, the days, the forecast's hours or the
-scenery are drawn. Nobody has listened to the sounds, or played it by hand.
+canvas. No test checks how a lost berg, a grounding's mark, the days, the forecast's hours or the
+scenery are drawn. Tests see when a sound is played or ended, but not how it sounds. Nobody has
+listened to the sounds, or played it by hand.
 
 ## Where the brief was silent
 
 - A second is an hour. Fast forward triples that, but only while towing a berg that isn't rocking.
 - A roll breaks off 3% of the berg, or 10% if the line is taut. It comes up with a new, stable outline.
 - A berg grounds in the pale shallows, and loses ice on the side that struck. That can unbalance it too.
+- The advice says "Aground!" until two hours after the last blow.
+- The forecast takes the berg as it is, and doesn't foresee melting or a roll.
 - A berg is delivered when its middle enters the anchorage, whether or not it's under tow.
 - A berg that's down to less than 15% of its weight goes to pieces, and the rest counts as broken off.
 - Pressing on the sea starts a stopped engine. Leaving the window pauses the voyage.
 - The area of each outline on the arrival chart stands for its weight, and is larger than life.
+- A weight on that chart moves aside for a mark, and a day is left out if there's no room for it.
+- Turning the sound off ends any that's playing, and so does starting or giving up a voyage.
 - The browser keeps each contract's best delivery and the sound switch, but not a voyage in progress.
 
 ## The code
