@@ -69,7 +69,9 @@ test "the forecast's dots lie where the berg then goes, and turn red when that's
       .all(color => color == clear_water)
   }
 
+  // A little to the right, there's an island in the way.
   watch.resume()
+  for _ in 0..3 { watch.pass_frame(turn: 1.0) }
   while forecast(watch.twin.voyage, watch.helm).minutes_to_grounding is none { watch.pass_frame() }
   doomed = forecast(watch.twin.voyage, watch.helm).track
   colors = watch.pause().colors_between(doomed[8], doomed[9])
