@@ -14,18 +14,13 @@ one has been tried only in Chromium.
 
 ## Questions for the owner
 
-1. **May a grounding make the berg roll?** The brief says that it rolls only when its *melted* shape
-   is unstable. Here ice that's broken off counts too, so a hard grounding can start the warning.
-   The alternative is a grounding that wears all sides alike, and never unbalances it.
-2. **Should stopping the engine always spare the ice?** The help says that it does, but a roll costs
+1. **Should stopping the engine always spare the ice?** The help says that it does, but a roll costs
    10% if the line is taut in that one minute, and waves or a current can make it so. That happened
    in 11 of 437 trial rolls with the engine stopped. The advice then says to cast off, sometimes
    only just in time. The alternative is to go by the engine alone.
-3. **Should a circle count after the tug has first gone the other way?** It has to unwind that
+2. **Should a circle count after the tug has first gone the other way?** It has to unwind that
    first, so a quarter turn one way and a whole turn the other doesn't make the line fast. The
    alternative is to start the lap again wherever the tug turns back.
-4. **Should the last chart be kept?** It's gone on a reload or on leaving the arrival, unless it was
-   saved as a picture. Start over and Give up don't ask first, either.
 
 ## How to play
 
@@ -94,7 +89,8 @@ listened to the sounds, or played it by hand.
 
 - A second is an hour. Fast forward triples that, but only while towing a berg that isn't rocking.
 - A roll breaks off 3% of the berg, or 10% if the line is taut. It comes up with a new, stable outline.
-- A berg grounds in the pale shallows, and loses ice on the side that struck. That can unbalance it too.
+- A berg grounds in the pale shallows, and loses ice on the side that struck. That can make it
+  unstable, just as melting can, and it then gives the same seven hours' warning.
 - The advice says "Aground!" until two hours after the last blow.
 - The forecast takes the berg as it is, and doesn't foresee melting or a roll.
 - A berg is delivered when its middle enters the anchorage, whether or not it's under tow.
@@ -102,6 +98,7 @@ listened to the sounds, or played it by hand.
 - Pressing on the sea starts a stopped engine. Leaving the window pauses the voyage.
 - The area of each outline on the arrival chart stands for its weight, and is larger than life.
 - A weight on that chart moves aside for a mark, and a day is left out if there's no room for it.
+- The arrival chart lasts only until it's left, unless it's saved as a picture.
 - Turning the sound off ends any that's playing, and so does starting or giving up a voyage.
 - The browser keeps each contract's best delivery and the sound switch, but not a voyage in progress.
 
