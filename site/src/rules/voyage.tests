@@ -63,6 +63,44 @@ test "stopping the engine before a roll saves ice" {
   expect voyage.ice.broken_off * 100 / (voyage.ice.afloat() + voyage.ice.broken_off) == 3
 }
 
+// Sails the straight route to the last minute of its first warning, at this power while she rocks.
+fn about_to_roll(contract: Contract, power: F64) -> Voyage {
+  var voyage = sail_until(contract, [], it => it.ice.balance is :rocking(_))
+  for _ in 0..419 { voyage.advance(Helm { ..pilot.helm_for(voyage, []), power }) }
+  voyage
+}
+
+// The tons that break off in the next minute, in which she has to go over.
+fn cost_of_roll(voyage: Voyage, power: F64) -> Int {
+  var rolled = copy voyage
+  rolled.advance(Helm { ..pilot.helm_for(voyage, []), power })
+  expect rolled.ice.rolls == voyage.ice.rolls + 1
+  rolled.ice.broken_off - voyage.ice.broken_off
+}
+
+test "a roll with the engine stopped breaks off 3%, though the line has come taut again" {
+  voyage = about_to_roll(:kettles, 0.0)
+  expect voyage.ice.afloat() == 9_895_910 and voyage.tow.is_taut()
+  expect cost_of_roll(voyage, 0.0) == 296_877
+}
+
+test "a roll on a taut line breaks off 10% at any power, unless the engine stops for that minute" {
+  voyage = about_to_roll(:cold_river, 1.0)
+  expect voyage.ice.afloat() == 8_684_748 and voyage.tow.is_taut()
+  expect cost_of_roll(voyage, 1.0) == 868_474 and cost_of_roll(voyage, 0.5) == 868_474
+  expect cost_of_roll(voyage, 0.0) == 260_542
+}
+
+test "a roll with the engine running breaks off 3% if the line is slack or off" {
+  eased = about_to_roll(:cold_river, 0.0)
+  expect eased.tow.line is :fast(_) and not eased.tow.is_taut()
+  expect cost_of_roll(eased, 1.0) == eased.ice.afloat() * 3 / 100
+
+  var loosed = about_to_roll(:cold_river, 1.0)
+  loosed.cast_off()
+  expect cost_of_roll(loosed, 1.0) == 260_542
+}
+
 test "a berg that's towed onto a skerry loses ice there" {
   voyage = sail_until(:teeth, [], it => it.is_aground)
   expect voyage.status == :underway and voyage.ice.rolls == 0 and voyage.ice.broken_off > 100_000
