@@ -34,7 +34,11 @@ pub fn Tow.pull(self) -> Vector {
   cable.pull(@to_tug(), @tug.velocity - @berg.velocity)
 }
 
-pub fn Tow.is_taut(self) -> Bool { @pull().length() > taut_force }
+pub fn Tow.is_taut(self) -> Bool {
+  claim if @is_slack() { not result }
+
+  @pull().length() > taut_force
+}
 
 // Moves both of them on by `hours`, starting at the hour `now`.
 pub fn Tow.move(

@@ -134,6 +134,22 @@ pub fn Voyage.advance(edit self, helm: Helm) {
       and @tow.line is :loose
   }
 
+  // A roll breaks off 10% if the engine is running and the line is taut, and otherwise 3%.
+  spec percent = if helm.power > 0.0 and old @tow.is_taut() { 10 } else { 3 }
+  claim if @ice.rolls > old @ice.rolls {
+    any Ice.keep_balance(rolled, _, _) returned _ {
+      rolled.broken_off == old @ice.broken_off + old @ice.afloat() * percent / 100
+    }
+  }
+
+  // So no wind or current can add to what it costs a skipper who has stopped or cast off. Only a
+  // shore, or going to pieces, can break off more in that minute.
+  claim if @ice.rolls > old @ice.rolls and (helm.power == 0.0 or old @tow.line is not :fast(_)) {
+    @is_aground
+      or @status == :lost
+      or @ice.broken_off == old @ice.broken_off + old @ice.afloat() * 3 / 100
+  }
+
   // An unstable berg does rock, and does roll once the warning is over, and settles two hours
   // later. A stable one stays upright.
   claim if @status == :underway {
@@ -196,6 +212,7 @@ fn Voyage.end_if_over(edit self) {
   claim if @status == :underway { identical(@ice, old @ice) } else { @ice.balance == :upright }
   claim (@status == :delivered) == @is_in_anchorage()
   claim if @status == :delivered { @ice.delivered == old @ice.afloat() }
+  claim @status == :lost or @ice.broken_off == old @ice.broken_off
   claim @ice.rolls == old @ice.rolls
     and @ice.melted == old @ice.melted
     and @ice.broken_off >= old @ice.broken_off
@@ -213,6 +230,7 @@ fn Voyage.move_and_wear(edit self, helm: Helm) {
   proved require @status == :underway
 
   claim @ice.melted >= old @ice.melted and @ice.broken_off >= old @ice.broken_off
+  claim @is_aground or @ice.broken_off == old @ice.broken_off
   claim @ice.balance == old @ice.balance and @ice.rolls == old @ice.rolls
   claim identical(@tow.line, old @tow.line)
   claim if not @is_aground {
