@@ -14,11 +14,7 @@ one has been tried only in Chromium.
 
 ## Questions for the owner
 
-1. **Should stopping the engine always spare the ice?** The help says that it does, but a roll costs
-   10% if the line is taut in that one minute, and waves or a current can make it so. That happened
-   in 11 of 437 trial rolls with the engine stopped. The advice then says to cast off, sometimes
-   only just in time. The alternative is to go by the engine alone.
-2. **Should a circle count after the tug has first gone the other way?** It has to unwind that
+1. **Should a circle count after the tug has first gone the other way?** It has to unwind that
    first, so a quarter turn one way and a whole turn the other doesn't make the line fast. The
    alternative is to start the lap again wherever the tug turns back.
 
@@ -58,8 +54,10 @@ a rolling berg. Working out widths from tons is only tested, as is that the berg
 **Tons delivered plus tons melted or broken off equal the starting weight.** Ice is counted in whole
 tons. It's proved that those three and the tons still afloat always add up to the starting weight,
 that the three alone do once a voyage has ended, and that lost ice never comes back. It's proved that
-a roll breaks off 3%, or 10% with the line taut, but judging whether it's taut is only tested. That
-the page's panels show those figures is only tested.
+a roll breaks off 10% if the engine is running and the line is taut in that minute, and otherwise 3%,
+each rounded down. So with the engine stopped or the line off it's 3%, whatever the wind and current
+do. Judging whether a line that's made fast is taut is only tested, as is that the page's panels show
+those figures.
 
 **Circling the berg attaches the tow.** It's proved that a whole turn inside the ring makes the line
 fast, unless the berg is rolling, and that nothing else does. Any way that the tug retraces is counted
@@ -88,7 +86,8 @@ listened to the sounds, or played it by hand.
 ## Where the brief was silent
 
 - A second is an hour. Fast forward triples that, but only while towing a berg that isn't rocking.
-- A roll breaks off 3% of the berg, or 10% if the line is taut. It comes up with a new, stable outline.
+- A roll breaks off 3% of the berg, or 10% if the engine is running, at Half or Full, and the line is
+  taut in the minute that she goes over. She comes up with a new, stable outline.
 - A berg grounds in the pale shallows, and loses ice on the side that struck. That can make it
   unstable, just as melting can, and it then gives the same seven hours' warning.
 - The advice says "Aground!" until two hours after the last blow.

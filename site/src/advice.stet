@@ -23,23 +23,17 @@ pub fn advise(voyage: Voyage, forecast: Forecast, is_engine_stopped: Bool) -> Ad
       say(:alarm, "She's rolling!", "The line is off. Circle her again once she settles.")
     :rocking(minutes) => {
       hours_left = (warning_minutes - minutes).ceil_div(60)
-      say(
-        :alarm,
-        "Rocking! She rolls in {hours_left} h",
-        before_roll(is_towing, is_engine_stopped, voyage.tow.is_taut()),
-      )
+      say(:alarm, "Rocking! She rolls in {hours_left} h", before_roll(is_towing, is_engine_stopped))
     }
     :upright if is_towing => towing_advice(voyage, forecast, is_engine_stopped)
     :upright => circling_advice(voyage)
   }
 }
 
-// A gale or a strong current can keep the line taut even with the engine stopped.
-table before_roll(is_towing: Bool, is_engine_stopped: Bool, is_taut: Bool) -> Str {
-  false | _     | _     => "She'll throw off any line that you lay."
-  true  | false | _     => "Stop the engine. A taut line will tear off more ice."
-  true  | true  | true  => "The line is still taut. Cast off to spare the ice."
-  true  | true  | false => "Keep the line slack, and she'll lose less ice."
+table before_roll(is_towing: Bool, is_engine_stopped: Bool) -> Str {
+  false | _     => "She'll throw off any line that you lay."
+  true  | false => "Stop the engine. A taut line will tear off more ice."
+  true  | true  => "Keep the engine stopped, and she'll lose less ice."
 }
 
 fn circling_advice(voyage: Voyage) -> Advice {

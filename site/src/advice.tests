@@ -24,9 +24,9 @@ test "the countdown to a roll runs from seven hours to one, and outranks a groun
   last = sail_until(:cold_river, [], it => it.ice.balance == :rocking(419))
   expect advise(first, shoals, false).headline == "Rocking! She rolls in 7 h"
   expect advise(first, shoals, false).detail.starts_with("Stop the engine")
-  expect advise(first, shoals, true).detail.starts_with("The line is still taut")
+  expect advise(first, shoals, true).detail.starts_with("Keep the engine stopped")
   expect advise(last, shoals, true).headline == "Rocking! She rolls in 1 h"
-  expect advise(last, shoals, true).detail.starts_with("Keep the line slack")
+  expect advise(last, shoals, true).detail.starts_with("Keep the engine stopped")
 
   towing = sail_until(:cold_river, [], it => it.minutes == 600)
   expect advise(towing, shoals, false).headline == "Aground in 2 h"

@@ -7,9 +7,10 @@ pub const warning_minutes = 7 * 60
 // It then takes this long to come to rest.
 pub const roll_minutes = 2 * 60
 
-// A roll breaks off this much of the berg. A taut line saws into the ice, and takes more.
-pub const slack_roll_percent = 3
-pub const taut_roll_percent = 10
+// A roll breaks off this much of the berg. A taut line that the engine is hauling on saws into the
+// ice, and takes more.
+pub const eased_roll_percent = 3
+pub const hauled_roll_percent = 10
 
 // Each case that has minutes counts how long it has lasted.
 pub type Balance = upright | rocking(minutes: Int) | rolling(minutes: Int)
@@ -58,7 +59,7 @@ pub fn Ice.lose(edit self, wedge: Wedge, tons: Int, loss: Loss) {
 }
 
 // Lets a minute pass. If the berg rolls in it, `underside` gives the outline that comes up.
-pub fn Ice.keep_balance(edit self, underside: [Share], is_line_taut: Bool) {
+pub fn Ice.keep_balance(edit self, underside: [Share], is_hauled: Bool) {
   require underside.size == wedge_count
 
   // It rolls exactly when it's unstable and has rocked for seven hours.
@@ -78,7 +79,7 @@ pub fn Ice.keep_balance(edit self, underside: [Share], is_line_taut: Bool) {
   claim does_roll or identical(@shape, old @shape)
   claim old @afloat() * 9 <= @afloat() * 10 <= old @afloat() * 10
   claim if does_roll {
-    @broken_off == old @broken_off + old @afloat() * (if is_line_taut { 10 } else { 3 }) / 100
+    @broken_off == old @broken_off + old @afloat() * (if is_hauled { 10 } else { 3 }) / 100
   }
 
   claim @melted == old @melted and @delivered == old @delivered
@@ -91,7 +92,7 @@ pub fn Ice.keep_balance(edit self, underside: [Share], is_line_taut: Bool) {
     :upright => @balance = :rocking(0)
     :rocking(minutes) if minutes + 1 < warning_minutes => @balance = :rocking(minutes + 1)
     :rocking(_) =>
-      @roll(underside, if is_line_taut { taut_roll_percent } else { slack_roll_percent })
+      @roll(underside, if is_hauled { hauled_roll_percent } else { eased_roll_percent })
   }
 }
 

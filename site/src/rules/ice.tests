@@ -8,8 +8,8 @@ fn waisted_ice() -> Ice {
   ice
 }
 
-fn wait(edit ice: Ice, minutes: Int, is_line_taut: Bool = false) {
-  for _ in 0..minutes { ice.keep_balance(even, is_line_taut) }
+fn wait(edit ice: Ice, minutes: Int, is_hauled: Bool = false) {
+  for _ in 0..minutes { ice.keep_balance(even, is_hauled) }
 }
 
 test "a stable berg neither rocks nor rolls, however long it's left" {
@@ -31,10 +31,10 @@ test "an unstable berg rocks for seven hours, rolls for two, and is then stable"
   expect ice.balance == :upright and ice.shape.stability() == 100
 }
 
-test "a roll breaks off 3% with the line slack, and 10% with it taut" {
+test "a roll breaks off 3%, or 10% from a berg that's being hauled" {
   var eased = waisted_ice(), hauled = waisted_ice()
   wait(edit eased, 421)
-  wait(edit hauled, 421, is_line_taut: true)
+  wait(edit hauled, 421, is_hauled: true)
   expect (eased.afloat(), eased.melted, eased.broken_off) == (8_730_000, 600_000, 270_000)
   expect (hauled.afloat(), hauled.melted, hauled.broken_off) == (8_100_000, 600_000, 900_000)
 }

@@ -197,7 +197,8 @@ pub fn Voyage.advance(edit self, helm: Helm) {
   claim @ice.melted >= old @ice.melted and @ice.broken_off >= old @ice.broken_off
 
   if @status != :underway { return }
-  @ice.keep_balance(rough_outline(@contract, @ice.rolls + 1), @tow.is_taut())
+  is_hauled = helm.power > 0.0 and @tow.is_taut()
+  @ice.keep_balance(rough_outline(@contract, @ice.rolls + 1), is_hauled)
   if @ice.balance is :rolling(_) { @tow.line = :loose } else { @tow.lay_line() }
 
   @move_and_wear(helm)
