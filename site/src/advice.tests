@@ -33,6 +33,34 @@ test "the countdown to a roll runs from seven hours to one, and outranks a groun
   expect advise(towing, all_clear, true).headline == "The engine is stopped"
 }
 
+// Sails the straight route, and stops the engine in just the minutes when the advice says to.
+fn delivered_on_advice(contract: Contract) -> Int {
+  var voyage = Voyage(contract)
+  while voyage.status == :underway {
+    is_told_to_stop = voyage.ice.balance is :rocking(_)
+      and says(advise(voyage, all_clear, false), "Stop the engine")
+    voyage.advance(Helm {
+      ..pilot.helm_for(voyage, []),
+      power: if is_told_to_stop { 0.0 } else { 1.0 },
+    })
+  }
+
+  voyage.ice.delivered
+}
+
+fn says(advice: Advice, words: Str) -> Bool {
+  "{advice.headline} {advice.detail}".lower_ascii().contains(words.lower_ascii())
+}
+
+test "following the advice on the Cold River delivers more than never stopping" {
+  var heedless = Voyage(:cold_river)
+  while heedless.status == :underway {
+    heedless.advance(Helm { ..pilot.helm_for(heedless, []), power: 1.0 })
+  }
+
+  expect delivered_on_advice(:cold_river) > heedless.ice.delivered > 6_000_000
+}
+
 test "a berg that's grinding on a skerry is said to be aground the whole time" {
   var voyage = sail_until(:teeth, [], it => it.is_aground)
   for _ in 0..8 * 60 {
