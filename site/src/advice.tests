@@ -61,6 +61,39 @@ test "following the advice on the Cold River delivers more than never stopping" 
   expect delivered_on_advice(:cold_river) > heedless.ice.delivered > 6_000_000
 }
 
+test "in each minute of a warning under tow, the advice gives the hours and just one thing to do" {
+  contract = each(Contract.cold_river, :kettles, :teeth)
+  outlook = each(all_clear, Forecast { track: [], minutes_to_grounding: 17 * 60 })
+  is_stopped = each(false, true)
+  var voyage = sail_until(contract, [], it => it.ice.balance is :rocking(_))
+  var earlier_tones = Set<Tone>()
+  for minutes_left in reverse 1..=420 {
+    wanted = if minutes_left <= 120 {
+      if is_stopped { "keep the engine stopped" } else { "stop the engine" }
+    } else if voyage.was_aground_within(120) or outlook != all_clear {
+      "turn away"
+    } else {
+      "tow on"
+    }
+
+    advice = advise(voyage, outlook, is_stopped)
+    orders = ["tow on", "turn away", "stop the engine", "keep the engine stopped", "cast off"]
+    expect orders.filter(order => says(advice, order)) == [wanted]
+    expect advice.headline.ends_with("rolls in {(minutes_left + 59) / 60} h")
+    if minutes_left > 120 {
+      earlier_tones.add(advice.tone)
+    } else {
+      // There's no time to read more than the headline, or to look for a change in it.
+      expect advice.headline.lower_ascii().starts_with(wanted)
+      expect not earlier_tones.has(advice.tone)
+    }
+
+    voyage.advance(Helm { ..pilot.helm_for(voyage, []), power: if is_stopped { 0.0 } else { 1.0 } })
+  }
+
+  expect voyage.ice.rolls == 1
+}
+
 test "a berg that's grinding on a skerry is said to be aground the whole time" {
   var voyage = sail_until(:teeth, [], it => it.is_aground)
   for _ in 0..8 * 60 {
