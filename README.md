@@ -23,7 +23,10 @@ one has been tried only in Chromium.
 1. **Circle the berg,** inside the yellow ring, to make the line fast.
 2. **Tow it to the green anchorage.** The dots show where it will go in the next 18 hours. Cold
    streams carry it north and spare the ice. Warm eddies eat the side that faces them.
-3. **When it rocks, stop the engine.** It's about to roll and throw off the line. Then circle it again.
+3. **When it rocks, tow on, and be ready to stop.** It will roll in seven hours, and throw off the
+   line. If it's aground, or the dots show a grounding, turn away from the shore instead.
+4. **Stop the engine for the last two hours,** when the advice's panel turns yellow, and less will
+   break off. Then circle it again.
 
 | To | Pointer or finger | Keys |
 |-|-|-|
@@ -90,7 +93,7 @@ listened to the sounds, or played it by hand.
   taut in the minute that she goes over. She comes up with a new, stable outline.
 - A berg grounds in the pale shallows, and loses ice on the side that struck. That can make it
   unstable, just as melting can, and it then gives the same seven hours' warning.
-- The advice says "Aground!" until two hours after the last blow.
+- The advice takes a berg to be aground until two hours after the last blow.
 - The forecast takes the berg as it is, and doesn't foresee melting or a roll.
 - A berg is delivered when its middle enters the anchorage, whether or not it's under tow.
 - A berg that's down to less than 15% of its weight goes to pieces, and the rest counts as broken off.

@@ -13,7 +13,12 @@ const notable_wind = 110.0
 // The advice goes on saying "Aground!" for this long after a blow, to last until the next.
 const grinding_minutes = 2 * 60
 
-pub type Tone = calm | caution | alarm
+// Only the minute of a roll decides what it costs, and a berg that's left idle goes on melting. So
+// the advice to stop waits until this much of the warning is left.
+const stopping_minutes = 2 * 60
+
+// `urgent` is kept for that advice, so that its look is the signal to stop.
+pub type Tone = calm | caution | alarm | urgent
 pub data Advice { tone: Tone, headline: Text, detail: Text }
 
 pub fn advise(voyage: Voyage, forecast: Forecast, is_engine_stopped: Bool) -> Advice {
@@ -21,19 +26,31 @@ pub fn advise(voyage: Voyage, forecast: Forecast, is_engine_stopped: Bool) -> Ad
   match voyage.ice.balance {
     :rolling(_) =>
       say(:alarm, "She's rolling!", "The line is off. Circle her again once she settles.")
-    :rocking(minutes) => {
-      hours_left = (warning_minutes - minutes).ceil_div(60)
-      say(:alarm, "Rocking! She rolls in {hours_left} h", before_roll(is_towing, is_engine_stopped))
-    }
+    :rocking(minutes) =>
+      rocking_advice(voyage, forecast, is_engine_stopped, warning_minutes - minutes)
     :upright if is_towing => towing_advice(voyage, forecast, is_engine_stopped)
     :upright => circling_advice(voyage)
   }
 }
 
-table before_roll(is_towing: Bool, is_engine_stopped: Bool) -> Str {
-  false | _     => "She'll throw off any line that you lay."
-  true  | false => "Stop the engine. A taut line will tear off more ice."
-  true  | true  => "Keep the engine stopped, and she'll lose less ice."
+fn rocking_advice(
+  voyage: Voyage,
+  forecast: Forecast,
+  is_engine_stopped: Bool,
+  minutes_left: Int,
+) -> Advice {
+  countdown = "She rolls in {minutes_left.ceil_div(60)} h"
+  if voyage.tow.line is not :fast(_) {
+    say(:alarm, "Rocking! {countdown}", "She'll throw off any line that you lay.")
+  } else if minutes_left <= stopping_minutes {
+    order = if is_engine_stopped { "Keep the engine stopped." } else { "Stop the engine!" }
+    say(:urgent, "{order} {countdown}", "Hauling as she goes over tears off more ice.")
+  } else if voyage.was_aground_within(grinding_minutes)
+      or forecast.minutes_to_grounding is not none {
+    say(:alarm, "Rocking! {countdown}", "Turn away from the shore, and be ready to stop.")
+  } else {
+    say(:alarm, "Rocking! {countdown}", "Tow on, and be ready to stop.")
+  }
 }
 
 fn circling_advice(voyage: Voyage) -> Advice {

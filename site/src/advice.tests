@@ -23,14 +23,51 @@ test "the countdown to a roll runs from seven hours to one, and outranks a groun
   first = sail_until(:cold_river, [], it => it.ice.balance == :rocking(0))
   last = sail_until(:cold_river, [], it => it.ice.balance == :rocking(419))
   expect advise(first, shoals, false).headline == "Rocking! She rolls in 7 h"
-  expect advise(first, shoals, false).detail.starts_with("Stop the engine")
-  expect advise(first, shoals, true).detail.starts_with("Keep the engine stopped")
-  expect advise(last, shoals, true).headline == "Rocking! She rolls in 1 h"
-  expect advise(last, shoals, true).detail.starts_with("Keep the engine stopped")
+  expect advise(first, shoals, false).detail.starts_with("Turn away from the shore")
+  expect advise(first, shoals, true).detail.starts_with("Turn away from the shore")
+  expect advise(last, shoals, false).headline == "Stop the engine! She rolls in 1 h"
+  expect advise(last, shoals, true).headline == "Keep the engine stopped. She rolls in 1 h"
 
   towing = sail_until(:cold_river, [], it => it.minutes == 600)
   expect advise(towing, shoals, false).headline == "Aground in 2 h"
   expect advise(towing, all_clear, true).headline == "The engine is stopped"
+}
+
+test "the advice is to tow on with 121 minutes left, and to stop with 120" {
+  var voyage = sail_until(:cold_river, [], it => it.ice.balance == :rocking(299))
+  helm = pilot.helm_for(voyage, [])
+  expect advise(voyage, forecast(voyage, helm), false)
+    == say(:alarm, "Rocking! She rolls in 3 h", "Tow on, and be ready to stop.")
+
+  voyage.advance(helm)
+  hauling = advise(voyage, forecast(voyage, helm), false)
+  expect hauling.headline == "Stop the engine! She rolls in 2 h" and hauling.tone == :urgent
+
+  stopped = advise(voyage, forecast(voyage, Helm {}), true)
+  expect voyage.tow.is_taut() and stopped.tone == :urgent
+  expect stopped.headline == "Keep the engine stopped. She rolls in 2 h"
+
+  for _ in 0..110 { voyage.advance(Helm {}) }
+  expect not voyage.tow.is_taut()
+    and advise(voyage, all_clear, true).headline == "Keep the engine stopped. She rolls in 1 h"
+}
+
+test "with 300 minutes left, the advice is to turn away from a shore that's ahead or that she's on" {
+  turn_away =
+    say(:alarm, "Rocking! She rolls in 5 h", "Turn away from the shore, and be ready to stop.")
+  afloat = sail_until(:cold_river, [], it => it.ice.balance == :rocking(120))
+  expect advise(afloat, Forecast { track: [], minutes_to_grounding: 600 }, false) == turn_away
+
+  // It was a grounding that unbalanced this one.
+  grinding = sail_until(:teeth, [], it => it.ice.balance == :rocking(120))
+  expect grinding.was_aground_within(120) and advise(grinding, all_clear, false) == turn_away
+}
+
+test "nobody is told to stop for a berg that's rocking with the line off" {
+  var voyage = sail_until(:cold_river, [], it => it.ice.balance == :rocking(300))
+  voyage.cast_off()
+  expect advise(voyage, all_clear, false)
+    == say(:alarm, "Rocking! She rolls in 2 h", "She'll throw off any line that you lay.")
 }
 
 // Sails the straight route, and stops the engine in just the minutes when the advice says to.

@@ -45,6 +45,15 @@ test "nothing melts during a pause, and either key ends it" {
   }
 }
 
+test "the help gives the same advice as the panel does for a berg that rocks" {
+  set_time_limit(120s)
+  tab = set_sail()
+  tab.press("p")
+  help = text_of(tab, ".help li:last-child")
+  expect help.contains("Tow on, or turn away if she's aground or heading for a shore.")
+  expect help.contains("Stop the engine for the last two hours")
+}
+
 test "holding Escape a moment too long leaves the voyage paused" {
   set_time_limit(120s)
   tab = set_sail()

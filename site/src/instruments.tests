@@ -1,7 +1,8 @@
-import test_tabs { wait }
+import test_tabs { css, wait }
 import ./helpers { number_in, set_sail, text_of }
 import ./rules/tug { Helm }
 import ./rules/voyage { Voyage }
+import ./watch { Watch }
 
 with test_tabs
 
@@ -22,4 +23,33 @@ test "the instruments start with the whole berg, and then show what has melted" 
   while voyage.ice.melted < number_in(tab, "#melted") { voyage.advance(Helm {}) }
   expect voyage.minutes / 60 == 5 and voyage.ice.melted == number_in(tab, "#melted")
   expect number_in(tab, "#stability") == voyage.ice.shape.stability()
+}
+
+test "the advice's panel changes its look for the last two hours, and a stop then costs only 3%" {
+  set_time_limit(240s)
+  var watch = Watch()
+  watch.sail_until(it => it.ice.balance is :rocking(minutes) and minutes >= 300 - 15)
+  tab = watch.tab
+  tab.resize(1280, 800)
+  expect text_of(tab, ".advice.alarm") == "Rocking! She rolls in 3 h Tow on, and be ready to stop."
+  plain_height = tab.bounding_box(css("#advice")).height
+
+  watch.pass_frame()
+  expect text_of(tab, ".advice.urgent #advice") == "Stop the engine! She rolls in 2 h"
+  expect tab.bounding_box(css("#advice")).height > plain_height
+
+  // This is its longest headline, and no panel may cover another.
+  watch.ring(0.0)
+  expect text_of(tab, ".advice.urgent #advice") == "Keep the engine stopped. She rolls in 2 h"
+  for (width, height) in [(360, 640), (667, 375), (844, 390), (768, 1024), (1001, 768)] {
+    tab.resize(width, height)
+    advice = tab.bounding_box(css(".advice"))
+    expect advice.x >= 0.0 and advice.x + advice.width <= F64(width)
+    expect advice.y >= 0.0 and advice.y + advice.height <= F64(height)
+    expect tab.bounding_boxes(css(".panel")).count(panel => panel.overlaps(advice)) == 1
+  }
+
+  while watch.twin.voyage.ice.rolls == 0 { watch.pass_frame() }
+  broken = number_in(tab, "#broken")
+  expect (F64(broken) / F64(broken + number_in(tab, "#kept"))).is_near(0.03, 0.0005)
 }

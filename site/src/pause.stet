@@ -43,7 +43,8 @@ pub view PauseDialog() {
           " She follows the deep currents, and takes hours to answer the cable."
         </li>
         <li>
-          <b>"When she rocks,"</b> " she's about to roll. Stop the engine, and less will break off."
+          <b>"When she rocks,"</b>
+          " she'll roll in seven hours. Tow on, or turn away if she's aground or heading for a shore. Stop the engine for the last two hours, and less will break off."
         </li>
       </ul>
       <shortcuts.Sheet class="wide-only" commands={commands.commands}/>
