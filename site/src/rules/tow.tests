@@ -96,6 +96,53 @@ test "a circle round the berg makes the line fast, on the side where it closed" 
   expect tow.line is :fast(hitch) and hitch.floor_mod(tau).is_near(pi / 2.0, 1e-6)
 }
 
+// A tug that has just come inside the ring, due north of the berg.
+fn starting_lap() -> Tow {
+  var tow = tow_with(:loose, Vector { y: -200.0 })
+  tow.lay_line()
+  tow
+}
+
+// Carries the tug on round, a degree at a time, and clockwise if `degrees` is positive.
+fn carry_round(edit tow: Tow, degrees: Int) {
+  for _ in 0..degrees.abs() {
+    expect tow.line is :circling(_)
+    tow.tug.position = start + tow.to_tug().turned(F64(degrees.sign()).to_radians())
+    tow.lay_line()
+  }
+}
+
+fn percent_after(edit tow: Tow, degrees: Int) -> Int? {
+  carry_round(edit tow, degrees)
+  if tow.line is :circling(laid) { laid.percent() } else { none }
+}
+
+test "a quarter turn one way and a whole turn the other makes the line fast" {
+  var tow = starting_lap()
+  expect percent_after(edit tow, 90) == 25
+  expect percent_after(edit tow, -30) == 16
+  expect percent_after(edit tow, -60) == 25
+  expect percent_after(edit tow, -269) == 99
+  carry_round(edit tow, -1)
+  expect tow.line is :fast(_)
+}
+
+test "a wobble costs only the way that was retraced" {
+  var tow = starting_lap()
+  expect percent_after(edit tow, 300) == 83
+  expect percent_after(edit tow, -20) == 77
+  carry_round(edit tow, 80)
+  expect tow.line is :fast(_)
+}
+
+test "going nearly round and back again, ten times over, never makes the line fast" {
+  var tow = starting_lap()
+  for _ in 0..10 {
+    expect percent_after(edit tow, 350) == 97
+    expect percent_after(edit tow, -350) == 97
+  }
+}
+
 test "a circle that's too wide lays no line, and straying loses what was laid" {
   var tow = tow_with(:loose, Vector {})
   circle(edit tow, 390.0, 400)
