@@ -146,3 +146,37 @@ pub fn Tow.lay_line(edit self) {
   laid.move_to(bearing)
   @line = if laid.is_complete() { :fast(@to_tug().angle() - @berg.angle) } else { :circling(laid) }
 }
+
+// The rule for circling, over a whole lap. The berg and the tug are put in each of `places` in
+// turn, all inside the ring. `points` are the tug's bearings there, counted on past 360 and back
+// past 0, so that a whole turn adds or takes 360. This is here to be proved, and nothing calls it.
+pub fn line_laid_through(places: [(Berg, Tug)], points: [Int]) -> Line {
+  require places.size == points.size > 0
+  require every at in 1..points.size { -180 <= points[at] - points[at - 1] < 180 }
+  require every at, (berg, tug) in places {
+    berg.position.distance_to(tug.position) <= 380.0
+      and Tow { berg, tug }.bearing_of_tug() == points[at].floor_mod(360)
+  }
+
+  // The line is fast if the tug has ever been a whole turn from a point that it had reached, and
+  // not otherwise.
+  claim (result is :fast(_)) == any one in points {
+    any other in points { one - other >= 360 }
+  }
+
+  // Until then, the lap is the longest stretch from such a point to the tug, either way round.
+  spec here = points[points.size - 1]
+  claim result is :fast(_)
+    or result is :circling(laid)
+      and any point in points { here - point == laid.swept }
+      and every point in points { (here - point).abs() <= laid.swept.abs() }
+
+  var line = Line.loose
+  for (berg, tug) in places {
+    var tow = Tow { berg, tug, line }
+    tow.lay_line()
+    line = tow.line
+  }
+
+  line
+}

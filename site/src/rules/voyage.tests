@@ -130,12 +130,13 @@ test "however the tug doubles back, the line is made fast when it has gone once 
   legs: Legs,
   ends_clockwise: Bool,
 ) {
-  var voyage = Voyage(contract), degrees = 0.0
+  var voyage = Voyage(contract), degrees = 0.0, reached: List<F64> = [0.0]
   ways = legs.flat_map(((is_clockwise, minutes)) => List.filled(Int(minutes), is_clockwise))
   for is_clockwise in ways + List.filled(24 * 60, ends_clockwise) {
     // A bearing is rounded to a degree, at each end of the lap.
-    so_far = degrees.abs()
+    so_far = reached.map(point => (degrees - point).abs()).max() else 0.0
     degrees += go_round(edit voyage, is_clockwise)
+    reached.push(degrees)
     if voyage.tow.line is :fast(_) {
       expect so_far >= 359.0
       break
