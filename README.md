@@ -12,12 +12,6 @@ one has been tried only in Chromium.
     stet test           # runs the tests, some of them in Chromium
     stet release        # writes the site to site/dist
 
-## Questions for the owner
-
-1. **Should a circle count after the tug has first gone the other way?** It has to unwind that
-   first, so a quarter turn one way and a whole turn the other doesn't make the line fast. The
-   alternative is to start the lap again wherever the tug turns back.
-
 ## How to play
 
 1. **Circle the berg,** inside the yellow ring, to make the line fast.
@@ -62,9 +56,12 @@ each rounded down. So with the engine stopped or the line off it's 3%, whatever 
 do. Judging whether a line that's made fast is taut is only tested, as is that the page's panels show
 those figures.
 
-**Circling the berg attaches the tow.** It's proved that a whole turn inside the ring makes the line
-fast, unless the berg is rolling, and that nothing else does. Any way that the tug retraces is counted
-back, and leaving the ring starts the lap again. Measuring the tug's bearing is only tested.
+**Circling the berg attaches the tow.** Unless the berg is rolling, it's proved that the line is made
+fast as soon as the tug is a whole turn, either way, from any point that it has reached in this lap,
+and that nothing less does it. Until then, it's proved that the lap is the longest such stretch that
+ends at the tug, so a wobble costs only the way retraced. Leaving the ring starts the lap again, and
+so does a roll. Measuring the tug's bearing, to the nearest degree, is only tested, as is that the
+percentage, the arc and the laid line show that stretch.
 
 **A voyage ends in the anchorage, or when the berg is spent.** It's proved that a berg is delivered
 in just the minute that its middle reaches the anchorage, and that elsewhere it goes to pieces in just

@@ -10,7 +10,8 @@ fn headline(voyage: Voyage) -> Text { advise(voyage, all_clear, false).headline 
 
 test "the advice follows a voyage from the first lap to a roll" {
   expect headline(Voyage(:cold_river)) == "Circle the berg to make fast"
-  half_way = sail_until(:cold_river, [], it => it.tow.line is :circling(laid) and laid.swept >= 180)
+  half_way =
+    sail_until(:cold_river, [], it => it.tow.line is :circling(laid) and laid.swept() >= 180)
   expect headline(half_way) == "Laying the line: 50%"
   expect headline(sail_until(:cold_river, [], it => it.minutes == 600))
     == "Tow her north to Port Amparo"

@@ -1,8 +1,9 @@
 import test_tabs { TestColor }
+import ./helpers { text_of }
 import ./rules/berg { outline }
 import ./rules/forecast { forecast }
 import ./rules/tow { Tow }
-import ./rules/vector { Vector }
+import ./rules/vector { Vector, north, toward, turn_between }
 import ./watch { Picture, Watch }
 
 with test_tabs
@@ -10,6 +11,8 @@ with test_tabs
 const funnel = TestColor { r: 22, g: 29, b: 40, a: 255 }
 const taut_rope = TestColor { r: 255, g: 224, b: 138, a: 255 }
 const rope = TestColor { r: 255, g: 177, b: 61, a: 255 }
+const arc = TestColor { r: 255, g: 201, b: 77, a: 255 }
+const buoy = TestColor { r: 255, g: 107, b: 61, a: 255 }
 const clear_water = TestColor { r: 217, g: 255, b: 240, a: 255 }
 const danger = TestColor { r: 255, g: 143, b: 125, a: 255 }
 
@@ -43,6 +46,48 @@ test "the cable is drawn from the berg to the tug, paler while it's taut, until 
   watch.cast_off()
   loose = across_cable(watch.pause(), watch.twin.voyage.tow, 90.0, 40.0)
   expect not loose.has(rope) and not loose.has(taut_rope)
+}
+
+// Steers anticlockwise round the berg for a frame. The tug comes about with its engine stopped, so
+// as to stay inside the ring.
+fn go_back(edit watch: Watch) {
+  to_tug = watch.twin.voyage.tow.to_tug()
+  inward = to_tug.unit() * ((200.0 - to_tug.length()) / 70.0 - 0.3)
+  off_course = turn_between(watch.helm.course, (inward - to_tug.unit().sideways()).angle())
+  watch.ring(if off_course.abs() < 1.0 { 0.5 } else { 0.0 })
+  watch.pass_frame(turn: if off_course.abs() < 0.2 { 0.0 } else { off_course.sign() })
+}
+
+test "after a change of mind, the arc, the laid line and the percentage run from where the tug turned" {
+  set_time_limit(240s)
+  var watch = Watch()
+
+  // The tug starts at 260 degrees, turns back at about north, and goes on past where it started.
+  watch.sail_until(it => it.tow.bearing_of_tug() >= 340)
+  var turned = 0
+  while not (180 < watch.twin.voyage.tow.bearing_of_tug() < 210) {
+    go_back(edit watch)
+    turned = max(turned, (watch.twin.voyage.tow.bearing_of_tug() - 90).floor_mod(360) + 90)
+  }
+
+  (berg, here) = (watch.twin.voyage.tow.berg.position, watch.twin.voyage.tow.bearing_of_tug())
+  percent =
+    text_of(watch.tab, "#advice").strip_prefix("Laying the line: ")?.replace("%", "").to_int()
+  expect percent is some(shown) and (shown - (turned - here) * 100 / 360).abs() <= 1
+
+  picture = watch.pause()
+  for bearing in here - 15..here + 330 by 30 {
+    way = toward(north + F64(bearing).to_radians())
+    if (bearing - turned).abs() < 10 { continue }
+
+    is_in_stretch = here < bearing < turned
+    expect (picture.color_at(berg + way * 380.0) == arc) == is_in_stretch
+    expect picture.colors_between(berg + way * 140.0, berg + way * 260.0).has(rope) == is_in_stretch
+  }
+
+  // The line trails from a buoy that's a little behind that point.
+  behind = toward(north + F64(turned + 4).to_radians())
+  expect picture.colors_between(berg + behind * 140.0, berg + behind * 260.0).has(buoy)
 }
 
 test "the forecast's dots lie where the berg then goes, and turn red when that's onto a shore" {

@@ -127,6 +127,6 @@ pub fn paint_laid_line(pen: Pen, tow: Tow, laid: Lap, radius: F64) {
 }
 
 fn lap_angles(laid: Lap) -> (F64, F64) {
-  from = north + F64(laid.start).to_radians()
-  (from, from + F64(laid.swept).to_radians())
+  from = north + F64(laid.start()).to_radians()
+  (from, from + F64(laid.swept()).to_radians())
 }

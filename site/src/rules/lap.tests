@@ -11,9 +11,11 @@ test "a whole circle in either direction completes a lap, and a degree less does
   expect not almost.is_complete() and almost.percent() == 99
 }
 
-test "going back the way it came unwinds the line" {
-  lap = lap_through(0, [100, 200, 300, 200, 90])
-  expect lap.swept == 90 and lap.percent() == 25
+test "going back unwinds the line, until the stretch from where it turned is the longer" {
+  unwound = lap_through(0, [100, 200, 300, 200])
+  expect (unwound.start(), unwound.swept(), unwound.percent()) == (0, 200, 55)
+  reversed = lap_through(0, [100, 200, 300, 200, 90])
+  expect (reversed.start(), reversed.swept(), reversed.percent()) == (300, -210, 58)
 }
 
 test "a tug that never crosses one bearing never completes a lap" (path: List<u8>) {

@@ -112,19 +112,24 @@ pub fn Tow.bearing_of_tug(self) -> Bearing { compass_degrees(@to_tug().angle()) 
 
 // Whether the line has gone from `before` to `after` by the rule for circling. Within 380 of the
 // berg, a lap starts from nothing and follows the tug's bearing by the shorter way round. The line
-// is made fast when that comes to a whole turn in either direction, and at no other time.
+// is made fast when the stretch in either direction comes to a whole turn, and at no other time.
 pub spec fn is_laid_by_rule(before: Tow, after: Line) -> Bool {
   bearing = before.bearing_of_tug()
   match before.line {
     :fast(_) => identical(after, before.line)
     _ if before.berg.position.distance_to(before.tug.position) > 380.0 => after is :loose
-    :loose => after is :circling(begun) and begun.swept == 0 and begun.latest == bearing
+    :loose => after is :circling(begun)
+      and (begun.clockwise, begun.anticlockwise, begun.latest) == (0, 0, bearing)
     :circling(so_far) => {
-      swept = so_far.swept + (bearing - so_far.latest + 180).floor_mod(360) - 180
-      if swept.abs() >= 360 {
+      turn = (bearing - so_far.latest + 180).floor_mod(360) - 180
+      (clockwise, anticlockwise) =
+        (max(0, so_far.clockwise + turn), max(0, so_far.anticlockwise - turn))
+      if clockwise >= 360 or anticlockwise >= 360 {
         after is :fast(_)
       } else {
-        after is :circling(laid) and laid.swept == swept and laid.latest == bearing
+        after is :circling(laid)
+          and (laid.clockwise, laid.anticlockwise, laid.latest)
+            == (clockwise, anticlockwise, bearing)
       }
     }
   }
@@ -168,15 +173,34 @@ pub fn line_laid_through(places: [(Berg, Tug)], points: [Int]) -> Line {
   spec here = points[points.size - 1]
   claim result is :fast(_)
     or result is :circling(laid)
-      and any point in points { here - point == laid.swept }
-      and every point in points { (here - point).abs() <= laid.swept.abs() }
+      and any point in points { here - point == laid.swept() }
+      and every point in points { (here - point).abs() <= laid.swept().abs() }
 
   var line = Line.loose
-  for (berg, tug) in places {
+  for at, (berg, tug) in places {
+    invariant match line {
+      :loose => at == 0
+      :circling(laid) => at > 0 and is_lap_of(laid, points[..at])
+      :fast(_) => any one in points {
+        any other in points { one - other >= 360 }
+      }
+    }
+
     var tow = Tow { berg, tug, line }
     tow.lay_line()
     line = tow.line
   }
 
   line
+}
+
+// An unfinished lap's two stretches reach back to the least of its points and to the greatest.
+spec fn is_lap_of(laid: Lap, points: [Int]) -> Bool {
+  here = points[points.size - 1]
+  (least, greatest) = (here - laid.clockwise, here + laid.anticlockwise)
+  laid.latest == here.floor_mod(360)
+    and greatest - least < 360
+    and points.has(least)
+    and points.has(greatest)
+    and every point in points { least <= point <= greatest }
 }

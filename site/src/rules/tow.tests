@@ -123,6 +123,7 @@ test "a quarter turn one way and a whole turn the other makes the line fast" {
   expect percent_after(edit tow, -30) == 16
   expect percent_after(edit tow, -60) == 25
   expect percent_after(edit tow, -269) == 99
+  expect tow.line is :circling(laid) and laid.start() == 90 and laid.swept() == -359
   carry_round(edit tow, -1)
   expect tow.line is :fast(_)
 }
