@@ -123,6 +123,35 @@ test "the forecast's dots lie where the berg then goes, and turn red when that's
   expect colors.has(danger) and not colors.has(clear_water)
 }
 
+// How many pixels wide the pale writing is, to the right of a place. It has to be clear of the
+// dots.
+fn width_of_label(picture: Picture, place: Vector) -> Int {
+  rows = [-2.0, -1.0, 0.0, 1.0, 2.0].map(y => {
+    picture.colors_between(place + Vector { x: 12.0, y }, place + Vector { x: 66.0, y })
+  })
+
+  is_inked = List.filled_by(54, x => rows.any(row => row[x].g > 180 and row[x].b > 180))
+  (is_inked.find_last_where(it => it) else -1) - (is_inked.find(true) else 0) + 1
+}
+
+test "twenty hours into the Cold River, the forecast's marks are for 6, 12 and 18 hours" {
+  set_time_limit(240s)
+  var watch = Watch()
+  watch.sail_until(it => it.minutes >= 20 * 60)
+  track = forecast(watch.twin.voyage, watch.helm).track
+  expect watch.helm.power == 1.0 and track[18].y < track[12].y < track[6].y < track[0].y
+
+  // This window has a pixel to a unit, and is tall enough to take in the last mark.
+  picture = watch.pause(width: 1000, height: 2400)
+
+  // A claim says what each one reads. This sees that it's there, and that two have a second digit.
+  expect width_of_label(picture, track[9]) == 0 and width_of_label(picture, track[15]) == 0
+  six = width_of_label(picture, track[6])
+  twelve = width_of_label(picture, track[12])
+  eighteen = width_of_label(picture, track[18])
+  expect six >= 20 and 5 <= twelve - six <= 10 and (eighteen - twelve).abs() <= 1
+}
+
 // The colors from the berg's middle out to its waterline, on the nearer of its two long sides.
 fn near_side(edit watch: Watch) -> List<TestColor> {
   (berg, shape) = (copy watch.twin.voyage.tow.berg, copy watch.twin.voyage.ice.shape)

@@ -88,11 +88,12 @@ pub fn Picture.colors_between(self, from: Vector, to: Vector) -> List<TestColor>
 }
 
 // Pauses for a close look. A change of size puts the camera straight onto its mark.
-pub fn Watch.pause(self) -> Picture {
+pub fn Watch.pause(self, width: Int = 1400, height: Int = 1400) -> Picture {
   @tab.press("p")
-  @tab.resize(1400, 1400)
+  @tab.resize(width, height)
   wait(frame)
-  Picture { tab: @tab, camera: Camera.framing(@twin.voyage.tow, Vector { x: 1400.0, y: 1400.0 }) }
+  size = Vector { x: F64(width), y: F64(height) }
+  Picture { tab: @tab, camera: Camera.framing(@twin.voyage.tow, size) }
 }
 
 pub fn Watch.resume(edit self) {

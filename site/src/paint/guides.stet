@@ -11,6 +11,13 @@ const clear_water = "#d9fff0"
 const danger = "#ff8f7d"
 
 pub fn paint_forecast(pen: Pen, camera: Camera, forecast: Forecast, berg_radius: F64) {
+  // Whatever hour is written, it's beside the place where the forecast has the berg at that hour.
+  claim before label(_, text, at, _, _, _) {
+    text == "Aground" or any hour, place in forecast.track {
+      text == "+{hour} h" and identical(at, camera.to_screen(place) + Vector { x: 38.0 })
+    }
+  }
+
   track = forecast.track.map(place => camera.to_screen(place))
   radius = berg_radius * camera.scale()
   will_ground = forecast.minutes_to_grounding is not none
