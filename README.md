@@ -74,7 +74,7 @@ that the space allowed for a weight or a day never overlaps another's, or a mark
 space is estimated from the count of letters. Finding the marks is only tested, as are that each label
 is near its stamp, that each stamp holds the berg's true weight and outline, the wording of a number
 and all that's drawn. A test reads the route, each outline and each roll's mark from the screen and
-from the saved picture, for one delivered voyage.
+from the saved picture, for one delivered voyage, and each grounding's cross for another.
 
 **The forecast's marks give their true hours.** It's proved that each hour that's written is beside the
 place where the forecast has the berg at that hour. That the marks are drawn at all, and that the berg
@@ -83,7 +83,7 @@ then goes there, are only tested.
 The proofs say nothing about a call that panics. Also only tested: the currents, the wind and waves,
 melting, drag, grounding, the forecast, the controls, the pace of the clock, and that each contract has
 a route that earns three stars. Tests read the cable, the forecast's dots and the rocking from the
-canvas. No test checks how a lost berg, a grounding's mark, the days or the
+canvas. No test checks how a lost berg, the days or the
 scenery are drawn. Tests see when a sound is played or ended, but not how it sounds. Nobody has
 listened to the sounds, or played it by hand.
 

@@ -3,6 +3,7 @@
 import test_tabs { BrowserTab, TestColor, css, wait }
 import ./camera { Camera }
 import ./helpers { number_in, sea, set_sail }
+import ./rules/contract { Contract }
 import ./rules/passage { Passage }
 import ./rules/pilot
 import ./rules/tug { Helm }
@@ -15,10 +16,10 @@ const frame = 250ms
 pub data Watch { tab: BrowserTab, twin: Passage, helm: Helm = Helm {}, is_hurrying: Bool = false }
 
 // A small window is quick to paint.
-pub fn Watch.new() -> Watch {
-  tab = set_sail()
+pub fn Watch.new(contract: Contract = :cold_river) -> Watch {
+  tab = set_sail(contract.terms().title)
   tab.resize(320, 240)
-  Watch { tab, twin: Passage(:cold_river) }
+  Watch { tab, twin: Passage(contract) }
 }
 
 // Steers as nearly like the pilot as the keys allow.

@@ -1,7 +1,9 @@
-import test_tabs { TestColor, becomes_true, wait }
+import math { tau }
+import test_tabs { BrowserTab, TestColor, becomes_true, wait }
 import ../bitmap { Bitmap, read_png }
 import ../helpers { color_on_chart }
 import ../rules/logbook { Logbook }
+import ../rules/vector { toward }
 import ../watch { Watch }
 
 const route_color = TestColor { r: 36, g: 56, b: 74, a: 255 }
@@ -61,6 +63,19 @@ fn saved_color(saved: Bitmap, place: Vector) -> TestColor {
   saved.color_at(pixel.x.to_int_clamped(), pixel.y.to_int_clamped())
 }
 
+// It takes two and a half seconds to ink in. With fine pixels, a line is three of them wide.
+fn show_finely(tab: BrowserTab) {
+  wait(3s)
+  tab.resize(1280, 800, pixel_ratio: 2.0)
+  wait(250ms)
+}
+
+fn save(tab: BrowserTab) -> Bitmap {
+  tab.click("Save chart")
+  expect becomes_true(5s, () => tab.downloads().size == 1)
+  read_png(tab.downloads()[0].body)
+}
+
 test "the chart, on the screen and as it's saved, has the whole route and each dwindling outline"
     with test_tabs {
   set_time_limit(480s)
@@ -69,15 +84,10 @@ test "the chart, on the screen and as it's saved, has the whole route and each d
   (tab, logbook) = (watch.tab, watch.twin.logbook)
   expect logbook.stamps.size >= 8 and watch.twin.voyage.ice.delivered < 6_000_000
 
-  // It takes two and a half seconds to ink in. With fine pixels, a line is three of them wide.
-  wait(3s)
-  tab.resize(1280, 800, pixel_ratio: 2.0)
-  wait(250ms)
+  show_finely(tab)
   expect_whole_voyage(logbook, place => color_on_chart(tab, "#arrival-chart", place.x, place.y))
 
-  tab.click("Save chart")
-  expect becomes_true(5s, () => tab.downloads().size == 1)
-  saved = read_png(tab.downloads()[0].body)
+  saved = save(tab)
   expect saved.width == 1200 and saved.rows.size == 2100
   expect_whole_voyage(logbook, place => saved_color(saved, place))
 
@@ -86,4 +96,30 @@ test "the chart, on the screen and as it's saved, has the whole route and each d
     across = List.filled_by(120, at => stamp.place + Vector { x: F64(at - 60) })
     expect across.any(place => saved_color(saved, place) == outline_color)
   }
+}
+
+// A cross is red in its middle and along each of its four arms, and not between them.
+fn expect_crosses(logbook: Logbook, color_at: fn(Vector) -> TestColor) {
+  groundings = logbook.entries.filter(entry => entry.event == :grounded).map(entry => entry.place)
+  expect groundings.size >= 2
+  for place in groundings {
+    expect color_at(place) == mishap_color
+    for quarter in 0..4 {
+      angle = F64(quarter) * tau / 4.0
+      expect color_at(place + toward(angle + tau / 8.0) * 45.0) == mishap_color
+      expect color_at(place + toward(angle) * 35.0) != mishap_color
+    }
+  }
+}
+
+// The keys take longer to make fast than the pilot does, so she first grounds a few hours later.
+test "the chart of the Teeth's straight route has a red cross at each grounding" with test_tabs {
+  set_time_limit(480s)
+  var watch = Watch(contract: :teeth)
+  watch.sail_until(_ => false)
+  (tab, logbook) = (watch.tab, watch.twin.logbook)
+  show_finely(tab)
+  expect_crosses(logbook, place => color_on_chart(tab, "#arrival-chart", place.x, place.y))
+  saved = save(tab)
+  expect_crosses(logbook, place => saved_color(saved, place))
 }

@@ -1,6 +1,7 @@
 import ./contract { Contract }
 import ./pilot
 import ./tug { Helm }
+import ./voyage { sail_until }
 
 pub fn logged_voyage(contract: Contract) -> (Voyage, Logbook) {
   var voyage = Voyage(contract)
@@ -80,6 +81,14 @@ test "a long scrape along a skerry is logged as one grounding" {
   for at in 1..groundings.size {
     expect groundings[at].minutes - groundings[at - 1].minutes >= 360
   }
+}
+
+test "the Teeth's straight route first grounds about 25 hours out, and that place is logged" {
+  (_, logbook) = logged_voyage(:teeth)
+  struck = sail_until(:teeth, [], it => it.is_aground)
+  expect 24 * 60 + 30 <= struck.minutes < 25 * 60 + 30
+  expect logbook.entries.first_where(entry => entry.event == :grounded)
+    == Entry { minutes: struck.minutes, place: struck.tow.berg.position, event: :grounded }
 }
 
 test "the last stamp of a berg that's lost has no weight, but still has an outline" {
