@@ -1,8 +1,9 @@
 import math { tau }
 import test_tabs { BrowserTab, TestColor, becomes_true, wait }
 import ../bitmap { Bitmap, read_png }
-import ../helpers { color_on_chart }
+import ../helpers { color_on_chart, set_sail, text_of }
 import ../rules/logbook { Logbook }
+import ../rules/tug { Helm }
 import ../rules/vector { toward }
 import ../watch { Watch }
 
@@ -122,4 +123,44 @@ test "the chart of the Teeth's straight route has a red cross at each grounding"
   expect_crosses(logbook, place => color_on_chart(tab, "#arrival-chart", place.x, place.y))
   saved = save(tab)
   expect_crosses(logbook, place => saved_color(saved, place))
+}
+
+// The colors all the way round a stamp's outline, or round one that's `part` of its size.
+fn colors_round(stamp: Stamp, part: F64, color_at: fn(Vector) -> TestColor) -> List<TestColor> {
+  List.filled_by(5 * stamp.outline.size, step => {
+    (from, to) = (stamp.outline[step / 5], stamp.outline[(step / 5 + 1) % stamp.outline.size])
+    color_at(stamp.place + (from + (to - from) * (F64(step % 5) / 5.0)) * (2.1 * part))
+  })
+}
+
+fn expect_lost(logbook: Logbook, color_at: fn(Vector) -> TestColor) {
+  (first, last) = (logbook.stamps[0], logbook.stamps[logbook.stamps.size - 1])
+  rim = colors_round(last, 1.0, color_at)
+  is_red = rim.map(color => is_like(color, mishap_color))
+  dashes = List.filled_by(rim.size - 1, at => is_red[at + 1] and not is_red[at]).count(it => it)
+  expect dashes >= 6 and is_red.count(it => it) > rim.size / 2
+  expect not rim.any(color => is_like(color, outline_color))
+
+  for part in [0.4, 0.6, 0.8] { expect not colors_round(last, part, color_at).has(ice_color) }
+
+  // She was lost where she set out, and the rest of that stamp still has its ice.
+  expect last.place == first.place
+  expect colors_round(first, 0.8, color_at).count(color => color == ice_color) > 60
+}
+
+test "a berg that's left adrift and lost is stamped as an empty, dashed red outline"
+    with test_tabs {
+  set_time_limit(480s)
+  var twin = Passage(:kettles)
+  while twin.voyage.status == :underway { _ = twin.advance(Helm {}) }
+
+  // There are 38 days of frames to paint, so the window is as small as can be.
+  tab = set_sail("The Kettles")
+  tab.resize(160, 120)
+  wait(1s * (twin.voyage.minutes / 60 + 1))
+  show_finely(tab)
+  expect text_of(tab, "#story").starts_with("After 38 days and 7 hours, the last of the berg went")
+  expect_lost(twin.logbook, place => color_on_chart(tab, "#arrival-chart", place.x, place.y))
+  saved = save(tab)
+  expect_lost(twin.logbook, place => saved_color(saved, place))
 }
