@@ -74,7 +74,8 @@ that the space allowed for a weight or a day never overlaps another's, or a mark
 space is estimated from the count of letters. Finding the marks is only tested, as are that each label
 is near its stamp, that each stamp holds the berg's true weight and outline, the wording of a number
 and all that's drawn. A test reads the route, each outline and each roll's mark from the screen and
-from the saved picture, for one delivered voyage, and each grounding's cross for another.
+from the saved picture, for one delivered voyage, each grounding's cross for another, and the stamp of
+a berg that's lost for a third.
 
 **The forecast's marks give their true hours.** It's proved that each hour that's written is beside the
 place where the forecast has the berg at that hour. That the marks are drawn at all, and that the berg
@@ -83,7 +84,7 @@ then goes there, are only tested.
 The proofs say nothing about a call that panics. Also only tested: the currents, the wind and waves,
 melting, drag, grounding, the forecast, the controls, the pace of the clock, and that each contract has
 a route that earns three stars. Tests read the cable, the forecast's dots and the rocking from the
-canvas. No test checks how a lost berg, the days or the
+canvas. No test checks how the days or the
 scenery are drawn. Tests see when a sound is played or ended, but not how it sounds. Nobody has
 listened to the sounds, or played it by hand.
 
@@ -100,6 +101,7 @@ listened to the sounds, or played it by hand.
 - A berg that's down to less than 15% of its weight goes to pieces, and the rest counts as broken off.
 - Pressing on the sea starts a stopped engine. Leaving the window pauses the voyage.
 - The area of each outline on the arrival chart stands for its weight, and is larger than life.
+- A lost berg's outline is empty, dashed and red, even where it lies over the first stamp.
 - A weight on that chart moves aside for a mark, and a day is left out if there's no room for it.
 - The arrival chart lasts only until it's left, unless it's saved as a picture.
 - Turning the sound off ends any that's playing, and so does starting or giving up a voyage.

@@ -25,7 +25,7 @@ pub fn paint_arrival(pen: Pen, sheet: Sheet, passage: Passage, minutes: Int) {
   paint_caption(pen, sheet, passage)
   path(pen, sheet.all_at(logbook.track[..min(minutes / 60 + 2, logbook.track.size)]))
   stroke(pen, ink, 2.0)
-  for stamp in stamps { paint_stamp(pen, sheet, stamp, logbook.stamps[0]) }
+  paint_stamps(pen, sheet, stamps, logbook.stamps[0])
   for entry in logbook.entries {
     if entry.minutes <= minutes { paint_mishap(pen, sheet, entry) }
   }
@@ -35,11 +35,31 @@ pub fn paint_arrival(pen: Pen, sheet: Sheet, passage: Passage, minutes: Int) {
   }
 }
 
+// A berg can be lost where she set out, and that stamp's ice mustn't show inside her last outline.
+fn paint_stamps(pen: Pen, sheet: Sheet, stamps: [Stamp], first: Stamp) {
+  lost = stamps.first_where(stamp => stamp.tons == 0)
+  for stamp in stamps {
+    pen.save()
+    if stamp.tons > 0 and lost is some(gone) {
+      trace_outline(pen, sheet, gone)
+      pen.rect(0, 0, sheet.width, sheet.height())
+      pen.clip(:evenodd)
+    }
+
+    paint_stamp(pen, sheet, stamp, first)
+    pen.restore()
+  }
+}
+
+fn trace_outline(pen: Pen, sheet: Sheet, stamp: Stamp) {
+  polygon(pen, sheet.all_at(stamp.outline.map(corner => stamp.place + corner * enlargement)))
+}
+
 // The dotted line round each stamp is the berg as it set out.
 fn paint_stamp(pen: Pen, sheet: Sheet, stamp: Stamp, first: Stamp) {
   circle(pen, sheet.at(stamp.place), mean_radius(first) * sheet.scale())
   dash(pen, "rgb(20 96 143 / 0.55)", 1.0, 0.5, 3.0)
-  polygon(pen, sheet.all_at(stamp.outline.map(corner => stamp.place + corner * enlargement)))
+  trace_outline(pen, sheet, stamp)
   if stamp.tons == 0 {
     dash(pen, red_ink, 1.6, 3.0, 3.0)
   } else {
