@@ -70,6 +70,10 @@ pub fn Ice.keep_balance(edit self, underside: [Share], is_hauled: Bool) {
 
   // The warning starts as soon as an upright berg is unstable, and no minute of it is skipped.
   claim if old @balance == :upright and old @shape.is_unstable() { @balance == :rocking(0) }
+  claim if old @balance is :rocking(minutes) and old @shape.is_unstable() and not is_warned {
+    @balance == :rocking(minutes + 1)
+  }
+
   claim if @balance is :rocking(minutes) {
     @shape.is_unstable()
       and (minutes == 0 or old @balance is :rocking(before) and minutes == before + 1)
