@@ -37,11 +37,10 @@ pub fn paint_arrival(pen: Pen, sheet: Sheet, passage: Passage, minutes: Int) {
 
 // A berg can be lost where she set out, and that stamp's ice mustn't show inside her last outline.
 fn paint_stamps(pen: Pen, sheet: Sheet, stamps: [Stamp], first: Stamp) {
-  lost = stamps.first_where(stamp => stamp.tons == 0)
   for stamp in stamps {
     pen.save()
-    if stamp.tons > 0 and lost is some(gone) {
-      trace_outline(pen, sheet, gone)
+    if stamp.tons > 0 and stamps.last() is some(last) and last.tons == 0 {
+      trace_outline(pen, sheet, last)
       pen.rect(0, 0, sheet.width, sheet.height())
       pen.clip(:evenodd)
     }
