@@ -74,25 +74,27 @@ that the space allowed for a weight or a day never overlaps another's, or a mark
 space is estimated from the count of letters. Finding the marks is only tested, as are that each label
 is near its stamp, that each stamp holds the berg's true weight and outline, the wording of a number
 and all that's drawn. A test reads the route, each outline and each roll's mark from the screen and
-from the saved picture, for one delivered voyage, each grounding's cross for another, and the stamp of
-a berg that's lost for a third.
+from the saved picture, for one delivered voyage. Others read each grounding's cross, and the stamp of
+a berg that's lost.
 
 **The forecast's marks give their true hours.** It's proved that each hour that's written is beside the
 place where the forecast has the berg at that hour. That the marks are drawn at all, and that the berg
 then goes there, are only tested.
 
 The proofs say nothing about a call that panics. Also only tested: the currents, the wind and waves,
-melting, drag, grounding, the forecast, the controls, the pace of the clock, and that each contract has
-a route that earns three stars. Tests read the cable, the forecast's dots and the rocking from the
-canvas. No test checks how the days or the
-scenery are drawn. Tests see when a sound is played or ended, but not how it sounds. Nobody has
-listened to the sounds, or played it by hand.
+melting, drag, grounding, the forecast, the advice, the controls, the pace of the clock, and that each
+contract has a route that earns three stars. Tests read the cable, the forecast's dots and the rocking
+from the canvas. No test checks how the days or the scenery are drawn, or the colors of the advice's
+panel. Tests see when a sound is played or ended, but not how it sounds. Nobody has listened to the
+sounds, or played it by hand.
 
 ## Where the brief was silent
 
 - A second is an hour. Fast forward triples that, but only while towing a berg that isn't rocking.
 - A roll breaks off 3% of the berg, or 10% if the engine is running, at Half or Full, and the line is
   taut in the minute that she goes over. She comes up with a new, stable outline.
+- The news of a roll gives all that broke off in that minute, so it counts any blow from a shore too,
+  and the rest of a berg that goes to pieces.
 - A berg grounds in the pale shallows, and loses ice on the side that struck. That can make it
   unstable, just as melting can, and it then gives the same seven hours' warning.
 - The advice takes a berg to be aground until two hours after the last blow.
