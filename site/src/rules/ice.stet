@@ -70,8 +70,15 @@ pub fn Ice.keep_balance(edit self, underside: [Share], is_hauled: Bool) {
 
   // The warning starts as soon as an upright berg is unstable, and no minute of it is skipped.
   claim if old @balance == :upright and old @shape.is_unstable() { @balance == :rocking(0) }
-  claim if old @balance is :rocking(minutes) and old @shape.is_unstable() and not is_warned {
-    @balance == :rocking(minutes + 1)
+  claim if old @balance is :rocking(minutes) and old @shape.is_unstable() {
+    @balance == (if is_warned { :rolling(0) } else { :rocking(minutes + 1) })
+  }
+
+  // A roll takes two hours, and otherwise a stable berg is upright.
+  claim match old @balance {
+    :rolling(minutes) =>
+      @balance == (if minutes + 1 < 2 * 60 { :rolling(minutes + 1) } else { :upright })
+    _ => old @shape.is_unstable() or @balance == :upright
   }
 
   claim if @balance is :rocking(minutes) {
