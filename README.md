@@ -31,6 +31,21 @@ one has been tried only in Chromium.
 | Pause, for the chart and help | ⏸ | P or Escape |
 | Turn the sound on or off | In the pause | M |
 
+## Planning
+
+While the line is fast, **Plan** stops the clock and opens a large chart, where you can give orders
+ahead of time and see what they'll do.
+
+- **An order** has a whole hour, later than now and at most 48 hours ahead, a course from 0 to 359, and
+  Stop, Half or Full. A plan has up to eight, no two for the same hour, under a "Now" row that sets the
+  present course and power. Anything else is refused with the reason, and changes nothing.
+- **The trial** sails the plan for 48 hours, or until she rolls, is delivered or goes to pieces. It
+  costs nothing. Leave the helm and the line alone, and the voyage does just what it showed.
+- **At sea,** each order takes effect as its hour begins, and leaves the plan. Your own hand acts at
+  once, and later orders stand. One that falls due while you're steering sets only the power.
+- **A roll or casting off cancels the plan,** and so does choosing Stop at sea in a warning's last two
+  hours. A notice says so if any order was left. Every voyage starts without a plan.
+
 ## The rules that it keeps
 
 **The cable can pull and can never push.** It's proved that in every minute of a voyage no part of
@@ -98,10 +113,11 @@ sounds, or played it by hand.
 - A berg grounds in the pale shallows, and loses ice on the side that struck. That can make it
   unstable, just as melting can, and it then gives the same seven hours' warning.
 - The advice takes a berg to be aground until two hours after the last blow.
-- The forecast takes the berg as it is, and doesn't foresee melting or a roll.
+- The dots follow the plan, but take the berg as it is. Only a trial foresees melting or a roll.
 - A berg is delivered when its middle enters the anchorage, whether or not it's under tow.
 - A berg that's down to less than 15% of its weight goes to pieces, and the rest counts as broken off.
-- Pressing on the sea starts a stopped engine. Leaving the window pauses the voyage.
+- Pressing on the sea starts a stopped engine, except in a warning's last two hours under tow.
+- Leaving the window pauses the voyage.
 - The area of each outline on the arrival chart stands for its weight, and is larger than life.
 - A lost berg's outline is empty, dashed and red, even where it lies over the first stamp.
 - A weight on that chart moves aside for a mark, and a day is left out if there's no room for it.
