@@ -1,8 +1,9 @@
 // The bar of buttons along the bottom of the sea.
 import icons { Icon }
 import ./game
+import ./rules/plan { Engine }
 import ./rules/vector { compass_degrees }
-import ./wheel { Engine }
+import ./wheel
 
 pub view Controls() {
   <div class="controls panel" role="group" aria-label="Helm">

@@ -1,5 +1,6 @@
 // The player's orders, as given by pointer, keys and buttons.
 import ./camera { Camera }
+import ./rules/plan { Engine }
 import ./rules/tow { Tow }
 import ./rules/tug { Helm }
 import ./rules/vector { Vector, north }
@@ -10,12 +11,6 @@ const key_turn_rate = 1.1
 
 // A loose tug slows down over this distance as it comes up to the pointer.
 const stopping_distance = 70.0
-
-pub table Engine | label: Str | power: F64 {
-  stop           | "Stop"     | 0.0
-  half           | "Half"     | 0.5
-  full           | "Full"     | 1.0
-}
 
 // The finger or mouse that's steering, and where in the window it is.
 data Grip { id: Int, pixel: Vector }

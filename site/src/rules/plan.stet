@@ -1,0 +1,121 @@
+// The course and power that are in force, and the orders that will change them later.
+import ./tug { Helm }
+import ./vector { compass_degrees, north }
+import ./voyage { Voyage }
+
+pub const most_orders = 8
+pub const planning_hours = 48
+
+pub table Engine | label: Str | power: F64 {
+  stop           | "Stop"     | 0.0
+  half           | "Half"     | 0.5
+  full           | "Full"     | 1.0
+}
+
+// `hour` is counted from the start of the voyage, and `degrees` clockwise from north.
+pub data Order { key hour: Int, degrees: Int, engine: Engine }
+
+pub type Refusal = plan_is_full | hour_is_past | hour_is_too_far | hour_is_taken | no_such_course
+
+// `course` and `engine` are those that are in force now.
+pub type Plan {
+  pub course: F64 = north,
+  pub engine: Engine = :stop,
+  pub readonly orders: List<Order> = [],
+}
+  // There are at most eight orders. They're listed by time, and no two have the same hour.
+  claim @orders.size <= 8
+  claim every later in 0..@orders.size {
+    every earlier in 0..later { @orders[earlier].hour < @orders[later].hour }
+  }
+  claim every order in @orders { 0 <= order.degrees <= 359 }
+
+pub fn Plan.new() -> Plan {
+  claim result.orders.is_empty()
+
+  Plan {}
+}
+
+pub fn Plan.helm(self) -> Helm { Helm { course: @course, power: @engine.power } }
+
+// The angle to steer for a compass course.
+pub fn course_of(degrees: Int) -> F64 { north + F64(degrees).to_radians() }
+
+// An order can be given for these two hours, and for any between them.
+pub fn first_hour(voyage: Voyage) -> Int { voyage.minutes.floor_div(60) + 1 }
+pub fn last_hour(voyage: Voyage) -> Int { voyage.minutes.floor_div(60) + planning_hours }
+
+// Whether a refusal is a true reason not to put `order` beside `others`.
+spec fn is_reason(refusal: Refusal, order: Order, others: [Order], voyage: Voyage) -> Bool {
+  match refusal {
+    :plan_is_full => others.size >= 8
+    :hour_is_past => order.hour * 60 <= voyage.minutes
+    :hour_is_too_far => order.hour * 60 > voyage.minutes + 48 * 60
+    :hour_is_taken => any other in others { other.hour == order.hour }
+    :no_such_course => order.degrees < 0 or order.degrees > 359
+  }
+}
+
+// Returns why the order is refused, if it is.
+pub fn Plan.add(edit self, order: Order, voyage: Voyage) -> Refusal? {
+  claim match result {
+    some(refusal) => is_reason(refusal, order, old @orders, voyage) and identical(self, old self)
+    none => every refusal: Refusal { not is_reason(refusal, order, old @orders, voyage) }
+  }
+
+  claim if result is none { is_permutation(@orders, old @orders + [order]) }
+  claim identical(self, Plan { ..old self, orders: @orders })
+
+  if @orders.size >= most_orders { return :plan_is_full }
+  if order.hour < first_hour(voyage) { return :hour_is_past }
+  if order.hour > last_hour(voyage) { return :hour_is_too_far }
+  if @orders.any(other => other.hour == order.hour) { return :hour_is_taken }
+  if not (0 <= order.degrees < 360) { return :no_such_course }
+
+  @orders.insert(@orders.find_where(other => other.hour > order.hour) else @orders.size, order)
+  none
+}
+
+pub fn Plan.remove(edit self, hour: Int) {
+  claim @orders == (old @orders).filter(order => order.hour != hour)
+  claim identical(self, Plan { ..old self, orders: @orders })
+
+  @orders.retain(order => order.hour != hour)
+}
+
+// Puts `order` in place of the one for `hour`. It may be for another hour.
+pub fn Plan.change(edit self, hour: Int, order: Order, voyage: Voyage) -> Refusal? {
+  spec others = (old @orders).filter(other => other.hour != hour)
+  claim match result {
+    some(refusal) => is_reason(refusal, order, others, voyage) and identical(self, old self)
+    none => every refusal: Refusal { not is_reason(refusal, order, others, voyage) }
+  }
+
+  claim if result is none { is_permutation(@orders, others + [order]) }
+  claim identical(self, Plan { ..old self, orders: @orders })
+
+  var changed = copy self
+  changed.remove(hour)
+  refusal = changed.add(order, voyage)
+  if refusal is none { self = changed }
+  refusal
+}
+
+pub fn Plan.set_course(edit self, degrees: Int) -> Refusal? {
+  claim if 0 <= degrees <= 359 {
+    result is none and identical(self, Plan { ..old self, course: course_of(degrees) })
+  } else {
+    result == some(:no_such_course) and identical(self, old self)
+  }
+
+  if not (0 <= degrees < 360) { return :no_such_course }
+  @course = course_of(degrees)
+  none
+}
+
+// An order for this hour that keeps the course and power that will then be in force.
+pub fn Plan.order_at(self, hour: Int) -> Order {
+  latest = @orders.last_where(order => order.hour <= hour)
+    else return Order { hour, degrees: compass_degrees(@course), engine: @engine }
+  Order { ..latest, hour }
+}
