@@ -47,7 +47,7 @@ pub fn Logbook.record(edit self, before: Voyage, after: Voyage) -> List<Event> {
   events
 }
 
-fn events_between(before: Voyage, after: Voyage) -> List<Event> {
+pub fn events_between(before: Voyage, after: Voyage) -> List<Event> {
   var events = List<Event>()
   (was_fast, is_fast) = (before.tow.line is :fast(_), after.tow.line is :fast(_))
   if after.ice.rolls > before.ice.rolls {

@@ -119,3 +119,44 @@ pub fn Plan.order_at(self, hour: Int) -> Order {
     else return Order { hour, degrees: compass_degrees(@course), engine: @engine }
   Order { ..latest, hour }
 }
+
+// Brings the plan up to date with the voyage, after a minute has passed or the line has been cast
+// off. Returns whether that cancelled any orders.
+pub fn Plan.keep_up(edit self, voyage: Voyage, is_steering: Bool) -> Bool {
+  // No order outlasts the tow, even one that falls due as the line comes off.
+  spec is_off = voyage.tow.line is not :fast(_)
+  claim result == (is_off and not (old @orders).is_empty())
+  claim if is_off {
+    @orders.is_empty() and identical(@course, old @course) and @engine == old @engine
+  }
+
+  // Otherwise the next order takes effect as its hour begins, and leaves the plan. It never takes
+  // the wheel from a player who's steering.
+  claim if not is_off {
+    if voyage.status == :underway
+        and (old @orders).first() is some(next)
+        and next.hour * 60 <= voyage.minutes {
+      @orders == (old @orders)[1..]
+        and @engine == next.engine
+        and identical(@course, if is_steering { old @course } else { course_of(next.degrees) })
+    } else {
+      identical(self, old self)
+    }
+  }
+
+  if voyage.tow.line is not :fast(_) { return @cancel() }
+  if voyage.status == :underway and @orders.first() is some(next) and next.hour < first_hour(voyage) {
+    due = @orders.remove(0)
+    @engine = due.engine
+    if not is_steering { @course = course_of(due.degrees) }
+  }
+
+  false
+}
+
+// Returns whether any order was left.
+fn Plan.cancel(edit self) -> Bool {
+  had_orders = not @orders.is_empty()
+  @orders.clear()
+  had_orders
+}
