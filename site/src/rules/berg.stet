@@ -2,7 +2,7 @@
 import math { tau }
 import ./coast { Shore }
 import ./lean { leans }
-import ./shape { Shape, wedge_count }
+import ./shape { Shape, Wedge, wedge_count }
 import ./vector { Vector, toward, turn_between }
 
 // As on any chart, things that float are drawn far larger than life.
@@ -26,10 +26,14 @@ pub data Bulk { mass: F64, reaches: List<F64>, radius: F64, drag_x: F64, drag_y:
 
 pub fn wedge_angle(wedge: Int) -> F64 { tau * F64(wedge) / F64(wedge_count) }
 
+pub fn reach_on_chart(shape: Shape, wedge: Wedge) -> F64 {
+  F64(shape.reach(wedge)) * units_per_meter
+}
+
 // The tip of each wedge, measured from the middle of a berg that's turned to `angle`.
 pub fn outline(shape: Shape, angle: F64) -> List<Vector> {
   List.filled_by(wedge_count, wedge => {
-    toward(angle + wedge_angle(wedge)) * (F64(shape.reach(wedge)) * units_per_meter)
+    toward(angle + wedge_angle(wedge)) * reach_on_chart(shape, wedge)
   })
 }
 

@@ -145,7 +145,9 @@ pub fn Plan.keep_up(edit self, voyage: Voyage, is_steering: Bool) -> Bool {
   }
 
   if voyage.tow.line is not :fast(_) { return @cancel() }
-  if voyage.status == :underway and @orders.first() is some(next) and next.hour < first_hour(voyage) {
+  if voyage.status == :underway
+      and @orders.first() is some(next)
+      and next.hour < first_hour(voyage) {
     due = @orders.remove(0)
     @engine = due.engine
     if not is_steering { @course = course_of(due.degrees) }

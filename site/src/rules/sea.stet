@@ -55,9 +55,13 @@ fn Eddy.flow_at(self, place: Vector, hours: F64) -> Vector {
   offset.sideways() * (2.6 * @swirl * fade(offset.length()))
 }
 
-// Ice that faces the eddy's center gets all of its heat, and ice on the far side gets none.
-fn Eddy.melt_at(self, place: Vector, facing: Vector, hours: F64) -> F64 {
-  to_center = @center(hours) - place
+// An eddy's warm water, where it lies at one moment.
+pub type Warmth { center: Vector, radius: F64, heat: F64 }
+
+// How fast this melts a wall of ice that's at `place`, and looks along `facing`. Ice that faces the
+// center gets all of the heat, and ice on the far side gets none.
+pub fn Warmth.melt_at(self, place: Vector, facing: Vector) -> F64 {
+  to_center = @center - place
   exposure = max(0.0, facing.along(to_center.unit()))
   @heat * fade(to_center.length() / @radius) * exposure
 }
@@ -82,7 +86,9 @@ pub fn Sea.open_melt_at(self, place: Vector) -> F64 {
   melt
 }
 
-// How much faster the eddies melt a wall of ice that's at `place`, and looks along `facing`.
-pub fn Sea.eddy_melt_at(self, place: Vector, facing: Vector, hours: F64) -> F64 {
-  @eddies.sum(eddy => eddy.melt_at(place, facing, hours))
+// The eddies that can melt anything within `reach` of a place.
+pub fn Sea.warmth_near(self, place: Vector, reach: F64, hours: F64) -> List<Warmth> {
+  @eddies
+    .map(eddy => Warmth { center: eddy.center(hours), radius: eddy.radius, heat: eddy.heat })
+    .filter(warmth => warmth.center.distance_to(place) < warmth.radius + reach)
 }

@@ -35,7 +35,14 @@ test "an eddy melts only ice that's inside it and faces it" {
   sea = Sea { eddies: [eddy] }
   east = Vector { x: 1.0 }
   inside = eddy.center(5.0) - east * 200.0
-  expect sea.eddy_melt_at(inside, east, 5.0).is_near(1.5, 1e-9)
-  expect sea.eddy_melt_at(inside, east * -1.0, 5.0) == 0.0
-  expect sea.eddy_melt_at(inside - east * 201.0, east, 5.0) == 0.0
+  warmth = sea.warmth_near(inside, 0.0, 5.0)[0]
+  expect warmth.melt_at(inside, east).is_near(1.5, 1e-9)
+  expect warmth.melt_at(inside, east * -1.0) == 0.0
+  expect warmth.melt_at(inside - east * 201.0, east) == 0.0
+}
+
+test "an eddy is near a berg whose edge is inside it, though its middle isn't" {
+  outside = eddy.center(5.0) - Vector { x: 500.0 }
+  expect Sea { eddies: [eddy] }.warmth_near(outside, 101.0, 5.0).size == 1
+  expect Sea { eddies: [eddy] }.warmth_near(outside, 99.0, 5.0).is_empty()
 }

@@ -1,5 +1,5 @@
 // Which parts of a berg the sea and the seabed take away.
-import ./berg { Berg, outline, wedge_angle }
+import ./berg { Berg, reach_on_chart, wedge_angle }
 import ./ice { Ice }
 import ./sea { Sea }
 import ./shape { Shape, wedge_count }
@@ -10,9 +10,15 @@ const breakage_per_speed = 0.006
 
 // How many meters an hour the eddies are taking from each wedge.
 pub fn eddy_melt(sea: Sea, berg: Berg, shape: Shape, hours: F64) -> List<F64> {
-  corners = outline(shape, berg.angle)
+  // A trial calls this for each of its minutes, so it looks only at the eddies that touch the berg.
+  reaches = List.filled_by(wedge_count, wedge => reach_on_chart(shape, wedge))
+  eddies = sea.warmth_near(berg.position, reaches.max() else 0.0, hours)
+  if eddies.is_empty() { return List.filled(wedge_count, 0.0) }
+
   List.filled_by(wedge_count, wedge => {
-    sea.eddy_melt_at(berg.position + corners[wedge], facing(berg, wedge), hours)
+    outward = facing(berg, wedge)
+    wall = berg.position + outward * reaches[wedge]
+    eddies.sum(eddy => eddy.melt_at(wall, outward))
   })
 }
 
