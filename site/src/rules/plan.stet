@@ -15,6 +15,8 @@ pub table Engine | label: Str | power: F64 {
 // `hour` is counted from the start of the voyage, and `degrees` clockwise from north.
 pub data Order { key hour: Int, degrees: Int, engine: Engine }
 
+pub fn Order.helm(self) -> Helm { Helm { course: course_of(@degrees), power: @engine.power } }
+
 pub type Refusal = plan_is_full | hour_is_past | hour_is_too_far | hour_is_taken | no_such_course
 
 // `course` and `engine` are those that are in force now.
