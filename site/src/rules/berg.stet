@@ -26,6 +26,9 @@ pub data Bulk { mass: F64, reaches: List<F64>, radius: F64, drag_x: F64, drag_y:
 
 pub fn wedge_angle(wedge: Int) -> F64 { tau * F64(wedge) / F64(wedge_count) }
 
+// The way that each wedge points in a berg that hasn't turned.
+const spokes: List<Vector> = List.filled_by(wedge_count, wedge => toward(wedge_angle(wedge)))
+
 pub fn reach_on_chart(shape: Shape, wedge: Wedge) -> F64 {
   F64(shape.reach(wedge)) * units_per_meter
 }
@@ -42,7 +45,7 @@ pub fn Bulk.of(shape: Shape) -> Bulk {
   // A berg that has gone has a mass of 0, but none has less, not even -0.
   claim 1.0 / result.mass > 0.0
 
-  corners = outline(shape, 0.0)
+  corners = List.filled_by(wedge_count, wedge => spokes[wedge] * reach_on_chart(shape, wedge))
   reaches = corners.map(corner => corner.length())
   var bulk = Bulk {
     mass: F64(shape.tons()) * mass_per_ton,
