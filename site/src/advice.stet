@@ -13,11 +13,7 @@ const notable_wind = 110.0
 // The advice goes on saying "Aground!" for this long after a blow, to last until the next.
 const grinding_minutes = 2 * 60
 
-// Only the minute of a roll decides what it costs, and a berg that's left idle goes on melting. So
-// the advice to stop waits until this much of the warning is left.
-const stopping_minutes = 2 * 60
-
-// `urgent` is kept for that advice, so that its look is the signal to stop.
+// `urgent` is kept for the advice to stop, so that its look is the signal.
 pub type Tone = calm | caution | alarm | urgent
 pub data Advice { tone: Tone, headline: Text, detail: Text }
 
@@ -42,7 +38,7 @@ fn rocking_advice(
   countdown = "She rolls in {minutes_left.ceil_div(60)} h"
   if voyage.tow.line is not :fast(_) {
     say(:alarm, "Rocking! {countdown}", "She'll throw off any line that you lay.")
-  } else if minutes_left <= stopping_minutes {
+  } else if voyage.is_time_to_stop() {
     order = if is_engine_stopped { "Keep the engine stopped." } else { "Stop the engine!" }
     say(:urgent, "{order} {countdown}", "Hauling as she goes over tears off more ice.")
   } else if voyage.was_aground_within(grinding_minutes)

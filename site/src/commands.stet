@@ -30,8 +30,8 @@ pub fn press(event: KeyEvent) {
   order = @listener.press(event, commands + alternatives) else return
   if event.repeat { return }
   match order {
-    :speed_up => wheel.speed_up()
-    :slow_down => wheel.slow_down()
+    :speed_up => game.ring(wheel.faster)
+    :slow_down => game.ring(wheel.slower)
     :cast_off => game.cast_off()
     :hurry => game.toggle_hurry()
     :mute => sounds.toggle_mute()

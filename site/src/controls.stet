@@ -12,7 +12,7 @@ pub view Controls() {
     </p>
     <div class="segmented" role="group" aria-label="Engine">
       for engine in Engine.all {
-        <button aria-pressed={wheel.engine == engine} on.click={wheel.ring(engine)}>
+        <button aria-pressed={wheel.engine == engine} on.click={game.ring(engine)}>
           {engine.label}
         </button>
       }

@@ -7,6 +7,7 @@ import ./rules/forecast { Forecast, forecast }
 import ./rules/logbook { Event }
 import ./rules/passage { Passage }
 import ./rules/pilot
+import ./rules/plan { Engine }
 import ./rules/records { Records }
 import ./rules/tow { Tow }
 import ./rules/vector { Vector }
@@ -48,7 +49,7 @@ pub live is_towing = @voyage.tow.line is :fast(_)
 // Nobody should race through a warning, or try to circle at three times the speed.
 pub live can_hurry = @is_towing and @voyage.ice.balance == :upright
 
-pub live outlook: Forecast = forecast(@voyage, wheel.helm(@camera, @voyage.tow))
+pub live outlook: Forecast = forecast(@voyage, wheel.helm(@camera, @voyage.tow), orders: wheel.plan.orders)
 
 fn demo(contract: Contract) -> Passage {
   var shown = Passage(contract)
@@ -81,15 +82,20 @@ pub fn resume() {
 
 pub fn toggle_hurry() { @is_hurrying = @can_hurry and not @is_hurrying }
 
+pub fn ring(engine: Engine) {
+  if wheel.ring(engine, @voyage) { announce_cancelling() }
+}
+
 pub fn cast_off() {
   for event in @passage.cast_off() { announce(event) }
+  if wheel.keep_up(@voyage) { announce_cancelling() }
   @is_hurrying = false
 }
 
 // A tap may be over before the next frame, so it sets the course at once.
 pub fn take_hold(event: PointerEvent) {
   if @screen != :sailing { return }
-  wheel.take_hold(event)
+  wheel.take_hold(event, @voyage)
   wheel.steer(@camera, @voyage.tow, 0.0)
 }
 
@@ -158,6 +164,7 @@ fn pass_minute(pace: F64) {
   // The wheel turns at the same rate under the player's hand, whatever the pace.
   wheel.steer(@camera, @voyage.tow, 1.0 / 60.0 / pace)
   for event in @passage.advance(wheel.helm(@camera, @voyage.tow)) { announce(event) }
+  if wheel.keep_up(@voyage) { announce_cancelling() }
   if not @can_hurry { @is_hurrying = false }
   if @voyage.status != :underway { arrive() }
 }
@@ -174,3 +181,5 @@ fn announce(event: Event) {
   sounds.play_event(event)
   if words.news(event) is some(news) { toasts.show(news, duration: 4s) }
 }
+
+fn announce_cancelling() { toasts.show("The plan is cancelled.", duration: 4s) }

@@ -1,9 +1,10 @@
 // The player's orders, as given by pointer, keys and buttons.
 import ./camera { Camera }
-import ./rules/plan { Engine }
+import ./rules/plan { Engine, Plan }
 import ./rules/tow { Tow }
 import ./rules/tug { Helm }
-import ./rules/vector { Vector, north }
+import ./rules/vector { Vector }
+import ./rules/voyage { Voyage }
 
 // A held key turns the course by this many radians an hour. At full power, that makes a circle that
 // just fits round a berg.
@@ -15,8 +16,9 @@ const stopping_distance = 70.0
 // The finger or mouse that's steering, and where in the window it is.
 data Grip { id: Int, pixel: Vector }
 
-pub var engine = Engine.stop
-pub var course = north
+pub var plan = Plan()
+pub live engine = @plan.engine
+pub live course = @plan.course
 var grip: Grip? = none
 
 // The way that each held key turns. They're known by their codes, which don't change if Shift goes
@@ -24,26 +26,24 @@ var grip: Grip? = none
 var held_keys = Map<Text, F64>()
 
 pub fn reset() {
-  @engine = :stop
-  @course = north
+  @plan = Plan()
   let_go()
 }
 
-pub fn ring(setting: Engine) { @engine = setting }
+// These two return whether they cancelled any orders.
+pub fn ring(setting: Engine, voyage: Voyage) -> Bool { @plan.ring(setting, voyage) }
 
-pub fn speed_up() {
-  @engine = if @engine == :stop { :half } else { :full }
+pub fn keep_up(voyage: Voyage) -> Bool {
+  @plan.keep_up(voyage, @grip is not none or not @held_keys.is_empty())
 }
 
-pub fn slow_down() {
-  @engine = if @engine == :full { :half } else { :stop }
-}
+pub live faster: Engine = if @engine == :stop { :half } else { :full }
+pub live slower: Engine = if @engine == :full { :half } else { :stop }
 
-// Pointing somewhere means going there, so this starts an engine that's stopped.
-pub fn take_hold(event: PointerEvent) {
+pub fn take_hold(event: PointerEvent, voyage: Voyage) {
   if event.button != 0 { return }
   @grip = Grip { id: event.id, pixel: Vector { x: event.x, y: event.y } }
-  if @engine == :stop { @engine = :full }
+  @plan.get_under_way(voyage)
 }
 
 pub fn drag(event: PointerEvent) {
@@ -84,17 +84,17 @@ pub fn let_go() {
 
 // Brings the course up to date with what's being held, over the next `hours`.
 pub fn steer(camera: Camera, tow: Tow, hours: F64) {
-  for _, turn in @held_keys { @course += turn * key_turn_rate * hours }
-  if way_to_pointer(camera, tow) is some(way) and way.length() > 10.0 { @course = way.angle() }
+  for _, turn in @held_keys { @plan.course += turn * key_turn_rate * hours }
+  if way_to_pointer(camera, tow) is some(way) and way.length() > 10.0 { @plan.course = way.angle() }
 }
 
 pub fn helm(camera: Camera, tow: Tow) -> Helm {
-  var power = @engine.power
+  var ordered = @plan.helm()
   if tow.line is not :fast(_) and way_to_pointer(camera, tow) is some(way) {
-    power *= min(way.length() / stopping_distance, 1.0)
+    ordered.power *= min(way.length() / stopping_distance, 1.0)
   }
 
-  Helm { course: @course, power }
+  ordered
 }
 
 // A loose tug makes for the pointer. One that's towing hauls the berg toward it.

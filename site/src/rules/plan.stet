@@ -158,6 +158,27 @@ pub fn Plan.keep_up(edit self, voyage: Voyage, is_steering: Bool) -> Bool {
   false
 }
 
+// The player chooses a power at sea. Returns whether that cancelled any orders.
+pub fn Plan.ring(edit self, engine: Engine, voyage: Voyage) -> Bool {
+  // It acts at once. Later orders stand, unless it's a Stop in the last two hours of a warning.
+  spec cancels = engine == :stop and voyage.is_time_to_stop()
+  claim @engine == engine and identical(@course, old @course)
+  claim if cancels { @orders.is_empty() } else { @orders == old @orders }
+  claim result == (cancels and not (old @orders).is_empty())
+
+  @engine = engine
+  if engine == :stop and voyage.is_time_to_stop() { @cancel() } else { false }
+}
+
+// Pointing somewhere means going there, so a press on the sea starts an engine that's stopped.
+pub fn Plan.get_under_way(edit self, voyage: Voyage) {
+  claim identical(self, Plan { ..old self, engine: @engine })
+  claim @engine
+    == (if old @engine == :stop and not voyage.is_time_to_stop() { :full } else { old @engine })
+
+  if @engine == :stop and not voyage.is_time_to_stop() { @engine = :full }
+}
+
 // Returns whether any order was left.
 fn Plan.cancel(edit self) -> Bool {
   had_orders = not @orders.is_empty()

@@ -77,3 +77,82 @@ test "every course reads back from the compass as it was given" {
   for degrees in 0..360 { expect compass_degrees(course_of(degrees)) == degrees }
   expect course_of(0) == north and course_of(90).is_near(0.0, 1e-12)
 }
+
+// Sails on to this minute with the helm left alone, and returns whether orders were cancelled.
+fn sail_on(edit voyage: Voyage, edit plan: Plan, minutes: Int, is_steering: Bool = false) -> Bool {
+  var was_cancelled = false
+  while voyage.minutes < minutes {
+    voyage.advance(plan.helm())
+    if plan.keep_up(voyage, is_steering) { was_cancelled = true }
+  }
+
+  was_cancelled
+}
+
+test "an order takes effect in the minute that its hour begins, and just once" {
+  var voyage = straight_route(:cold_river, 1, 10)
+  var plan = plan_of(voyage, [order_for(2, 18, 315), order_for(1, 12, 60), order_for(2, 2, 0)])
+  expect not sail_on(edit voyage, edit plan, minute_of(1, 11, 59))
+  expect plan.course == north and plan.orders.size == 3
+  expect not sail_on(edit voyage, edit plan, minute_of(1, 12, 0))
+  expect compass_degrees(plan.course) == 60 and plan.orders.size == 2
+
+  var (slowed, slowly) = (copy voyage, copy plan)
+  expect not slowly.ring(:half, slowed)
+    and not sail_on(edit slowed, edit slowly, minute_of(2, 1, 59))
+  expect slowly.engine == :half and slowly.orders.size == 2
+
+  expect not sail_on(edit voyage, edit plan, minute_of(3, 10, 0))
+  expect voyage.ice.afloat() == 11_004_904 and plan.orders == []
+}
+
+test "an order that falls due while the player steers sets only the power, and the next stands" {
+  var voyage = straight_route(:cold_river, 1, 10)
+  var plan = plan_of(voyage, [order_for(1, 12, 60, engine: :half), order_for(2, 2, 0)])
+  expect not sail_on(edit voyage, edit plan, minute_of(1, 11, 50))
+  plan.course = course_of(340)
+  expect not sail_on(edit voyage, edit plan, minute_of(1, 12, 10), is_steering: true)
+  expect not sail_on(edit voyage, edit plan, minute_of(2, 1, 59))
+  expect plan.engine == :half and compass_degrees(plan.course) == 340
+
+  if each(false, true) {
+    voyage.cast_off()
+    expect plan.keep_up(voyage, false) and plan.orders == [] and not plan.keep_up(voyage, false)
+  } else {
+    expect not sail_on(edit voyage, edit plan, minute_of(2, 2, 0))
+    expect plan.engine == :full and plan.course == north
+  }
+}
+
+test "a Stop that's planned cancels nothing, and the roll then cancels the order that's left" {
+  var voyage = straight_route(:cold_river, 3, 0)
+  var plan = plan_of(voyage, [order_for(4, 2, 0, engine: :stop), order_for(4, 6, 0)])
+  expect not sail_on(edit voyage, edit plan, minute_of(4, 2, 20)) and plan.orders.size == 1
+  expect sail_on(edit voyage, edit plan, minute_of(4, 2, 21)) and plan.orders == []
+  expect voyage.ice.broken_off == 260_357 and plan.engine == :stop
+}
+
+test "a Stop by hand in the last two hours holds until the roll, and an earlier one doesn't" {
+  // She rolls at 02:21.
+  (stopped_at, holds) = each(
+    (minute_of(4, 1, 0), true),
+    (minute_of(4, 0, 21), true),
+    (minute_of(4, 0, 20), false),
+    (minute_of(3, 22, 0), false),
+  )
+
+  var voyage = straight_route(:cold_river, 3, 0)
+  var plan = plan_of(voyage, [order_for(4, 2, 10)])
+  expect not sail_on(edit voyage, edit plan, stopped_at)
+  expect not plan.ring(:half, voyage) and plan.ring(:stop, voyage) == holds
+
+  var pressed = copy plan
+  pressed.get_under_way(voyage)
+  expect pressed.engine == (if holds { :stop } else { :full })
+
+  expect not sail_on(edit voyage, edit plan, minute_of(4, 2, 20))
+  expect plan.engine == (if holds { :stop } else { :full })
+  afloat = voyage.ice.afloat()
+  expect not sail_on(edit voyage, edit plan, minute_of(4, 2, 21)) and voyage.ice.rolls == 1
+  expect not holds or voyage.ice.broken_off == afloat * 3 / 100
+}

@@ -3,7 +3,7 @@ import math { tau }
 import random
 import ./berg { Berg, Bulk, wedge_angle }
 import ./contract { Contract, anchorage_radius }
-import ./ice { Ice }
+import ./ice { Ice, warning_minutes }
 import ./lean { is_level, leans }
 import ./shape { Share, wedge_count }
 import ./tow { Tow, is_laid_by_rule }
@@ -13,6 +13,10 @@ import ./wear
 
 // A berg goes to pieces once it's down to this much of its starting weight.
 pub const breakup_percent = 15
+
+// Only the minute of a roll decides what it costs, and a berg that's left idle goes on melting. So
+// the time to stop comes when this much of the warning is left.
+const stopping_minutes = 2 * 60
 
 pub type Status = underway | delivered | lost
 
@@ -74,6 +78,15 @@ pub fn Voyage.to_anchorage(self) -> Vector { @contract.chart().anchorage - @tow.
 // now and then.
 pub fn Voyage.was_aground_within(self, minutes: Int) -> Bool {
   @last_aground is some(minute) and @minutes - minute <= minutes
+}
+
+// Whether she's under tow, in the last two hours of a warning.
+pub fn Voyage.is_time_to_stop(self) -> Bool {
+  claim result == (@tow.line is :fast(_) and @ice.balance is :rocking(rocked) and rocked >= 5 * 60)
+
+  @tow.line is :fast(_)
+    and @ice.balance is :rocking(minutes)
+    and warning_minutes - minutes <= stopping_minutes
 }
 
 // What the next minute would do to the berg and the tug, if there were no cable between them.
