@@ -7,6 +7,7 @@ import ./controls { Controls }
 import ./game
 import ./instruments { AdvicePanel, BergPanel }
 import ./pause { PauseDialog }
+import ./planner { Planner }
 import ./sea_view { SeaView }
 import ./sounds { Speaker, WebAudio }
 import ./title { Title }
@@ -20,7 +21,7 @@ view Page() {
     match game.screen {
       :title => <Title/>
       :arrival => <Arrival/>
-      :sailing | :paused => {
+      :sailing | :paused | :planning => {
         <BergPanel/>
         <AdvicePanel/>
         <ChartPanel/>
@@ -28,6 +29,7 @@ view Page() {
       }
     }
     if game.screen == :paused { <PauseDialog/> }
+    if game.screen == :planning { <Planner/> }
     <toasts.ToastList/>
     <tooltips.Tooltips/>
   </main>

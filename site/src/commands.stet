@@ -1,14 +1,16 @@
 // The keys that give an order, apart from those that are held down to steer.
 import widgets/shortcuts { Command }
 import ./game
+import ./planning
 import ./sounds
 import ./wheel
 
-pub type Order = speed_up | slow_down | cast_off | hurry | mute | pause
+pub type Order = speed_up | slow_down | plan | cast_off | hurry | mute | pause
 
 pub const commands: List<Command<Order>> = [
   Command { id: :speed_up, label: "More power", keys: "up" },
   Command { id: :slow_down, label: "Less power", keys: "down" },
+  Command { id: :plan, label: "Plan the tow", keys: "l" },
   Command { id: :cast_off, label: "Cast off the line", keys: "c" },
   Command { id: :hurry, label: "Fast forward", keys: "f" },
   Command { id: :mute, label: "Sound on or off", keys: "m" },
@@ -32,6 +34,7 @@ pub fn press(event: KeyEvent) {
   match order {
     :speed_up => game.ring(wheel.faster)
     :slow_down => game.ring(wheel.slower)
+    :plan => planning.open()
     :cast_off => game.cast_off()
     :hurry => game.toggle_hurry()
     :mute => sounds.toggle_mute()

@@ -16,6 +16,7 @@
   font-variant-numeric: tabular-nums;
 }
 
+.plan :global(svg) { display: block; }
 .segmented { background: rgb(255 255 255 / 0.08); }
 
 button[aria-pressed="true"] {
@@ -29,4 +30,11 @@ button[aria-pressed="true"] {
 @media (max-width: 700px), (max-height: 520px) {
   .controls { bottom: 8px; gap: 0; padding: 6px 4px 6px 10px; }
   .course { margin-right: 6px; }
+}
+
+/* On a narrow phone, the seven buttons share what room there is. */
+@media (max-width: 440px) {
+  .controls { width: calc(100vw - 16px); justify-content: space-between; }
+  .segmented, .controls button { flex: auto; }
+  .controls button { width: auto; min-width: 0; padding-inline: 2px; }
 }

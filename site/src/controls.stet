@@ -1,6 +1,7 @@
 // The bar of buttons along the bottom of the sea.
 import icons { Icon }
 import ./game
+import ./planning
 import ./rules/plan { Engine }
 import ./rules/vector { compass_degrees }
 import ./wheel
@@ -17,6 +18,15 @@ pub view Controls() {
         </button>
       }
     </div>
+    <button
+      class="ghost plan"
+      data-tip="Stop the clock, and try orders on the chart"
+      data-tip-keys="L"
+      disabled={not game.is_towing}
+      on.click={planning.open()}
+    >
+      <span class="wide-only"><Icon name={icons.route}/></span>"Plan"
+    </button>
     <button
       class="ghost"
       aria-label="Cast off"

@@ -28,7 +28,7 @@ const demo_head_start = 15 * 60
 // After a delivery the camera looks this far south of the shore, to take in the town.
 const town_view_y = 330.0
 
-pub type Screen = title | sailing | paused | arrival
+pub type Screen = title | sailing | paused | planning | arrival
 
 pub var screen = Screen.title
 pub var passage = demo(:cold_river)
@@ -76,8 +76,14 @@ pub fn pause() {
   if @screen == :sailing { @screen = :paused }
 }
 
+pub fn open_plan() {
+  if @screen != :sailing or not @is_towing { return }
+  wheel.let_go()
+  @screen = :planning
+}
+
 pub fn resume() {
-  if @screen == :paused { @screen = :sailing }
+  if @screen is :paused | :planning { @screen = :sailing }
 }
 
 pub fn toggle_hurry() { @is_hurrying = @can_hurry and not @is_hurrying }
@@ -117,7 +123,7 @@ pub fn resize(size: Vector) {
 }
 
 task keep_time {
-  run while @screen != :paused
+  run while @screen is not :paused | :planning
 
   var last_frame = await Window.next_frame()
   loop {

@@ -23,20 +23,30 @@ pub fn Watch.new(contract: Contract = :cold_river) -> Watch {
 }
 
 // Steers as nearly like the pilot as the keys allow.
-pub fn Watch.sail_until(edit self, is_done: fn(Voyage) -> Bool) {
+pub fn Watch.sail_until(edit self, is_done: fn(Voyage) -> Bool, may_hurry: Bool = true) {
   while @twin.voyage.status == :underway and not is_done(@twin.voyage) {
     wanted = pilot.helm_for(@twin.voyage, [])
 
     // At half power the keys turn tightly enough to circle the berg.
     @ring(if @twin.voyage.tow.line is :fast(_) { wanted.power } else { 0.5 })
-    if @can_hurry() and not @is_hurrying {
-      @tab.press("f")
-      @is_hurrying = true
-    }
-
+    @hurry(may_hurry and @can_hurry())
     off_course = turn_between(@helm.course, wanted.course)
     @pass_frame(turn: if off_course.abs() < 0.2 { 0.0 } else { off_course.sign() })
   }
+}
+
+// Stops at just this minute, which has to be on a quarter of an hour, in a window of a usual size.
+pub fn Watch.sail_to(edit self, minutes: Int) {
+  @sail_until(it => it.minutes >= minutes - 45)
+  @sail_until(it => it.minutes >= minutes, may_hurry: false)
+  @hurry(false)
+  @tab.resize(1000, 700)
+  expect @twin.voyage.minutes == minutes and @twin.voyage.tow.line is :fast(_)
+}
+
+pub fn Watch.hurry(edit self, is_wanted: Bool) {
+  if is_wanted != @is_hurrying { @tab.press("f") }
+  @is_hurrying = is_wanted
 }
 
 fn Watch.can_hurry(self) -> Bool {

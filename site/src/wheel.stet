@@ -30,6 +30,8 @@ pub fn reset() {
   let_go()
 }
 
+pub fn adopt(take amended: Plan) { @plan = amended }
+
 // These two return whether they cancelled any orders.
 pub fn ring(setting: Engine, voyage: Voyage) -> Bool { @plan.ring(setting, voyage) }
 

@@ -1,0 +1,38 @@
+.orders { display: grid; gap: 4px; margin: 0; padding: 0; list-style: none; outline: none; }
+
+li, .new {
+  display: grid;
+  grid-template-columns: 22px minmax(0, 1fr) 19% 21% 36px;
+  align-items: center;
+  gap: 2px 4px;
+  margin: 0;
+}
+
+.now { grid-column: span 2; }
+
+/* An order has the same numbered pin on the chart. */
+.pin {
+  border-radius: 50%;
+  background: #ffc94d;
+  color: #1b2430;
+  font-size: 0.8rem;
+  line-height: 22px;
+  text-align: center;
+}
+
+.new { grid-template-columns: 15% minmax(0, 1fr) 19% 21% 36px; align-items: end; }
+label { gap: 0; color: #a3bccd; font-size: 0.75rem; font-weight: 400; }
+
+input, select {
+  width: 100%;
+  min-width: 0;
+  padding-inline: 6px 0;
+  background-position: right 2px center;
+  font-size: 1rem;
+  font-variant-numeric: tabular-nums;
+}
+
+button { width: 36px; min-width: 0; }
+
+/* It stays in sight when the list is too long for the window. */
+.alert { position: sticky; bottom: 0; margin: 0; background: #5a1710; color: #fff; }

@@ -1,0 +1,124 @@
+import test_tabs { BrowserTab, css, wait }
+import ./helpers { engine, number_in, set_sail, text_of }
+import ./watch { Watch }
+
+with test_tabs
+
+// By keys, the line isn't fast until after noon, so these begin four hours after the ticket's
+// cases.
+
+// Each row of the list, as its fields have it.
+pub fn listed(tab: BrowserTab) -> List<Text> {
+  List.filled_by(tab.count(css(".orders li")) - 1, at => {
+    ["Time", "Course", "Power"].map(field => tab.value("{field} of order {at + 1}")).join(" ")
+  })
+}
+
+pub fn add_order(tab: BrowserTab, day: Int, hour: Int, course: Str, power: Str = "Full") {
+  tab.type("Day", "{day}")
+  tab.type("Hour", "{hour.zero_pad(2)}:00")
+  tab.type("Course", course)
+  tab.type("Power", power)
+  tab.click("Add order")
+}
+
+fn retype(tab: BrowserTab, field: Str, text: Str) {
+  tab.type(field, text)
+  tab.press("enter")
+}
+
+test "Plan needs the line to be fast, stops the clock, and keeps the plan when it's closed" {
+  set_time_limit(120s)
+  var watch = Watch()
+  tab = watch.tab
+  tab.press("l")
+  expect tab.is_disabled("Plan") and not tab.is_visible("Carry on")
+
+  watch.sail_to(14 * 60)
+  tab.click("Plan")
+  add_order(tab, 2, 18, "315")
+  add_order(tab, 1, 16, "60", power: "Half")
+  add_order(tab, 2, 2, "0")
+  wait(2s)
+  expect listed(tab) == ["16 060 half", "26 000 full", "42 315 full"]
+  expect text_of(tab, "#clock") == "Day 1, 14:00" and text_of(tab, "#planned-at") == "Day 1, 14:00"
+  expect number_in(tab, "#kept") == watch.twin.voyage.ice.afloat()
+
+  retype(tab, "Course now", "45")
+  tab.type("Power now", "Half")
+  tab.press("escape")
+  expect text_of(tab, "#course") == "045°" and engine(tab) == "Half"
+
+  // A key that's held opens it just once.
+  tab.key_down("l")
+  tab.key_repeat("l")
+  tab.key_up("l")
+  expect listed(tab).size == 3
+  tab.press("l")
+  expect not tab.is_visible("Carry on")
+}
+
+test "a bad order is refused with the reason, and leaves the plan as it was" {
+  set_time_limit(120s)
+  var watch = Watch()
+  watch.sail_to(14 * 60 + 15)
+  tab = watch.tab
+  tab.press("l")
+  add_order(tab, 1, 15, "0")
+  add_order(tab, 3, 14, "0")
+  course = tab.value("Course now")
+  bad_course = "A course is a whole number from 0 to 359."
+  taken = "There's already an order for that hour."
+  for (attempt, reason) in [
+    ("past", "An order has to be later than now, so Day 1, 15:00 at the earliest."),
+    ("second", taken),
+    ("new 360", bad_course),
+    ("far", "An order can be 48 hours ahead, so Day 3, 14:00 at the latest."),
+    ("360", bad_course),
+    ("move", taken),
+    ("12.5", bad_course),
+    ("", bad_course),
+    ("now", bad_course),
+  ] {
+    match attempt {
+      "past" => add_order(tab, 1, 14, "0")
+      "far" => add_order(tab, 3, 15, "0")
+      "second" => add_order(tab, 1, 15, "90")
+      "new 360" => add_order(tab, 1, 16, "360")
+      "move" => tab.type("Time of order 2", "Day 1, 15:00")
+      "now" => retype(tab, "Course now", "-1")
+      else => retype(tab, "Course of order 1", attempt)
+    }
+
+    expect text_of(tab, "#refusal") == reason
+    expect listed(tab) == ["15 000 full", "62 000 full"] and tab.value("Course now") == course
+  }
+
+  for hour in 0..6 { add_order(tab, 2, hour, "0") }
+  eight = listed(tab)
+  expect eight.size == 8 and tab.count(css("#refusal")) == 0
+  add_order(tab, 2, 6, "0")
+  expect text_of(tab, "#refusal").starts_with("A plan holds eight orders.") and listed(tab) == eight
+}
+
+test "orders are added, changed, retimed and removed by keys alone" {
+  set_time_limit(120s)
+  var watch = Watch()
+  watch.sail_to(14 * 60)
+  tab = watch.tab
+  tab.press("l")
+  for key in ["tab", "tab", "tab", "tab", "down", "tab", "9", "0", "enter"] { tab.press(key) }
+  for key in ["shift+tab", "down", "down", "tab", "tab", "up", "tab", "enter"] { tab.press(key) }
+  expect listed(tab) == ["16 090 full", "18 090 half"]
+
+  // The focus goes with an order that's moved, even past another.
+  for _ in 0..8 { tab.press("shift+tab") }
+  expect tab.is_focused("Time of order 2")
+  tab.press("home")
+  expect listed(tab) == ["15 090 half", "16 090 full"] and tab.is_focused("Time of order 1")
+
+  for key in ["tab", "up", "tab", "up"] { tab.press(key) }
+  expect listed(tab) == ["15 091 stop", "16 090 full"]
+  for key in ["tab", "enter"] { tab.press(key) }
+  expect listed(tab) == ["16 090 full"]
+}

@@ -1,0 +1,27 @@
+// The large chart on which the tow is planned, with the clock stopped.
+import widgets/dialog
+import widgets/shortcuts
+import ./game
+import ./orders { Orders }
+import ./words
+
+pub view Planner() {
+  <dialog.Dialog
+    class="planner"
+    aria-label="The plan"
+    on.close={game.resume()}
+    on.keydown={press(event)}
+  >
+    <header>
+      <h2>"Plan"</h2>
+      <small id="planned-at">{words.time(game.voyage.minutes)}</small>
+      <button class="primary" autofocus on.click={game.resume()}>"Carry on"</button>
+    </header>
+    <div class="side"><Orders/></div>
+  </dialog.Dialog>
+}
+
+// A dialog keeps its keys from the rest of the page.
+fn press(event: KeyEvent) {
+  if shortcuts.keys_of(event) == "l" and not event.repeat and not event.in_text_field { game.resume() }
+}

@@ -1,0 +1,51 @@
+// The changes that are made to the plan while its chart is open. Nothing here can move the voyage.
+import ./game
+import ./rules/plan { Engine, Order, Plan, Refusal }
+import ./wheel
+import ./words
+
+// Why the latest change was refused, if it was.
+pub var refusal: Text? = none
+
+pub fn open() {
+  @refusal = none
+  game.open_plan()
+}
+
+// These return whether the change was made.
+pub fn add(order: Order) -> ignorable Bool { amend(it => it.add(order, game.voyage)) }
+
+pub fn change(hour: Int, order: Order) -> ignorable Bool {
+  amend(it => it.change(hour, order, game.voyage))
+}
+
+pub fn set_course(degrees: Int) -> ignorable Bool { amend(it => it.set_course(degrees)) }
+
+pub fn remove(hour: Int) {
+  amend(it => {
+    it.remove(hour)
+    none
+  })
+}
+
+// The trial shows what a Stop here will lead to, so it doesn't cancel the plan as one at sea may.
+pub fn set_engine(engine: Engine) {
+  amend(it => {
+    it.engine = engine
+    none
+  })
+}
+
+// Reads a course that has been typed, and refuses one that isn't a whole number.
+pub fn read_degrees(typed: Str) -> Int? {
+  degrees = typed.trim().to_int()
+  if degrees is none { @refusal = words.reason(:no_such_course, game.voyage) }
+  degrees
+}
+
+fn amend(attempt: fn(edit Plan) -> Refusal?) -> ignorable Bool {
+  var amended = copy wheel.plan
+  @refusal = attempt(edit amended).map(refused => words.reason(refused, game.voyage))
+  wheel.adopt(amended)
+  @refusal is none
+}
