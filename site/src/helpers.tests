@@ -42,3 +42,18 @@ pub fn color_on_chart(tab: BrowserTab, selector: Str, x: F64, y: F64) -> TestCol
   scale = tab.bounding_box(css(selector)).width / 3800.0
   tab.color_at(css(selector), (x + 300.0) * scale, (y + 420.0) * scale)
 }
+
+// Each of the plan's orders, as its fields have it.
+pub fn listed(tab: BrowserTab) -> List<Text> {
+  List.filled_by(tab.count(css(".orders li")) - 1, at => {
+    ["Time", "Course", "Power"].map(field => tab.value("{field} of order {at + 1}")).join(" ")
+  })
+}
+
+pub fn add_order(tab: BrowserTab, day: Int, hour: Int, course: Str, power: Str = "Full") {
+  tab.type("Day", "{day}")
+  tab.type("Hour", "{hour.zero_pad(2)}:00")
+  tab.type("Course", course)
+  tab.type("Power", power)
+  tab.click("Add order")
+}

@@ -20,6 +20,9 @@ li, .new {
   text-align: center;
 }
 
+.unreached { grid-column: 2 / -1; color: #ff9d8c; }
+li:has(.unreached) .pin { background: #a3bccd; }
+
 .new { grid-template-columns: 15% minmax(0, 1fr) 19% 21% 36px; align-items: end; }
 label { gap: 0; color: #a3bccd; font-size: 0.75rem; font-weight: 400; }
 
@@ -33,6 +36,3 @@ input, select {
 }
 
 button { width: 36px; min-width: 0; }
-
-/* It stays in sight when the list is too long for the window. */
-.alert { position: sticky; bottom: 0; margin: 0; background: #5a1710; color: #fff; }

@@ -25,9 +25,6 @@ pub view Orders() {
     for at, order in wheel.plan.orders { <OrderRow number={at + 1} order={order}/> }
   </ol>
   <NewOrder/>
-  if planning.refusal is some(reason) {
-    <p id="refusal" class="alert danger" role="alert">{reason}</p>
-  }
 }
 
 view OrderRow(number: Int, order: Order) {
@@ -65,6 +62,7 @@ view OrderRow(number: Int, order: Order) {
     >
       <Icon name={icons.x}/>
     </button>
+    if number > planning.trial.orders_reached { <small class="unreached">"Not reached"</small> }
   </li>
 }
 

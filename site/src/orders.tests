@@ -1,26 +1,11 @@
 import test_tabs { BrowserTab, css, wait }
-import ./helpers { engine, number_in, set_sail, text_of }
+import ./helpers { add_order, engine, listed, number_in, text_of }
 import ./watch { Watch }
 
 with test_tabs
 
 // By keys, the line isn't fast until after noon, so these begin four hours after the ticket's
 // cases.
-
-// Each row of the list, as its fields have it.
-pub fn listed(tab: BrowserTab) -> List<Text> {
-  List.filled_by(tab.count(css(".orders li")) - 1, at => {
-    ["Time", "Course", "Power"].map(field => tab.value("{field} of order {at + 1}")).join(" ")
-  })
-}
-
-pub fn add_order(tab: BrowserTab, day: Int, hour: Int, course: Str, power: Str = "Full") {
-  tab.type("Day", "{day}")
-  tab.type("Hour", "{hour.zero_pad(2)}:00")
-  tab.type("Course", course)
-  tab.type("Power", power)
-  tab.click("Add order")
-}
 
 fn retype(tab: BrowserTab, field: Str, text: Str) {
   tab.type(field, text)

@@ -14,9 +14,13 @@
 header { grid-area: header; display: flex; align-items: center; gap: 12px; white-space: nowrap; }
 h2 { margin: 0; font-family: var(--font-heading); font-size: 1.5rem; }
 header small { flex: 1; color: #a3bccd; font-size: 0.875rem; }
+.outcome { grid-area: outcome; }
 
 /* The padding leaves room for a field's focus ring. */
 .side { grid-area: side; display: grid; align-content: start; gap: 12px; margin: -4px; padding: 4px; overflow-y: auto; }
+
+/* It stays in sight when the list is too long for the window. */
+.alert { position: sticky; bottom: 0; margin: 0; background: #5a1710; color: #fff; }
 
 @media (max-width: 900px), (max-height: 520px) {
   .planner {

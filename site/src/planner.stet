@@ -3,6 +3,8 @@ import widgets/dialog
 import widgets/shortcuts
 import ./game
 import ./orders { Orders }
+import ./outcome { Mishaps, Outcome }
+import ./planning
 import ./words
 
 pub view Planner() {
@@ -17,7 +19,14 @@ pub view Planner() {
       <small id="planned-at">{words.time(game.voyage.minutes)}</small>
       <button class="primary" autofocus on.click={game.resume()}>"Carry on"</button>
     </header>
-    <div class="side"><Orders/></div>
+    <Outcome class="outcome" trial={planning.trial}/>
+    <div class="side">
+      <Orders/>
+      <Mishaps trial={planning.trial}/>
+      if planning.refusal is some(reason) {
+        <p id="refusal" class="alert danger" role="alert">{reason}</p>
+      }
+    </div>
   </dialog.Dialog>
 }
 

@@ -1,8 +1,11 @@
 // The changes that are made to the plan while its chart is open. Nothing here can move the voyage.
 import ./game
 import ./rules/plan { Engine, Order, Plan, Refusal }
+import ./rules/trial { Trial }
 import ./wheel
 import ./words
+
+pub live trial = Trial(game.voyage, wheel.plan)
 
 // Why the latest change was refused, if it was.
 pub var refusal: Text? = none

@@ -2,18 +2,26 @@
 // where everything is, and can hold the picture to that.
 import test_tabs { BrowserTab, TestColor, css, wait }
 import ./camera { Camera }
-import ./helpers { number_in, sea, set_sail }
+import ./helpers { add_order, number_in, sea, set_sail }
 import ./rules/contract { Contract }
 import ./rules/passage { Passage }
 import ./rules/pilot
+import ./rules/plan { Engine }
 import ./rules/tug { Helm }
-import ./rules/vector { Vector, turn_between }
+import ./rules/vector { Vector, north, turn_between }
 import ./rules/voyage { Voyage }
 
 // A frame is a quarter of an hour, or three times that in a hurry.
 const frame = 250ms
 
-pub data Watch { tab: BrowserTab, twin: Passage, helm: Helm = Helm {}, is_hurrying: Bool = false }
+// `orders` has the helm that the twin takes at each of those hours.
+pub data Watch {
+  tab: BrowserTab,
+  twin: Passage,
+  helm: Helm = Helm {},
+  is_hurrying: Bool = false,
+  orders: Map<Int, Helm> = Map(),
+}
 
 // A small window is quick to paint.
 pub fn Watch.new(contract: Contract = :cold_river) -> Watch {
@@ -63,7 +71,38 @@ pub fn Watch.ring(edit self, power: F64) {
 pub fn Watch.cast_off(edit self) {
   @tab.press("c")
   _ = @twin.cast_off()
+  @orders = Map()
   @is_hurrying = false
+}
+
+// Opens the plan, and sets "Now" to due north at full power.
+pub fn Watch.plan(edit self) {
+  @tab.press("l")
+  for course in ["1", "0"] {
+    @tab.type("Course now", course)
+    @tab.press("enter")
+  }
+
+  @tab.type("Power now", "Full")
+  @helm = Helm { course: north, power: 1.0 }
+}
+
+pub fn Watch.order(edit self, day: Int, hour: Int, degrees: Int, engine: Engine = :full) {
+  add_order(@tab, day, hour, "{degrees}", power: engine.label)
+  @orders[(day - 1) * 24 + hour] = Helm { course: north + F64(degrees).to_radians(), power: engine.power }
+}
+
+pub fn Watch.carry_on(self) {
+  @tab.click("Carry on")
+  @tab.resize(320, 240)
+}
+
+// Leaves the helm alone until this minute.
+pub fn Watch.stand_by(edit self, minutes: Int) {
+  while @twin.voyage.minutes < minutes {
+    @hurry(@can_hurry() and @twin.voyage.minutes + 45 <= minutes)
+    @pass_frame()
+  }
 }
 
 // `turn` is 1 to hold the right key, -1 for the left and 0 for neither.
@@ -76,12 +115,21 @@ pub fn Watch.pass_frame(edit self, turn: F64 = 0.0) {
   pace = if @is_hurrying { 3 } else { 1 }
   for _ in 0..15 * pace {
     @helm.course += turn * 1.1 * (1.0 / 60.0 / F64(pace))
-    _ = @twin.advance(@helm)
-    if not @can_hurry() { @is_hurrying = false }
+    @pass_minute(is_steering: turn != 0.0)
   }
 
   // The least difference between the two would soon show in the tons.
   expect number_in(@tab, "#kept") == @twin.voyage.ice.afloat() + @twin.voyage.ice.delivered
+}
+
+// Sails just the twin.
+pub fn Watch.pass_minute(edit self, is_steering: Bool = false) {
+  _ = @twin.advance(@helm)
+  if not @can_hurry() { @is_hurrying = false }
+  if @twin.voyage.tow.line is not :fast(_) { @orders = Map() }
+  if @twin.voyage.minutes % 60 == 0 and @orders.get(@twin.voyage.minutes / 60) is some(due) {
+    @helm = Helm { course: if is_steering { @helm.course } else { due.course }, power: due.power }
+  }
 }
 
 // The sea's canvas, as it stands during a pause.
