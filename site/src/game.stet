@@ -49,7 +49,8 @@ pub live is_towing = @voyage.tow.line is :fast(_)
 // Nobody should race through a warning, or try to circle at three times the speed.
 pub live can_hurry = @is_towing and @voyage.ice.balance == :upright
 
-pub live outlook: Forecast = forecast(@voyage, wheel.helm(@camera, @voyage.tow), orders: wheel.plan.orders)
+pub live outlook: Forecast =
+  forecast(@voyage, wheel.helm(@camera, @voyage.tow), orders: wheel.plan.orders)
 
 fn demo(contract: Contract) -> Passage {
   var shown = Passage(contract)

@@ -2,7 +2,7 @@
 
 li, .new {
   display: grid;
-  grid-template-columns: 22px minmax(0, 1fr) 19% 21% 36px;
+  grid-template-columns: 22px minmax(0, 1fr) minmax(50px, 17%) 76px 36px;
   align-items: center;
   gap: 2px 4px;
   margin: 0;
@@ -23,16 +23,15 @@ li, .new {
 .unreached { grid-column: 2 / -1; color: #ff9d8c; }
 li:has(.unreached) .pin { background: #a3bccd; }
 
-.new { grid-template-columns: 15% minmax(0, 1fr) 19% 21% 36px; align-items: end; }
+.new { grid-template-columns: 54px minmax(0, 1fr) minmax(50px, 17%) 76px 36px; align-items: end; }
 label { gap: 0; color: #a3bccd; font-size: 0.75rem; font-weight: 400; }
 
 input, select {
   width: 100%;
   min-width: 0;
   padding-inline: 6px 0;
-  background-position: right 2px center;
   font-size: 1rem;
   font-variant-numeric: tabular-nums;
 }
 
-button { width: 36px; min-width: 0; }
+button { align-self: end; width: 36px; min-width: 0; padding-inline: 0; }

@@ -62,7 +62,7 @@ view OrderRow(number: Int, order: Order) {
     >
       <Icon name={icons.x}/>
     </button>
-    if number > planning.trial.orders_reached { <small class="unreached">"Not reached"</small> }
+    if number > planning.trial.reached.size { <small class="unreached">"Not reached"</small> }
   </li>
 }
 
@@ -104,7 +104,7 @@ view NewOrder() {
       "Course" <input type="number" inputmode="numeric" value={@course} on.input={@typed = value}/>
     </label>
     <label>"Power" <PowerField engine={@engine} on.ring={@rung = value}/></label>
-    <button class="icon" aria-label="Add order"><Icon name={icons.plus}/></button>
+    <button aria-label="Add order">"Add"</button>
   </form>
 }
 

@@ -11,9 +11,10 @@
   background: #0a1c2e;
 }
 
-header { grid-area: header; display: flex; align-items: center; gap: 12px; white-space: nowrap; }
-h2 { margin: 0; font-family: var(--font-heading); font-size: 1.5rem; }
+header { grid-area: header; display: flex; align-items: center; gap: 12px; margin: 0; white-space: nowrap; }
+h2 { flex: none; margin: 0; font-family: var(--font-heading); font-size: 1.5rem; }
 header small { flex: 1; color: #a3bccd; font-size: 0.875rem; }
+.plot { grid-area: chart; }
 .outcome { grid-area: outcome; }
 
 /* The padding leaves room for a field's focus ring. */

@@ -4,6 +4,7 @@ import widgets/shortcuts
 import ./game
 import ./orders { Orders }
 import ./outcome { Mishaps, Outcome }
+import ./plan_chart { PlanChart }
 import ./planning
 import ./words
 
@@ -27,10 +28,13 @@ pub view Planner() {
         <p id="refusal" class="alert danger" role="alert">{reason}</p>
       }
     </div>
+    <PlanChart class="plot"/>
   </dialog.Dialog>
 }
 
 // A dialog keeps its keys from the rest of the page.
 fn press(event: KeyEvent) {
-  if shortcuts.keys_of(event) == "l" and not event.repeat and not event.in_text_field { game.resume() }
+  if shortcuts.keys_of(event) == "l" and not event.repeat and not event.in_text_field {
+    game.resume()
+  }
 }

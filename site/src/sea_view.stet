@@ -23,9 +23,14 @@ pub view SeaView() {
 fn keep_painting(canvas: HTMLCanvasElement) {
   pen = canvas.get_context("2d", alpha: false) else return
   loop {
-    game.resize(fit(pen))
-    paint_scene(pen, game.camera, game.passage, game.smooth_tow(), game.smooth_hours())
-    if game.screen is :sailing | :paused { paint_guides(pen) }
+    // The plan covers the sea, and its trials need all of a frame's time.
+    size = fit(pen)
+    if game.screen != :planning or size != game.camera.size {
+      game.resize(size)
+      paint_scene(pen, game.camera, game.passage, game.smooth_tow(), game.smooth_hours())
+      if game.screen is :sailing | :paused { paint_guides(pen) }
+    }
+
     _ = await Window.next_frame()
   }
 }

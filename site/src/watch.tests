@@ -89,7 +89,10 @@ pub fn Watch.plan(edit self) {
 
 pub fn Watch.order(edit self, day: Int, hour: Int, degrees: Int, engine: Engine = :full) {
   add_order(@tab, day, hour, "{degrees}", power: engine.label)
-  @orders[(day - 1) * 24 + hour] = Helm { course: north + F64(degrees).to_radians(), power: engine.power }
+  @orders[(day - 1) * 24 + hour] = Helm {
+    course: north + F64(degrees).to_radians(),
+    power: engine.power,
+  }
 }
 
 pub fn Watch.carry_on(self) {

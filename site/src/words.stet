@@ -37,8 +37,10 @@ pub fn news(event: Event) -> Text? {
 pub fn reason(refusal: Refusal, voyage: Voyage) -> Text {
   match refusal {
     :plan_is_full => "A plan holds eight orders. Remove one to make room."
-    :hour_is_past => "An order has to be later than now, so {time(first_hour(voyage) * 60)} at the earliest."
-    :hour_is_too_far => "An order can be 48 hours ahead, so {time(last_hour(voyage) * 60)} at the latest."
+    :hour_is_past =>
+      "An order has to be later than now, so {time(first_hour(voyage) * 60)} at the earliest."
+    :hour_is_too_far =>
+      "An order can be 48 hours ahead, so {time(last_hour(voyage) * 60)} at the latest."
     :hour_is_taken => "There's already an order for that hour."
     :no_such_course => "A course is a whole number from 0 to 359."
   }

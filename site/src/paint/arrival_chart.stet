@@ -8,7 +8,7 @@ import ./lettering { Label, Lettering, enlargement, font_size, mean_radius, mish
 import ./paper { Sheet, ink, paint_paper, paper }
 import ./strokes { Pen, circle, dash, fill, label, path, polygon, stroke }
 
-const red_ink = "#b8402a"
+pub const red_ink = "#b8402a"
 
 // This inks in the voyage as far as `minutes`, so that it can be shown being drawn.
 pub fn paint_arrival(pen: Pen, sheet: Sheet, passage: Passage, minutes: Int) {
@@ -67,16 +67,17 @@ fn paint_stamp(pen: Pen, sheet: Sheet, stamp: Stamp, first: Stamp) {
   }
 }
 
-fn paint_label(pen: Pen, sheet: Sheet, due: Label) {
+pub fn paint_label(pen: Pen, sheet: Sheet, due: Label) {
   (style, color, halo) = match due.kind {
     :weight => ("bold", "#14608f", "#f0fbff")
     :day => ("italic", ink, paper)
+    :mishap => ("bold", red_ink, paper)
   }
 
   label(pen, due.text, due.patch.center, sheet.font(style, font_size), color, halo)
 }
 
-fn paint_mishap(pen: Pen, sheet: Sheet, entry: Entry) {
+pub fn paint_mishap(pen: Pen, sheet: Sheet, entry: Entry) {
   center = sheet.at(entry.place)
   match entry.event {
     :rolled(_) => {

@@ -1,5 +1,4 @@
-// Where the words go on the arrival chart, so that they hide nothing. All of it is in the sheet's
-// pixels.
+// Where the words go on a chart, so that they hide nothing. All of it is in the sheet's pixels.
 import math { tau }
 import ../rules/coast
 import ../rules/logbook { Logbook, Stamp }
@@ -23,7 +22,7 @@ fn Patch.overlaps(self, other: Patch) -> Bool {
     and (@center.y - other.center.y).abs() < @half.y + other.half.y
 }
 
-pub type Kind = weight | day
+pub type Kind = weight | day | mishap
 
 // `minutes` is the time of the stamp that it belongs to.
 pub data Label { kind: Kind, text: Text, minutes: Int, patch: Patch }
@@ -54,6 +53,21 @@ pub fn Lettering.new(sheet: Sheet, logbook: Logbook) -> Lettering {
   for stamp in logbook.stamps { lettering.add_day(sheet, stamp, logbook.stamps) }
 
   lettering
+}
+
+// The chart of a trial finds its own marks, and then adds its labels one by one.
+pub fn Lettering.around(take marks: List<Patch>) -> Lettering { Lettering { marks } }
+
+pub fn Lettering.add_near(
+  edit self,
+  sheet: Sheet,
+  kind: Kind,
+  text: Str,
+  minutes: Int,
+  center: Vector,
+) {
+  patch = @room_near(Patch { center, half: half_of(text, sheet) })
+  @labels.push(Label { kind, text, minutes, patch })
 }
 
 spec fn is_weight_of(label: Label, stamp: Stamp) -> Bool {
@@ -146,7 +160,7 @@ fn patch_of(stamp: Stamp, sheet: Sheet) -> Patch {
   square(sheet.at(stamp.place), mean_radius(stamp) * sheet.scale())
 }
 
-fn square(center: Vector, half: F64) -> Patch {
+pub fn square(center: Vector, half: F64) -> Patch {
   Patch { center, half: Vector { x: half, y: half } }
 }
 

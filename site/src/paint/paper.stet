@@ -18,12 +18,12 @@ pub const paper = "#f4ecd8"
 const top_left = Vector { x: -300.0, y: -420.0 }
 const extent = Vector { x: 3800.0, y: 6650.0 }
 
-// A chart that's being drawn this many pixels wide.
-pub data Sheet { width: F64 }
+// A chart that's being drawn this many pixels wide, with its top left corner at this pixel.
+pub data Sheet { width: F64, corner: Vector = Vector {} }
 
 pub fn Sheet.scale(self) -> F64 { @width / extent.x }
 pub fn Sheet.height(self) -> F64 { extent.y * @scale() }
-pub fn Sheet.at(self, place: Vector) -> Vector { (place - top_left) * @scale() }
+pub fn Sheet.at(self, place: Vector) -> Vector { @corner + (place - top_left) * @scale() }
 pub fn Sheet.all_at(self, places: [Vector]) -> List<Vector> { places.map(place => @at(place)) }
 
 // A small chart has no room for lettering.
@@ -38,7 +38,7 @@ pub fn Sheet.font(self, style: Str, size: F64) -> Text {
 pub fn paint_paper(pen: Pen, sheet: Sheet, contract: Contract, hours: F64) {
   chart = contract.chart()
   pen.fill_style = paper
-  pen.fill_rect(0, 0, sheet.width + 1.0, sheet.height() + 1.0)
+  pen.fill_rect(sheet.corner.x, sheet.corner.y, sheet.width + 1.0, sheet.height() + 1.0)
   paint_grid(pen, sheet)
   for stream in chart.sea.streams { paint_stream(pen, sheet, stream) }
   for eddy in chart.sea.eddies { paint_eddy(pen, sheet, eddy, hours) }

@@ -1,7 +1,7 @@
 // What a plan will do, found by sailing a copy of the voyage.
 import ./berg { outline }
 import ./logbook { Entry, events_between }
-import ./plan { Plan, planning_hours }
+import ./plan { Order, Plan, planning_hours }
 import ./shape { Shape }
 import ./vector { Vector }
 import ./voyage { Voyage }
@@ -12,23 +12,27 @@ const stamp_minutes = 12 * 60
 pub data Sighting { minutes: Int, place: Vector, outline: List<Vector>, tons: Int }
 
 // `track` has her now, as each hour begins, and at the end, and `stamps` every twelve hours from
-// now. `end` is the voyage as the trial leaves it, and `orders_reached` counts those carried out.
+// now. `end` is the voyage as the trial leaves it, and `reached` has each order that it carried
+// out, with where she then was.
 pub data Trial {
   track: List<Sighting>,
   stamps: List<Sighting>,
   entries: List<Entry>,
   end: Voyage,
-  orders_reached: Int,
+  reached: List<(Order, Vector)>,
 }
 
 pub fn Trial.new(start: Voyage, plan: Plan) -> Trial {
-  var voyage = copy start, left = copy plan, orders_reached = 0
+  var voyage = copy start, left = copy plan, reached = List<(Order, Vector)>()
   var track: List<Sighting> = [sighting(start, start.ice.shape)]
   var stamps = List<Sighting>(), entries = List<Entry>()
   while not is_over(voyage, start) {
     before = copy voyage
     voyage.advance(left.helm())
-    if not left.keep_up(voyage, false) { orders_reached = plan.orders.size - left.orders.size }
+    was_cancelled = left.keep_up(voyage, false)
+    if not was_cancelled and reached.size + left.orders.size < plan.orders.size {
+      reached.push((plan.orders[reached.size], voyage.tow.berg.position))
+    }
 
     note_events(edit entries, before, voyage)
 
@@ -40,7 +44,7 @@ pub fn Trial.new(start: Voyage, plan: Plan) -> Trial {
     }
   }
 
-  Trial { track, stamps, entries, end: voyage, orders_reached }
+  Trial { track, stamps, entries, end: voyage, reached }
 }
 
 fn is_over(voyage: Voyage, start: Voyage) -> Bool {

@@ -19,7 +19,7 @@ test "three turns on the Cold River save over a million tons" {
 
   turned = trial_of(voyage, [order_for(2, 18, 315), order_for(1, 12, 60), order_for(2, 2, 0)])
   expect turned.end.ice.afloat() == 11_004_904 and turned.end.ice.shape.stability() == 78
-  expect turned.orders_reached == 3
+  expect turned.reached.size == 3
   expect turned.stamps.map(stamp => stamp.minutes / 60) == [22, 34, 46, 58]
   expect voyage.minutes == 600 and voyage.ice.afloat() == 11_891_587
 }
@@ -44,13 +44,13 @@ test "a trial ends at a roll, which costs less after a Stop, and doesn't reach a
 
   eased = trial_of(voyage, [order_for(4, 2, 0, engine: :stop), order_for(4, 6, 0)])
   expect events_of(eased) == [(rocks, :began_rocking), (rolls, :rolled(260_357))]
-  expect eased.orders_reached == 1
+  expect eased.reached.size == 1
 }
 
 test "a trial ends at a delivery, and still has her outline there" {
   trial = trial_of(straight_route(:cold_river, 5, 4), [order_for(5, 21, 0)])
   expect trial.end.status == :delivered and trial.end.minutes == minute_of(5, 20, 39)
-  expect trial.end.ice.delivered == 6_295_524 and trial.orders_reached == 0
+  expect trial.end.ice.delivered == 6_295_524 and trial.reached.size == 0
 
   last = trial.track[trial.track.size - 1]
   expect last.tons == 6_295_524 and last.outline.all(corner => corner.length() > 30.0)
@@ -58,7 +58,7 @@ test "a trial ends at a delivery, and still has her outline there" {
 
 test "an order for the trial's last minute is reached" {
   trial = trial_of(straight_route(:cold_river, 1, 10), [order_for(3, 10, 90)])
-  expect trial.orders_reached == 1 and trial.track.size == 49
+  expect trial.reached.size == 1 and trial.track.size == 49
 }
 
 test "a trial that begins in the middle of a scrape marks the next blow" {
@@ -143,5 +143,7 @@ test "whatever the plan, all that the trial shows is what a hand on the wheel wo
 
   is_cut_short = end.status != :underway or end.ice.rolls > start.ice.rolls
   last_minute = if is_cut_short { end.minutes - 1 } else { end.minutes }
-  expect trial.orders_reached == plan.orders.count(order => order.hour * 60 <= last_minute)
+  expect trial.reached == plan.orders
+    .filter(order => order.hour * 60 <= last_minute)
+    .map(order => (order, sailed[order.hour * 60 - start.minutes].tow.berg.position))
 }

@@ -1,0 +1,165 @@
+// What's inked on the paper chart for a plan that's being tried.
+import browser
+import ../rules/logbook { Entry }
+import ../rules/passage { Passage }
+import ../rules/plan { Plan, course_of }
+import ../rules/trial { Sighting, Trial }
+import ../rules/vector { Vector, toward }
+import ../words
+import ./arrival_chart { paint_label, paint_mishap, red_ink }
+import ./lettering { Kind, Lettering, mishap_radius, square }
+import ./paper { Sheet, ink, paint_gale, paint_paper, paper }
+import ./strokes { Pen, circle, dash, fill, label, path, polygon, stroke }
+
+const gold = "#ffc94d"
+const ice_blue = "#14608f"
+
+// These are in pixels, and so is the lettering, however far the chart is zoomed in.
+const pin_radius = 9.0
+const arrow_length = 46.0
+const lettered_as = Sheet { width: 420.0 }
+
+// The course of an order that the trial reaches, or with no hour the present course, in pixels.
+pub data Arrow { hour: Int?, foot: Vector, tip: Vector }
+
+pub fn arrows_of(sheet: Sheet, plan: Plan, trial: Trial) -> List<Arrow> {
+  var arrows: List<Arrow> = [arrow(none, sheet.at(trial.track[0].place), plan.course)]
+  for (order, place) in trial.reached {
+    arrows.push(arrow(order.hour, sheet.at(place), course_of(order.degrees)))
+  }
+
+  arrows
+}
+
+fn arrow(hour: Int?, foot: Vector, course: F64) -> Arrow {
+  Arrow { hour, foot, tip: foot + toward(course) * arrow_length }
+}
+
+// The eddies, the gales and a ringed berg are shown as they'll be when she's `picked`.
+pub fn paint_trial(
+  pen: Pen,
+  sheet: Sheet,
+  passage: Passage,
+  plan: Plan,
+  trial: Trial,
+  picked: Sighting,
+) {
+  (contract, hours) = (passage.voyage.contract, F64(picked.minutes) / 60.0)
+  pen.save()
+  pen.begin_path()
+  pen.rect(sheet.corner.x, sheet.corner.y, sheet.width, sheet.height())
+  pen.clip()
+  paint_paper(pen, sheet, contract, hours)
+  for gale in contract.chart().weather.gales { paint_gale(pen, sheet, gale, hours) }
+  pen.restore()
+
+  path(pen, sheet.all_at(passage.logbook.track + [trial.track[0].place]))
+  dash(pen, "rgb(36 56 74 / 0.6)", 1.5, 4.0, 4.0)
+
+  // A label may have had to stand well off, so a hairline leads to it.
+  arrows = arrows_of(sheet, plan, trial)
+  captions = captions_of(trial)
+  labels = letter(sheet, trial, arrows, captions).labels
+  for at, caption in captions {
+    path(pen, [sheet.at(caption.place), labels[at].patch.center])
+    stroke(pen, "rgb(36 56 74 / 0.45)", 1.0)
+  }
+
+  for seen in [trial.track[0]] + trial.stamps { paint_berg(pen, sheet, seen, "#f0fbff") }
+  paint_berg(pen, sheet, picked, "#8fd8f5")
+  circle(pen, sheet.at(picked.place), radius_of(picked, sheet) + 5.0)
+  stroke(pen, ice_blue, 2.5)
+
+  path(pen, sheet.all_at(trial.track.map(seen => seen.place)))
+  stroke(pen, ink, 3.0)
+
+  for shown in arrows { paint_arrow(pen, shown) }
+  for number in 1..arrows.size { paint_pin(pen, arrows[number].foot, number) }
+  for entry in trial.entries { paint_mark(pen, sheet, entry) }
+  for due in labels { paint_label(pen, lettered_as, due) }
+}
+
+fn paint_berg(pen: Pen, sheet: Sheet, seen: Sighting, color: Str) {
+  polygon(pen, sheet.all_at(seen.outline.map(corner => seen.place + corner)))
+  if seen.tons == 0 {
+    dash(pen, red_ink, 1.6, 3.0, 3.0)
+  } else {
+    fill(pen, color)
+    stroke(pen, ice_blue, 1.6)
+  }
+}
+
+fn radius_of(seen: Sighting, sheet: Sheet) -> F64 {
+  (seen.outline.map(corner => corner.length()).max() else 0.0) * sheet.scale()
+}
+
+fn paint_arrow(pen: Pen, shown: Arrow) {
+  ahead = (shown.tip - shown.foot).unit()
+  path(pen, [shown.foot, shown.tip])
+  stroke(pen, ink, 5.0)
+  stroke(pen, gold, 2.5)
+  base = shown.tip - ahead * 7.0
+  polygon(pen, [
+    shown.tip + ahead * 9.0,
+    base + ahead.sideways() * 8.0,
+    base - ahead.sideways() * 8.0,
+  ])
+  fill(pen, gold)
+  stroke(pen, ink, 1.3)
+}
+
+fn paint_pin(pen: Pen, center: Vector, number: Int) {
+  circle(pen, center, pin_radius)
+  fill(pen, gold)
+  stroke(pen, ink, 1.3)
+  label(pen, "{number}", center, "bold 12px system-ui, sans-serif", ink, gold)
+}
+
+// A roll and a grounding have the arrival chart's marks, and the start of rocking has a hollow one.
+fn paint_mark(pen: Pen, sheet: Sheet, entry: Entry) {
+  circle(pen, sheet.at(entry.place), if entry.event == :grounded { 8.0 } else { mishap_radius })
+  fill(pen, paper)
+  if entry.event == :began_rocking { stroke(pen, red_ink, 2.4) }
+  paint_mishap(pen, sheet, entry)
+}
+
+// No label hides the track, an order, an outline or a mark.
+fn letter(sheet: Sheet, trial: Trial, arrows: [Arrow], captions: [Caption]) -> Lettering {
+  var lettering = Lettering.around(
+    trial.track.map(seen => square(sheet.at(seen.place), 3.0))
+      + trial.stamps.map(seen => square(sheet.at(seen.place), radius_of(seen, sheet)))
+      + trial.entries.map(entry => square(sheet.at(entry.place), 8.0))
+      + arrows
+        .flat_map(it => [it.foot, (it.foot + it.tip) / 2.0, it.tip])
+        .map(it => square(it, pin_radius))
+  )
+
+  for it in captions {
+    lettering.add_near(lettered_as, it.kind, it.text, it.minutes, sheet.at(it.place))
+  }
+
+  lettering
+}
+
+data Caption { kind: Kind, text: Text, minutes: Int, place: Vector }
+
+fn captions_of(trial: Trial) -> List<Caption> {
+  var captions = List<Caption>()
+  for entry in trial.entries {
+    text = match entry.event {
+      :grounded => "Aground"
+      :began_rocking => "Rocks"
+      :rolled(_) => "Rolls"
+      :made_fast | :cast_off => continue
+    }
+
+    captions.push(Caption { kind: :mishap, text, minutes: entry.minutes, place: entry.place })
+  }
+
+  for seen in trial.stamps {
+    text = "+{(seen.minutes - trial.track[0].minutes) / 60} h: {words.millions(seen.tons)} Mt"
+    captions.push(Caption { kind: :weight, text, minutes: seen.minutes, place: seen.place })
+  }
+
+  captions
+}
