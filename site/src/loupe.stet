@@ -33,7 +33,7 @@ pub fn Loupe.framing(places: [Vector], size: Vector, closest: F64 = most_zoom) -
   }
 
   // Any motion stops the paper at the frame's edges.
-  loupe.zoom_by(1.0)
+  loupe.follow(loupe.zooming(1.0))
   loupe
 }
 
@@ -65,6 +65,7 @@ pub fn Loupe.follow(edit self, motion: Motion) {
   @zoom.follow(motion, @across(), @down(), most_zoom)
 }
 
-pub fn Loupe.zoom_by(edit self, scale: F64) {
-  @follow(Motion { x: @size.x / 2.0, y: @size.y / 2.0, scale })
+// The motion that zooms about the middle of the frame.
+pub fn Loupe.zooming(self, scale: F64) -> Motion {
+  Motion { x: @size.x / 2.0, y: @size.y / 2.0, scale }
 }

@@ -35,3 +35,4 @@ input, select {
 }
 
 button { align-self: end; width: 36px; min-width: 0; padding-inline: 0; }
+.hint { margin: 0; color: #a3bccd; }

@@ -24,6 +24,7 @@ pub view Orders() {
     </li>
     for at, order in wheel.plan.orders { <OrderRow number={at + 1} order={order}/> }
   </ol>
+  <p class="hint">"Press on her track to add an order, and drag an arrow to turn it."</p>
   <NewOrder/>
 }
 

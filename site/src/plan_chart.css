@@ -8,6 +8,7 @@ canvas {
   height: 100%;
   border-radius: 8px;
   background: #dcc392;
+  touch-action: none;
 }
 
 label { display: flex; align-items: center; gap: 12px; font-weight: 400; }

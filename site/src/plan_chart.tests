@@ -1,5 +1,5 @@
 import test_tabs { BrowserTab, TestColor, css, wait }
-import ./helpers { text_of }
+import ./helpers { listed, text_of }
 import ./paint/paper { Sheet }
 import ./rules/plan { Order, order_for }
 import ./rules/trial { Trial, trial_of }
@@ -101,4 +101,82 @@ test "picking an hour shows the berg, the eddies and the gales as they'll be the
   expect text_of(plot.tab, "#picked") == "Day 2, 22:00 {words.tons(then.tons)}"
   expect plot.color_at(beside) == picked_ice and empty != picked_ice
   expect plot.color_at(in_gale).r < calm.r - 15 and plot.color_at(arrowhead).g < pale.g - 40
+}
+
+fn Plot.point_at(self, hour: Int, off: Vector = Vector {}) {
+  pixel = @sheet.at(@trial.track[hour].place) + off
+  @tab.point_at(css(canvas), pixel.x, pixel.y)
+}
+
+fn Plot.click(self, hour: Int, off: Vector = Vector {}) {
+  @point_at(hour, off: off)
+  @tab.pointer_down()
+  @tab.pointer_up()
+}
+
+test "a press on the track adds an order with the course and power then in force" {
+  set_time_limit(120s)
+  var watch = Watch()
+  watch.sail_to(14 * 60)
+  plot = Plot(edit watch, [order_for(2, 10, 20, engine: :half)])
+  plot.click(30, off: Vector { x: 60.0 })
+  expect listed(plot.tab) == ["34 020 half"]
+
+  // The last of these is under the arrow of the present course.
+  for hour in [36, 12, 4] { plot.click(hour) }
+  expect listed(plot.tab) == ["18 000 full", "26 000 full", "34 020 half", "50 020 half"]
+
+  plot.click(36)
+  expect text_of(plot.tab, "#refusal") == "There's already an order for that hour."
+  expect listed(plot.tab).size == 4
+}
+
+test "dragging an arrow turns its order or the present course, and the trial keeps up" {
+  set_time_limit(120s)
+  var watch = Watch()
+  watch.sail_to(14 * 60)
+  plot = Plot(edit watch, [order_for(2, 10, 0)])
+  plot.point_at(20, off: way(0) * 46.0)
+  plot.tab.pointer_down()
+  for degrees in [45, 300, 90] {
+    plot.point_at(20, off: way(degrees) * 150.0)
+    wait(250ms)
+    turned = trial_of(watch.twin.voyage, [order_for(2, 10, degrees)])
+    expect listed(plot.tab) == ["34 {degrees.zero_pad(3)} full"]
+    expect text_of(plot.tab, "#figures").starts_with(words.tons(turned.end.ice.afloat()))
+    expect plot.color_at(turned.track[32].place) == ink
+  }
+
+  plot.point_at(20, off: way(0) * 150.0)
+  plot.tab.pointer_up()
+  plot.point_at(0, off: way(0) * 46.0)
+  plot.tab.pointer_down()
+  plot.point_at(0, off: way(270) * 150.0)
+  plot.tab.pointer_up()
+  expect plot.tab.value("Course now") == "270" and listed(plot.tab) == ["34 000 full"]
+  expect text_of(plot.tab, "#clock") == "Day 1, 14:00"
+}
+
+test "on a phone, one finger adds an order and turns it, and two zoom without adding one" {
+  set_time_limit(120s)
+  var watch = Watch()
+  watch.sail_to(14 * 60)
+  plot = Plot(edit watch, [], width: 390, height: 844)
+  (tab, spot) = (plot.tab, plot.sheet.at(plot.trial.track[24].place))
+  tab.finger_down(css(canvas), spot.x, spot.y)
+  tab.finger_down(css(canvas), spot.x + 40.0, spot.y, finger: 2)
+  tab.finger_move(css(canvas), spot.x + 80.0, spot.y, finger: 2)
+  tab.finger_up(finger: 2)
+  tab.finger_up()
+  wait(250ms)
+  expect listed(tab) == []
+
+  // The place under the first finger has stayed there, and the rest is twice as far from it.
+  doubled = plot.sheet.at(plot.trial.track[32].place) * 2.0 - spot
+  expect tab.color_at(css(canvas), doubled.x, doubled.y) == ink
+
+  tab.finger_down(css(canvas), doubled.x, doubled.y)
+  tab.finger_move(css(canvas), doubled.x + 120.0, doubled.y)
+  tab.finger_up()
+  expect listed(tab) == ["46 090 full"]
 }

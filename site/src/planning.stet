@@ -24,6 +24,14 @@ pub fn change(hour: Int, order: Order) -> ignorable Bool {
 
 pub fn set_course(degrees: Int) -> ignorable Bool { amend(it => it.set_course(degrees)) }
 
+// Turns the order for this hour, or with none the present course.
+pub fn turn(hour: Int?, degrees: Int) {
+  match hour {
+    some(due) => change(due, Order { ..wheel.plan.order_at(due), degrees })
+    none => set_course(degrees)
+  }
+}
+
 pub fn remove(hour: Int) {
   amend(it => {
     it.remove(hour)

@@ -35,6 +35,22 @@ fn arrow(hour: Int?, foot: Vector, course: F64) -> Arrow {
   Arrow { hour, foot, tip: foot + toward(course) * arrow_length }
 }
 
+// Where arrows lie over each other, the nearest head wins.
+pub fn arrow_near(pixel: Vector, reach: F64, arrows: [Arrow]) -> Arrow? {
+  touched = arrows.filter(it => pixel.distance_to_segment(it.foot, it.tip) <= reach)
+  touched.min_by(it => it.tip.distance_to(pixel))
+}
+
+// If a pixel is on her future track, this is the whole hour at which she's nearest to it.
+pub fn hour_near(pixel: Vector, reach: F64, sheet: Sheet, trial: Trial) -> Int? {
+  points = sheet.all_at(trial.track.map(seen => seen.place))
+  gaps = List.filled_by(points.size - 1, at => pixel.distance_to_segment(points[at], points[at + 1]))
+  if not gaps.any(gap => gap <= reach) { return none }
+
+  on_the_hour = trial.track[1..].filter(seen => seen.minutes % 60 == 0)
+  on_the_hour.min_by(seen => sheet.at(seen.place).distance_to(pixel)).map(seen => seen.minutes / 60)
+}
+
 // The eddies, the gales and a ringed berg are shown as they'll be when she's `picked`.
 pub fn paint_trial(
   pen: Pen,

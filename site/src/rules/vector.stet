@@ -25,6 +25,12 @@ pub fn Vector.length(self) -> F64 { @along(self).sqrt() }
 pub fn Vector.distance_to(self, other: Vector) -> F64 { (other - self).length() }
 pub fn Vector.angle(self) -> F64 { @y.atan2(@x) }
 
+// The distance to the nearest point on the straight line between two others.
+pub fn Vector.distance_to_segment(self, from: Vector, to: Vector) -> F64 {
+  way = (to - from).unit()
+  @distance_to(from + way * (self - from).along(way).clamp(0.0, from.distance_to(to)))
+}
+
 // A vector of zero has no direction, and stays zero.
 pub fn Vector.unit(self) -> Vector {
   length = @length()
@@ -39,3 +45,6 @@ pub fn Vector.turned(self, angle: F64) -> Vector { self * angle.cos() + @sideway
 expect compass_degrees(north) == 0 and compass_degrees(0.0) == 90 and compass_degrees(pi) == 270
 expect turn_between(0.1, tau - 0.1).is_near(-0.2, 1e-9)
 expect toward(north).turned(pi / 2.0).distance_to(Vector { x: 1.0 }) < 1e-9
+expect Vector { x: 5.0, y: 2.0 }.distance_to_segment(Vector {}, Vector { x: 9.0 }) == 2.0
+expect Vector { x: 4.0, y: 4.0 }.distance_to_segment(Vector {}, Vector { x: 1.0 }) == 5.0
+expect Vector { x: 3.0, y: 4.0 }.distance_to_segment(Vector {}, Vector {}) == 5.0
