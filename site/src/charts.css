@@ -16,6 +16,8 @@
   white-space: nowrap;
 }
 
+#next-order { padding-top: 4px; border-top: 1px solid rgb(255 255 255 / 0.12); color: #ffc94d; white-space: normal; }
+
 @media (max-width: 700px) {
   .inset { top: 8px; right: 8px; width: min(112px, 100vw - 248px); padding: 4px; border-radius: 10px; }
   .inset p { margin: 2px 0 0; font-size: 0.75rem; }

@@ -4,7 +4,9 @@ import ./game
 import ./paint/paper { Sheet }
 import ./paint/route { paint_progress }
 import ./paint/strokes { fit }
+import ./planning
 import ./rules/vector { compass_degrees }
+import ./wheel
 import ./words
 
 pub view ChartPanel() {
@@ -16,6 +18,12 @@ pub view ChartPanel() {
       <small class="wide-only">"{game.voyage.contract.terms().port} "</small>
       <span id="way">"{words.miles(@way)}, {compass_degrees(@way.angle()).zero_pad(3)}°"</span>
     </p>
+    if wheel.plan.orders.first() is some(next) {
+      <p id="next-order">
+        <small>"Next order in {(next.hour * 60 - game.voyage.minutes).ceil_div(60)} h "</small>
+        <b>"{next.degrees.zero_pad(3)}° {next.engine.label}"</b>
+      </p>
+    }
   </section>
 }
 
@@ -32,11 +40,16 @@ pub view ProgressChart(...canvas) {
 // Nothing on so small a chart moves by a pixel in less than a quarter of an hour.
 fn follow_voyage(canvas: HTMLCanvasElement) {
   pen = canvas.get_context("2d") else return
-  var painted = (game.voyage.contract, -1, 0)
+  var painted = (game.voyage.contract, -1, 0, copy planning.order_places)
   loop {
-    wanted = (game.voyage.contract, game.voyage.minutes / 15, Int(canvas.client_width))
+    wanted = (
+      game.voyage.contract,
+      game.voyage.minutes / 15,
+      Int(canvas.client_width),
+      planning.order_places,
+    )
     if wanted != painted {
-      paint_progress(pen, Sheet { width: fit(pen).x }, game.passage)
+      paint_progress(pen, Sheet { width: fit(pen).x }, game.passage, planning.order_places)
     }
 
     painted = wanted

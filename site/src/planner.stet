@@ -12,13 +12,13 @@ pub view Planner() {
   <dialog.Dialog
     class="planner"
     aria-label="The plan"
-    on.close={game.resume()}
+    on.close={planning.close()}
     on.keydown={press(event)}
   >
     <header>
       <h2>"Plan"</h2>
       <small id="planned-at">{words.time(game.voyage.minutes)}</small>
-      <button class="primary" autofocus on.click={game.resume()}>"Carry on"</button>
+      <button class="primary" autofocus on.click={planning.close()}>"Carry on"</button>
     </header>
     <Outcome class="outcome" trial={planning.trial}/>
     <div class="side">
@@ -35,6 +35,6 @@ pub view Planner() {
 // A dialog keeps its keys from the rest of the page.
 fn press(event: KeyEvent) {
   if shortcuts.keys_of(event) == "l" and not event.repeat and not event.in_text_field {
-    game.resume()
+    planning.close()
   }
 }

@@ -1,7 +1,8 @@
-// The changes that are made to the plan while its chart is open. Nothing here can move the voyage.
+// The plan's trial, and the changes that are made on its chart. Nothing here can move the voyage.
 import ./game
 import ./rules/plan { Engine, Order, Plan, Refusal }
 import ./rules/trial { Trial }
+import ./rules/vector { Vector }
 import ./wheel
 import ./words
 
@@ -10,9 +11,34 @@ pub live trial = Trial(game.voyage, wheel.plan)
 // Why the latest change was refused, if it was.
 pub var refusal: Text? = none
 
+// Where the orders fell in the latest trial, and those of them that are still to come.
+var charted = List<(Order, Vector)>()
+pub live order_places = @charted.filter(((order, _)) => wheel.plan.orders.has(order))
+
 pub fn open() {
   @refusal = none
   game.open_plan()
+}
+
+pub fn close() {
+  @charted = @trial.reached
+  game.resume()
+}
+
+// Those places hold until the player takes a hand.
+task follow_the_helm {
+  run while not wheel.plan.orders.is_empty()
+  restart on wheel.plan
+
+  chart_again()
+}
+
+// A trial is too much work for every frame of a turn, so the places follow a little behind.
+action chart_again() {
+  skip if running
+
+  await sleep(400ms)
+  if not wheel.plan.orders.is_empty() { @charted = @trial.reached }
 }
 
 // These return whether the change was made.

@@ -2,6 +2,7 @@ import test_tabs { TestColor }
 import ./helpers { text_of }
 import ./rules/berg { outline }
 import ./rules/forecast { forecast }
+import ./rules/plan { order_for }
 import ./rules/tow { Tow }
 import ./rules/vector { Vector, north, toward, turn_between }
 import ./watch { Picture, Watch }
@@ -121,6 +122,27 @@ test "the forecast's dots lie where the berg then goes, and turn red when that's
   doomed = forecast(watch.twin.voyage, watch.helm).track
   colors = watch.pause().colors_between(doomed[8], doomed[9])
   expect colors.has(danger) and not colors.has(clear_water)
+}
+
+test "back from the plan, the dots already show a turn, and the advice warns of no grounding" {
+  set_time_limit(240s)
+  var watch = Watch(contract: :teeth)
+  watch.sail_to(20 * 60)
+  watch.plan()
+  watch.order(1, 22, 45)
+  watch.tab.click("Carry on")
+  expect text_of(watch.tab, "#advice").starts_with("Aground in")
+
+  watch.plan()
+  watch.tab.click("Remove order 1")
+  watch.order(1, 21, 120)
+  watch.tab.click("Carry on")
+  expect text_of(watch.tab, "#advice") == "Tow her north to Cinder Bay"
+
+  voyage = watch.twin.voyage
+  track = forecast(voyage, watch.helm, orders: [order_for(1, 21, 120)]).track
+  expect track[15].x > forecast(voyage, watch.helm).track[15].x + 200.0
+  expect watch.pause().colors_between(track[15], track[16]).has(clear_water)
 }
 
 // How many pixels wide the pale writing is, to the right of a place. It has to be clear of the

@@ -1,11 +1,14 @@
 // What's inked on the paper chart as a voyage goes by.
 import browser
 import ../rules/passage { Passage }
+import ../rules/plan { Order, course_of }
+import ../rules/vector { Vector, toward }
 import ./paper { Sheet, ink, paint_gale, paint_paper }
 import ./strokes { Pen, circle, fill, path, stroke }
 
-// The chart as it stands during a voyage, with the berg, the tug and the gales where they are now.
-pub fn paint_progress(pen: Pen, sheet: Sheet, passage: Passage) {
+// The chart as it stands during a voyage, with the berg, the tug and the gales where they are now,
+// and each order where it will fall.
+pub fn paint_progress(pen: Pen, sheet: Sheet, passage: Passage, orders: [(Order, Vector)]) {
   voyage = passage.voyage
   paint_paper(pen, sheet, voyage.contract, voyage.hours())
   for gale in voyage.contract.chart().weather.gales { paint_gale(pen, sheet, gale, voyage.hours()) }
@@ -17,4 +20,13 @@ pub fn paint_progress(pen: Pen, sheet: Sheet, passage: Passage) {
   stroke(pen, "#14608f", 2.0)
   circle(pen, sheet.at(voyage.tow.tug.position), max(2.0, 50.0 * sheet.scale()))
   fill(pen, "#e8432e")
+
+  radius = max(3.0, 65.0 * sheet.scale())
+  for (order, place) in orders {
+    path(pen, [sheet.at(place), sheet.at(place) + toward(course_of(order.degrees)) * (radius * 2.8)])
+    stroke(pen, ink, 1.5)
+    circle(pen, sheet.at(place), radius)
+    fill(pen, "#ffc94d")
+    stroke(pen, ink, 1.0)
+  }
 }
