@@ -17,13 +17,21 @@ const grinding_minutes = 2 * 60
 pub type Tone = calm | caution | alarm | urgent
 pub data Advice { tone: Tone, headline: Text, detail: Text }
 
-pub fn advise(voyage: Voyage, forecast: Forecast, is_engine_stopped: Bool) -> Advice {
+// `is_first_tow` says that the line has only just been made fast for the first time.
+pub fn advise(
+  voyage: Voyage,
+  forecast: Forecast,
+  is_engine_stopped: Bool,
+  is_first_tow: Bool = false,
+) -> Advice {
   is_towing = voyage.tow.line is :fast(_)
   match voyage.ice.balance {
     :rolling(_) =>
       say(:alarm, "She's rolling!", "The line is off. Circle her again once she settles.")
     :rocking(minutes) =>
       rocking_advice(voyage, forecast, is_engine_stopped, warning_minutes - minutes)
+    :upright if is_towing and is_first_tow =>
+      mention_planning(towing_advice(voyage, forecast, is_engine_stopped))
     :upright if is_towing => towing_advice(voyage, forecast, is_engine_stopped)
     :upright => circling_advice(voyage)
   }
@@ -81,9 +89,19 @@ fn towing_advice(voyage: Voyage, forecast: Forecast, is_engine_stopped: Bool) ->
     say(
       :calm,
       "Tow her north to {voyage.contract.terms().port}",
-      "The dots show where she'll go on this course.",
+      "The dots show where she'll go on this {if forecast.has_orders { "plan" } else { "course" }}.",
     )
   }
+}
+
+fn mention_planning(advice: Advice) -> Advice {
+  detail = if advice.tone == :alarm {
+    "Turn away now, or press Plan to find a way clear."
+  } else {
+    "Press Plan to try your turns before you make them."
+  }
+
+  say(advice.tone, advice.headline, detail)
 }
 
 fn say(tone: Tone, headline: Str, detail: Str) -> Advice { Advice { tone, headline, detail } }

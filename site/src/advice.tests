@@ -19,6 +19,23 @@ test "the advice follows a voyage from the first lap to a roll" {
   expect headline(sail_until(:cold_river, [], it => it.ice.rolls == 1)) == "She's rolling!"
 }
 
+test "a first tow's advice mentions planning, but keeps its headline and never hides a warning" {
+  towing = sail_until(:cold_river, [], it => it.minutes == 600)
+  for outlook in [all_clear, Forecast { track: [], minutes_to_grounding: 61 }] {
+    (usual, first) =
+      (advise(towing, outlook, false), advise(towing, outlook, false, is_first_tow: true))
+    expect says(first, "press Plan") and not says(usual, "press Plan")
+    expect Advice { ..first, detail: usual.detail } == usual
+  }
+
+  for voyage in [
+    Voyage(:cold_river),
+    sail_until(:cold_river, [], it => it.ice.balance == :rocking(0)),
+  ] {
+    expect advise(voyage, all_clear, false, is_first_tow: true) == advise(voyage, all_clear, false)
+  }
+}
+
 test "the countdown to a roll runs from seven hours to one, and outranks a grounding" {
   shoals = Forecast { track: [], minutes_to_grounding: 61 }
   first = sail_until(:cold_river, [], it => it.ice.balance == :rocking(0))

@@ -25,6 +25,9 @@ const longest_frame_seconds = 0.25
 // Behind the title, the pilot is already this far into a voyage.
 const demo_head_start = 15 * 60
 
+// The advice mentions planning for this much of a voyage's first tow.
+const first_tow_minutes = 8 * 60
+
 // After a delivery the camera looks this far south of the shore, to take in the town.
 const town_view_y = 330.0
 
@@ -46,6 +49,10 @@ var spare_minutes = 0.0
 
 pub live is_towing = @voyage.tow.line is :fast(_)
 
+// A warning has advice of its own, so its minutes aren't counted.
+var minutes_towed = 0
+pub live is_first_tow = @minutes_towed < first_tow_minutes
+
 // Nobody should race through a warning, or try to circle at three times the speed.
 pub live can_hurry = @is_towing and @voyage.ice.balance == :upright
 
@@ -66,6 +73,7 @@ fn begin(take fresh: Passage, first_screen: Screen) {
   @screen = first_screen
   @is_hurrying = false
   @spare_minutes = 0.0
+  @minutes_towed = 0
   @camera = framing()
   wheel.reset()
   sounds.hush()
@@ -172,7 +180,7 @@ fn pass_minute(pace: F64) {
   wheel.steer(@camera, @voyage.tow, 1.0 / 60.0 / pace)
   for event in @passage.advance(wheel.helm(@camera, @voyage.tow)) { announce(event) }
   if wheel.keep_up(@voyage) { announce_cancelling() }
-  if not @can_hurry { @is_hurrying = false }
+  if @can_hurry { @minutes_towed += 1 } else { @is_hurrying = false }
   if @voyage.status != :underway { arrive() }
 }
 

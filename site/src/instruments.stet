@@ -25,7 +25,8 @@ pub view BergPanel() {
 }
 
 pub view AdvicePanel() {
-  live said = advise(game.voyage, game.outlook, wheel.engine == :stop)
+  live said =
+    advise(game.voyage, game.outlook, wheel.engine == :stop, is_first_tow: game.is_first_tow)
 
   <p class="advice panel {@said.tone.name}" role="status">
     <b id="advice">{@said.headline}</b>

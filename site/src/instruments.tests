@@ -53,3 +53,22 @@ test "the advice's panel changes its look for the last two hours, and a stop the
   broken = number_in(tab, "#broken")
   expect (F64(broken) / F64(broken + number_in(tab, "#kept"))).is_near(0.03, 0.0005)
 }
+
+test "the advice mentions planning when the line is first made fast, and the help teaches it" {
+  set_time_limit(120s)
+  var watch = Watch()
+  tab = watch.tab
+  watch.sail_until(it => it.tow.line is :fast(_))
+  expect text_of(tab, ".advice span") == "Press Plan to try your turns before you make them."
+
+  watch.sail_to(22 * 60)
+  expect text_of(tab, ".advice span") == "The dots show where she'll go on this course."
+  watch.plan()
+  watch.order(2, 0, 30)
+  tab.click("Carry on")
+  expect text_of(tab, ".advice span") == "The dots show where she'll go on this plan."
+
+  tab.press("p")
+  expect text_of(tab, ".help").contains("Press on her track to add an order")
+  expect text_of(tab, ".help").contains("Plan the tow")
+}

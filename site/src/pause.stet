@@ -43,6 +43,10 @@ pub view PauseDialog() {
           " She follows the deep currents, and takes hours to answer the cable."
         </li>
         <li>
+          <b>"Plan"</b>
+          " once the line is fast. Press on her track to add an order, drag its arrow, and see what she'll do. At sea each order is carried out on its hour. A roll or casting off cancels the plan, and so does Stop in a warning's last two hours."
+        </li>
+        <li>
           <b>"When she rocks,"</b>
           " she'll roll in seven hours. Tow on, or turn away if she's aground or heading for a shore. Stop the engine for the last two hours, and less will break off."
         </li>

@@ -12,12 +12,13 @@ pub const hours_ahead = 18
 const step_minutes = 6
 
 // `track` has the berg's place now and after each hour. It stops short if the berg grounds.
-pub data Forecast { track: List<Vector>, minutes_to_grounding: Int? = none }
+pub data Forecast { track: List<Vector>, minutes_to_grounding: Int? = none, has_orders: Bool = false }
 
 // This takes the berg as it is, and doesn't foresee melting or a roll.
 pub fn forecast(voyage: Voyage, helm: Helm, orders: [Order] = []) -> Forecast {
   chart = voyage.contract.chart()
   bulk = Bulk.of(voyage.ice.shape)
+  has_orders = not orders.is_empty()
   var tow = copy voyage.tow, ahead = 0
   var track: List<Vector> = [tow.berg.position]
   while ahead < hours_ahead * 60 {
@@ -34,12 +35,12 @@ pub fn forecast(voyage: Voyage, helm: Helm, orders: [Order] = []) -> Forecast {
     (now, hours) = (F64(minute) / 60.0, F64(step) / 60.0)
     if tow.move(chart.sea, chart.weather, bulk, in_force, now, hours) is not none {
       track.push(tow.berg.position)
-      return Forecast { track, minutes_to_grounding: ahead }
+      return Forecast { track, minutes_to_grounding: ahead, has_orders }
     }
 
     if ahead % 60 == 0 { track.push(tow.berg.position) }
     if tow.berg.position.distance_to(chart.anchorage) <= contract.anchorage_radius { break }
   }
 
-  Forecast { track }
+  Forecast { track, has_orders }
 }
