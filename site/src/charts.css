@@ -17,6 +17,7 @@
 }
 
 #next-order { padding-top: 4px; border-top: 1px solid rgb(255 255 255 / 0.12); color: #ffc94d; white-space: normal; }
+#next-order small { font-size: inherit; }
 
 @media (max-width: 700px) {
   .inset { top: 8px; right: 8px; width: min(112px, 100vw - 248px); padding: 4px; border-radius: 10px; }

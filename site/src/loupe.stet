@@ -8,7 +8,7 @@ pub const most_zoom = 10.0
 
 // A track is framed with this many pixels round it, for its arrows and labels. A short one gets no
 // more than this many pixels to a chart unit, to leave some sea in sight.
-const margin = 56.0
+pub const margin = 56.0
 const largest_scale = 0.22
 
 // `size` is the frame's, in pixels.
@@ -55,9 +55,9 @@ pub fn Loupe.sheet(self) -> Sheet {
   }
 }
 
-// Whether a place is well inside the frame.
-pub fn Loupe.shows(self, place: Vector) -> Bool {
-  (pixel, edge) = (@sheet().at(place), margin / 2.0)
+// Whether a place is in the frame, with this many pixels to spare.
+pub fn Loupe.shows(self, place: Vector, edge: F64 = 0.0) -> Bool {
+  pixel = @sheet().at(place)
   edge < pixel.x < @size.x - edge and edge < pixel.y < @size.y - edge
 }
 

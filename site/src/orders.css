@@ -35,4 +35,4 @@ input, select {
 }
 
 button { align-self: end; width: 36px; min-width: 0; padding-inline: 0; }
-.hint { margin: 0; color: #a3bccd; }
+.hint { margin: 0; color: #a3bccd; font-size: 0.8rem; line-height: 1.3; }

@@ -4,7 +4,7 @@ import extra/gestures { Motion }
 import extra/zoomable/buttons
 import ./charts { ChartKey }
 import ./game
-import ./loupe { Loupe, most_zoom }
+import ./loupe { Loupe, margin, most_zoom }
 import ./paint/strokes { fit }
 import ./paint/trial_chart { arrow_near, arrows_of, hour_near, paint_trial }
 import ./planning
@@ -93,7 +93,7 @@ pub view PlanChart(...figure) {
     places = planning.trial.track.map(seen => seen.place)
     if size != @loupe.size {
       @loupe = Loupe.framing(places, size)
-    } else if not places.all(place => @loupe.shows(place)) {
+    } else if not places.all(place => @loupe.shows(place, edge: margin / 2.0)) {
       @loupe = Loupe.framing(places, size, closest: @loupe.zoom.scale)
     }
   }
@@ -106,7 +106,7 @@ pub view PlanChart(...figure) {
       if (@loupe, wheel.plan, @step) != painted {
         size = fit(pen)
         pen.clear_rect(0, 0, size.x, size.y)
-        paint_trial(pen, @loupe.sheet(), game.passage, wheel.plan, planning.trial, @picked)
+        paint_trial(pen, @loupe, game.passage, wheel.plan, planning.trial, @picked)
         painted = (@loupe, wheel.plan, @step)
       }
 

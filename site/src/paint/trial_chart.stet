@@ -1,5 +1,6 @@
 // What's inked on the paper chart for a plan that's being tried.
 import browser
+import ../loupe { Loupe }
 import ../rules/logbook { Entry }
 import ../rules/passage { Passage }
 import ../rules/plan { Plan, course_of }
@@ -7,7 +8,7 @@ import ../rules/trial { Sighting, Trial }
 import ../rules/vector { Vector, toward }
 import ../words
 import ./arrival_chart { paint_label, paint_mishap, red_ink }
-import ./lettering { Kind, Lettering, mishap_radius, square }
+import ./lettering { Kind, Lettering, Patch, mishap_radius, square }
 import ./paper { Sheet, ink, paint_gale, paint_paper, paper }
 import ./strokes { Pen, circle, dash, fill, label, path, polygon, stroke }
 
@@ -44,22 +45,25 @@ pub fn arrow_near(pixel: Vector, reach: F64, arrows: [Arrow]) -> Arrow? {
 // If a pixel is on her future track, this is the whole hour at which she's nearest to it.
 pub fn hour_near(pixel: Vector, reach: F64, sheet: Sheet, trial: Trial) -> Int? {
   points = sheet.all_at(trial.track.map(seen => seen.place))
-  gaps = List.filled_by(points.size - 1, at => pixel.distance_to_segment(points[at], points[at + 1]))
+  gaps =
+    List.filled_by(points.size - 1, at => pixel.distance_to_segment(points[at], points[at + 1]))
   if not gaps.any(gap => gap <= reach) { return none }
 
-  on_the_hour = trial.track[1..].filter(seen => seen.minutes % 60 == 0)
-  on_the_hour.min_by(seen => sheet.at(seen.place).distance_to(pixel)).map(seen => seen.minutes / 60)
+  on_the_hour = List.filled_by(gaps.size, at => at + 1).filter(at => trial.track[at].minutes % 60 == 0)
+  nearest = try on_the_hour.min_by(at => points[at].distance_to(pixel))
+  trial.track[nearest].minutes / 60
 }
 
 // The eddies, the gales and a ringed berg are shown as they'll be when she's `picked`.
 pub fn paint_trial(
   pen: Pen,
-  sheet: Sheet,
+  loupe: Loupe,
   passage: Passage,
   plan: Plan,
   trial: Trial,
   picked: Sighting,
 ) {
+  sheet = loupe.sheet()
   (contract, hours) = (passage.voyage.contract, F64(picked.minutes) / 60.0)
   pen.save()
   pen.begin_path()
@@ -74,8 +78,8 @@ pub fn paint_trial(
 
   // A label may have had to stand well off, so a hairline leads to it.
   arrows = arrows_of(sheet, plan, trial)
-  captions = captions_of(trial)
-  labels = letter(sheet, trial, arrows, captions).labels
+  captions = captions_of(trial).filter(caption => loupe.shows(caption.place))
+  labels = letter(loupe, trial, arrows, captions).labels
   for at, caption in captions {
     path(pen, [sheet.at(caption.place), labels[at].patch.center])
     stroke(pen, "rgb(36 56 74 / 0.45)", 1.0)
@@ -139,10 +143,12 @@ fn paint_mark(pen: Pen, sheet: Sheet, entry: Entry) {
   paint_mishap(pen, sheet, entry)
 }
 
-// No label hides the track, an order, an outline or a mark.
-fn letter(sheet: Sheet, trial: Trial, arrows: [Arrow], captions: [Caption]) -> Lettering {
+// No label hides the track, an order, an outline or a mark, or is itself hidden.
+fn letter(loupe: Loupe, trial: Trial, arrows: [Arrow], captions: [Caption]) -> Lettering {
+  sheet = loupe.sheet()
   var lettering = Lettering.around(
-    trial.track.map(seen => square(sheet.at(seen.place), 3.0))
+    out_of_sight(loupe.size)
+      + trial.track.map(seen => square(sheet.at(seen.place), 3.0))
       + trial.stamps.map(seen => square(sheet.at(seen.place), radius_of(seen, sheet)))
       + trial.entries.map(entry => square(sheet.at(entry.place), 8.0))
       + arrows
@@ -155,6 +161,13 @@ fn letter(sheet: Sheet, trial: Trial, arrows: [Arrow], captions: [Caption]) -> L
   }
 
   lettering
+}
+
+// What lies beyond each edge of a frame of this size, and the zoom's buttons in its corner.
+fn out_of_sight(size: Vector) -> List<Patch> {
+  beyond = [Vector { x: size.x }, Vector { y: size.y }].flat_map(way => [way, way * -1.0])
+  beyond.map(shift => Patch { center: size / 2.0 + shift, half: size / 2.0 })
+    + [Patch { center: size, half: Vector { x: 116.0, y: 44.0 } }]
 }
 
 data Caption { kind: Kind, text: Text, minutes: Int, place: Vector }

@@ -1,0 +1,49 @@
+import test_tabs { css, open_blank_tab, wait }
+import ./helpers { add_order, circle_berg, listed }
+
+with test_tabs
+
+test "on a phone, the controls and a full plan fit the window, and are large enough for a finger" {
+  set_time_limit(120s)
+  tab = open_blank_tab()
+  tab.add_touch_screen()
+  tab.visit("/")
+  tab.set_frame_rate(4)
+  tab.click("Set sail")
+  circle_berg(tab)
+  tab.resize(360, 640)
+  wait(5s)
+  expect not tab.overflows_horizontally(css(".controls"))
+  expect tab.bounding_boxes(css(".controls button")).all(box => box.width >= 32.0)
+
+  tab.tap("Plan")
+  for hour in 0..8 { add_order(tab, 2, 3 * hour, "{45 * (hour % 3)}") }
+  expect listed(tab).size == 8
+  for (width, height) in [(360, 640), (390, 844), (568, 320), (844, 390), (768, 1024)] {
+    tab.resize(width, height)
+    wait(250ms)
+    parts = tab.bounding_boxes(css(".planner header, .outcome, #plan-chart, .plot label, .side"))
+    for at, part in parts {
+      expect part.x >= 0.0 and part.x + part.width <= F64(width)
+      expect part.y >= 0.0 and part.y + part.height <= F64(height)
+      expect not parts[..at].any(other => other.overlaps(part))
+    }
+
+    chart = tab.bounding_box(css("#plan-chart"))
+    expect chart.width * chart.height > 0.25 * F64(width * height)
+    expect not tab.overflows_horizontally(css(".side, .outcome"))
+    for control in tab.bounding_boxes(css(".planner :is(select, input, button)")) {
+      expect control.width >= 32.0 and control.height >= 32.0
+    }
+  }
+
+  // At sea, the next order makes the small chart's panel taller.
+  tab.click("Carry on")
+  for (width, height) in [(360, 640), (568, 320), (667, 375), (844, 390)] {
+    tab.resize(width, height)
+    wait(250ms)
+    controls = tab.bounding_box(css(".controls"))
+    expect controls.x >= 0.0 and controls.x + controls.width <= F64(width)
+    expect not controls.overlaps(tab.bounding_box(css(".inset")))
+  }
+}
