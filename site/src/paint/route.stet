@@ -23,7 +23,10 @@ pub fn paint_progress(pen: Pen, sheet: Sheet, passage: Passage, orders: [(Order,
 
   radius = max(3.0, 65.0 * sheet.scale())
   for (order, place) in orders {
-    path(pen, [sheet.at(place), sheet.at(place) + toward(course_of(order.degrees)) * (radius * 2.8)])
+    path(pen, [
+      sheet.at(place),
+      sheet.at(place) + toward(course_of(order.degrees)) * (radius * 2.8),
+    ])
     stroke(pen, ink, 1.5)
     circle(pen, sheet.at(place), radius)
     fill(pen, "#ffc94d")

@@ -49,7 +49,8 @@ pub fn hour_near(pixel: Vector, reach: F64, sheet: Sheet, trial: Trial) -> Int? 
     List.filled_by(points.size - 1, at => pixel.distance_to_segment(points[at], points[at + 1]))
   if not gaps.any(gap => gap <= reach) { return none }
 
-  on_the_hour = List.filled_by(gaps.size, at => at + 1).filter(at => trial.track[at].minutes % 60 == 0)
+  on_the_hour =
+    List.filled_by(gaps.size, at => at + 1).filter(at => trial.track[at].minutes % 60 == 0)
   nearest = try on_the_hour.min_by(at => points[at].distance_to(pixel))
   trial.track[nearest].minutes / 60
 }

@@ -12,7 +12,11 @@ pub const hours_ahead = 18
 const step_minutes = 6
 
 // `track` has the berg's place now and after each hour. It stops short if the berg grounds.
-pub data Forecast { track: List<Vector>, minutes_to_grounding: Int? = none, has_orders: Bool = false }
+pub data Forecast {
+  track: List<Vector>,
+  minutes_to_grounding: Int? = none,
+  has_orders: Bool = false,
+}
 
 // This takes the berg as it is, and doesn't foresee melting or a roll.
 pub fn forecast(voyage: Voyage, helm: Helm, orders: [Order] = []) -> Forecast {

@@ -30,6 +30,13 @@ pub fn Passage.advance(edit self, helm: Helm) -> List<Event> {
   claim @voyage.minutes
     == old @voyage.minutes + (if old @voyage.status == :underway { 1 } else { 0 })
 
+  // It's sailed under the helm that's given, just as a trial's minute is.
+  claim before Voyage.advance(voyage, given) {
+    identical(voyage, old @voyage) and identical(given, helm)
+  }
+
+  claim Voyage.advance.calls.size <= 1
+
   if @voyage.status != :underway { return [] }
 
   before = copy @voyage

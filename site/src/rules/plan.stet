@@ -185,3 +185,43 @@ fn Plan.cancel(edit self) -> Bool {
   @orders.clear()
   had_orders
 }
+
+// The helm that a plan gives the minute which begins at `minute`: that of the latest order whose
+// hour has begun, or else the present one.
+pub spec fn is_helm_at(helm: Helm, plan: Plan, minute: Int) -> Bool {
+  (identical(helm, plan.helm()) and every order in plan.orders { minute < order.hour * 60 })
+    or any due in plan.orders {
+      identical(helm, due.helm())
+        and due.hour * 60 <= minute
+        and every order in plan.orders { order.hour <= due.hour or minute < order.hour * 60 }
+    }
+}
+
+// Whether `left` is what's left of `plan` at this minute, once `done` orders have been carried out.
+pub spec fn is_rest_of(left: Plan, plan: Plan, done: Int, minute: Int) -> Bool {
+  0 <= done <= plan.orders.size
+    and left.orders == plan.orders[done..]
+    and (done == plan.orders.size or minute < plan.orders[done].hour * 60)
+    and if done == 0 {
+      identical(left.helm(), plan.helm())
+    } else {
+      plan.orders[done - 1].hour * 60 <= minute
+        and identical(left.helm(), plan.orders[done - 1].helm())
+    }
+}
+
+// Nothing undoes a Stop behind the player's back. From a Stop by hand until the roll, no order and
+// no press on the sea starts the engine. This is here to be proved, and nothing calls it.
+pub fn wait_for_roll(edit voyage: Voyage, edit plan: Plan, presses: [Bool]) {
+  claim before Voyage.advance(_, helm) { helm.power == 0.0 }
+
+  _ = plan.ring(:stop, voyage)
+  for is_pressing in presses {
+    invariant if voyage.is_time_to_stop() { plan.engine == :stop and plan.orders.is_empty() }
+
+    if not voyage.is_time_to_stop() { return }
+    if is_pressing { plan.get_under_way(voyage) }
+    voyage.advance(plan.helm())
+    _ = plan.keep_up(voyage, is_pressing)
+  }
+}
