@@ -1,5 +1,5 @@
 import test_tabs { css, open_blank_tab, wait }
-import ./helpers { add_order, circle_berg, listed }
+import ./helpers { add_order, circle_berg, listed, set_sail }
 
 with test_tabs
 
@@ -46,4 +46,21 @@ test "on a phone, the controls and a full plan fit the window, and are large eno
     expect controls.x >= 0.0 and controls.x + controls.width <= F64(width)
     expect not controls.overlaps(tab.bounding_box(css(".inset")))
   }
+}
+
+test "the plan outlasts a window with no room for its chart, and being left for another" {
+  set_time_limit(120s)
+  tab = set_sail()
+  circle_berg(tab)
+  tab.press("l")
+  add_order(tab, 2, 0, "45")
+  for (width, height) in [(320, 240), (100, 110), (1280, 800)] {
+    tab.resize(width, height)
+    wait(250ms)
+  }
+
+  tab.hide()
+  tab.show()
+  wait(1s)
+  expect listed(tab) == ["24 045 full"] and tab.color_at(css("#plan-chart"), 400.0, 300.0).a == 255
 }

@@ -54,3 +54,11 @@ test "an order that leads onto a shore brings a warning before it's due" {
   expect forecast(voyage, plan.helm(), orders: plan.orders).minutes_to_grounding is some(minutes)
     and (struck.minutes - voyage.minutes - minutes).abs() <= 12
 }
+
+test "with just the two turns that miss the skerries, the forecast goes east and doesn't ground" {
+  voyage = straight_route(:teeth, 1, 10)
+  plan = plan_of(voyage, [order_for(1, 12, 90), order_for(2, 0, 10)])
+  planned = forecast(voyage, plan.helm(), orders: plan.orders)
+  expect planned.minutes_to_grounding is none
+  expect planned.track[14].x > forecast(voyage, plan.helm()).track[12].x + 200.0
+}
