@@ -18,7 +18,7 @@ header small { flex: 1; color: #a3bccd; font-size: 0.875rem; }
 .outcome { grid-area: outcome; }
 
 /* The padding leaves room for a field's focus ring. */
-.side { grid-area: side; display: grid; align-content: start; gap: 12px; margin: -4px; padding: 4px; overflow-y: auto; }
+.side { grid-area: side; display: flex; flex-direction: column; gap: 12px; margin: -4px; padding: 4px; overflow-y: auto; }
 
 /* It stays in sight when the list is too long for the window. */
 .alert { position: sticky; bottom: 0; margin: 0; background: #5a1710; color: #fff; }

@@ -19,6 +19,14 @@ test "on a phone, the controls and a full plan fit the window, and are large eno
   tab.tap("Plan")
   for hour in 0..8 { add_order(tab, 2, 3 * hour, "{45 * (hour % 3)}") }
   expect listed(tab).size == 8
+
+  // The reason for a refusal is in sight, though the list is scrolled to its top.
+  tab.type("Course now", "360")
+  tab.press("enter")
+  refusal = tab.bounding_box(css("#refusal"))
+  expect refusal.y + refusal.height <= 640.0
+  expect not refusal.overlaps(tab.bounding_box("Course now"))
+
   for (width, height) in [(360, 640), (390, 844), (568, 320), (844, 390), (768, 1024)] {
     tab.resize(width, height)
     wait(250ms)
