@@ -17,15 +17,17 @@ one has been tried only in Chromium.
 1. **Circle the berg,** inside the yellow ring, to make the line fast.
 2. **Tow it to the green anchorage.** The dots show where it will go in the next 18 hours. Cold
    streams carry it north and spare the ice. Warm eddies eat the side that faces them.
-3. **When it rocks, tow on, and be ready to stop.** It will roll in seven hours, and throw off the
+3. **Plan your turns,** and try them on the chart before you make them. See Planning, below.
+4. **When it rocks, tow on, and be ready to stop.** It will roll in seven hours, and throw off the
    line. If it's aground, or the dots show a grounding, turn away from the shore instead.
-4. **Stop the engine for the last two hours,** when the advice's panel turns yellow, and less will
+5. **Stop the engine for the last two hours,** when the advice's panel turns yellow, and less will
    break off. Then circle it again.
 
 | To | Pointer or finger | Keys |
 |-|-|-|
 | Steer | Press or drag on the sea | Hold ← → or A D |
 | Change power | Stop, Half, Full | ↑ ↓ or W S |
+| Plan | Plan | L |
 | Cast off, to tow from another side | Cast off | C |
 | Fast forward | ⏩ | F |
 | Pause, for the chart and help | ⏸ | P or Escape |
@@ -34,15 +36,27 @@ one has been tried only in Chromium.
 ## Planning
 
 While the line is fast, **Plan** stops the clock and opens a large chart, where you can give orders
-ahead of time and see what they'll do.
+ahead of time and see what they'll do. Carry on, L or Escape closes it and keeps the plan.
+
+| To | Pointer or finger | Keys |
+|-|-|-|
+| Add an order | Press on her track | Fill in the row under the list, and press Enter |
+| Turn an order, or the present course | Drag its arrow | Type its course, or press ↑ ↓ there |
+| Change its hour or power | Choose in its row | The same. Space opens the list of hours |
+| Remove it | ✕ in its row | The same |
+| See the berg, eddies and gales at an hour | The slider | ← → on the slider |
+| Look closer, or further | Pinch, the wheel or + −, and drag the open sea | The + and − buttons |
 
 - **An order** has a whole hour, later than now and at most 48 hours ahead, a course from 0 to 359, and
   Stop, Half or Full. A plan has up to eight, no two for the same hour, under a "Now" row that sets the
   present course and power. Anything else is refused with the reason, and changes nothing.
 - **The trial** sails the plan for 48 hours, or until she rolls, is delivered or goes to pieces. It
-  costs nothing. Leave the helm and the line alone, and the voyage does just what it showed.
+  shows her track, her outline and weight every twelve hours, each grounding, the start of rocking and
+  the roll, and marks an order that it doesn't reach. It costs nothing. Leave the helm and the line
+  alone, and the voyage does just what it showed.
 - **At sea,** each order takes effect as its hour begins, and leaves the plan. Your own hand acts at
-  once, and later orders stand. One that falls due while you're steering sets only the power.
+  once, and later orders stand. One that falls due while you're steering sets only the power. The
+  dots follow the plan, and the small chart shows where its orders fall, with the next one beneath it.
 - **A roll or casting off cancels the plan,** and so does choosing Stop at sea in a warning's last two
   hours. A notice says so if any order was left. Every voyage starts without a plan.
 
@@ -96,6 +110,27 @@ a berg that's lost.
 place where the forecast has the berg at that hour. That the marks are drawn at all, and that the berg
 then goes there, are only tested.
 
+**A plan holds only orders that can be given.** It's proved that it has at most eight, listed by time,
+with no two for one hour and each course from 0 to 359. It's proved that adding or changing one is
+refused just when it would be a ninth, its hour is taken or out of range, or its course is, that the
+reason given is a true one, and that a refusal changes nothing. Reading what's typed, finding the hour
+or the arrow under a press, and the wording of a reason are only tested.
+
+**An order takes effect on its hour, once.** It's proved that bringing the plan up to a minute carries
+out the next order just when its hour has begun, takes it off the plan, and leaves the course to a
+player who's steering. It's proved that no order is left once the line is off, and that choosing a
+power cancels the plan just when it's Stop in a warning's last two hours under tow. From such a Stop
+until those hours end, it's proved that no order or press on the sea starts the engine. That the page
+does this every minute, gives the notice and starts each voyage without a plan is only tested.
+
+**The trial tells the truth, and costs nothing.** It's proved that a trial sails by the voyage's own
+minutes, so the rules above hold in it too, and that each minute has the course and power of the latest
+order whose hour has begun. It's proved that it ends after 48 hours or at the first roll, delivery or
+breakup, that it reaches each order that's due before its end and none that's due after, and that each
+place and weight along its track is the berg's in the minute given. That the page's voyage then does
+the same is only tested, to the ton, at several frame rates, through a pause and in fast forward. So are
+the trial's outlines, marks and words, and that planning leaves the clock, the ice and the records alone.
+
 The proofs say nothing about a call that panics. Also only tested: the currents, the wind and waves,
 melting, drag, grounding, the forecast, the advice, the controls, the pace of the clock, and that each
 contract has a route that earns three stars. Tests read the cable, the forecast's dots and the rocking
@@ -114,6 +149,13 @@ sounds, or played it by hand.
   unstable, just as melting can, and it then gives the same seven hours' warning.
 - The advice takes a berg to be aground until two hours after the last blow.
 - The dots follow the plan, but take the berg as it is. Only a trial foresees melting or a roll.
+- Stop in the plan's "Now" row never cancels the plan, since the trial there shows what will follow.
+- An order that's due in the very minute of a roll, or of the voyage's end, isn't reached.
+- A trial counts a long scrape as one grounding, as the arrival chart does. If she's already scraping,
+  it marks the next blow. Its twelve hours are counted from now, and its outlines are at their true size.
+- What a trial says a roll breaks off is what the news will say. Its last figures are those after the roll.
+- After a turn by hand, the orders on the small chart take up to half a second to follow.
+- The advice mentions planning for a voyage's first eight hours under tow, but not during a warning.
 - A berg is delivered when its middle enters the anchorage, whether or not it's under tow.
 - A berg that's down to less than 15% of its weight goes to pieces, and the rest counts as broken off.
 - Pressing on the sea starts a stopped engine, except in a warning's last two hours under tow.
@@ -127,12 +169,16 @@ sounds, or played it by hand.
 
 ## The code
 
-- site/src/rules/ is the simulation and its claims, with no vars or views. Start at voyage.stet.
+- site/src/rules/ is the simulation and its claims, with no vars or views. Start at voyage.stet,
+  and for planning at plan.stet and trial.stet.
 - site/src/paint/ draws the sea and the charts.
-- site/src/ has the state, in game.stet and wheel.stet, and the views, starting at app.stet.
+- site/src/ has the state, in game.stet, wheel.stet and planning.stet, and the views, starting at app.stet.
 - site/src/watch.tests plays the page beside a twin of its voyage, for tests of what's drawn.
 
-It uses Stet's look, icons, dialog, toasts, tooltips and shortcuts. It leaves out extra/gestures and
-extra/zoomable, since a drag steers the tug and the camera moves by itself, and extra/data_table,
-since its only figures are five labeled totals. The two keys that are held to steer are read by hand,
-because shortcuts reports only presses.
+It uses Stet's look, icons, dialog, toasts, tooltips and shortcuts. The plan's chart uses
+extra/gestures, and the rules and buttons of extra/zoomable. It leaves out the Zoomable frame itself,
+since a drag there may turn an arrow, and the lettering has to keep its size. The sea uses neither,
+since a drag steers the tug and the camera moves by itself. It leaves out extra/data_table, since its
+only figures are five labeled totals, and the orders are a form of at most nine rows that's never
+sorted or filtered. Nor can they be dragged into order with extra/sortable, since they go by time. The
+two keys that are held to steer are read by hand, because shortcuts reports only presses.
