@@ -36,14 +36,15 @@ one has been tried only in Chromium.
 ## Planning
 
 While the line is fast, **Plan** stops the clock and opens a large chart, where you can give orders
-ahead of time and see what they'll do. Carry on, L or Escape closes it and keeps the plan.
+ahead of time and see what they'll do. Carry on or Escape closes it and keeps the plan, and so does
+L outside a field.
 
 | To | Pointer or finger | Keys |
 |-|-|-|
 | Add an order | Press on her track | Fill in the row under the list, and press Enter |
 | Turn an order, or the present course | Drag its arrow | Type its course, or press ↑ ↓ there |
 | Change its hour or power | Choose in its row | The same. Space opens the list of hours |
-| Remove it | ✕ in its row | The same |
+| Remove it | ✕ in its row | Enter on that ✕ |
 | See the berg, eddies and gales at an hour | The slider | ← → on the slider |
 | Look closer, or further | Pinch, the wheel or + −, and drag the open sea | The + and − buttons |
 
@@ -121,7 +122,8 @@ out the next order just when its hour has begun, takes it off the plan, and leav
 player who's steering. It's proved that no order is left once the line is off, and that choosing a
 power cancels the plan just when it's Stop in a warning's last two hours under tow. From such a Stop
 until those hours end, it's proved that no order or press on the sea starts the engine. That the page
-does this every minute, gives the notice and starts each voyage without a plan is only tested.
+does this every minute, gives the notice and starts each voyage without a plan is only tested, as is
+turning a compass course into the angle that's steered.
 
 **The trial tells the truth, and costs nothing.** It's proved that a trial sails by the voyage's own
 minutes, so the rules above hold in it too, and that each minute has the course and power of the latest
