@@ -62,6 +62,9 @@ main {
 
 .toasts { --toasts-inset: auto 16px 84px auto; }
 
+/* The plan fills the window, and the sea's news would cover its orders. */
+:root:has(.planner) .toasts { display: none; }
+
 /* The advice moves down to just above the controls, so the news goes above that. */
 @media (max-width: 1000px) {
   .toasts { --toasts-inset: auto 16px 150px auto; }

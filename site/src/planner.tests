@@ -56,11 +56,13 @@ test "on a phone, the controls and a full plan fit the window, and are large eno
   }
 }
 
-test "the plan outlasts a window with no room for its chart, and being left for another" {
+test "no news covers the plan, and it outlasts a tiny window or being left for another" {
   set_time_limit(120s)
   tab = set_sail()
   circle_berg(tab)
+  expect tab.is_visible("The tow is made fast.")
   tab.press("l")
+  expect not tab.is_visible("The tow is made fast.")
   add_order(tab, 2, 0, "45")
   for (width, height) in [(320, 240), (100, 110), (1280, 800)] {
     tab.resize(width, height)
