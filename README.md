@@ -30,6 +30,7 @@ one has been tried only in Chromium.
 | Plan | Plan | L |
 | Cast off, to tow from another side | Cast off | C |
 | Fast forward | ⏩ | F |
+| Skip to the next order | Skip | N |
 | Pause, for the chart and help | ⏸ | P or Escape |
 | Turn the sound on or off | In the pause | M |
 
@@ -60,6 +61,21 @@ L outside a field.
   dots follow the plan, and the small chart shows where its orders fall, with the next one beneath it.
 - **A roll or casting off cancels the plan,** and so does choosing Stop at sea in a warning's last two
   hours. A notice says so if any order was left. Every voyage starts without a plan.
+
+## Skipping
+
+**Skip** moves the voyage on at once to the minute of the next order, and carries it out. With no order
+left, it moves on twelve hours. It saves only the wait: the berg, the tug, the tons and the charts are
+just as if you'd watched with your hands off, and a voyage that ends on the way ends in that minute.
+
+- **It needs the line to be fast,** and does nothing in the pause or the plan. A held key skips once.
+- **It never skips a warning.** It stops short in the minute that she starts to rock, with the orders
+  still standing, and is unavailable while she rocks, as fast forward is. The request for Skip didn't
+  mention rolls, but the brief says that she rocks as a warning first, and nobody would see a skipped one.
+- **A key or finger that's steering is let go first,** and steers again only once it's pressed afresh.
+- **Afterwards** the view is on the berg and the tug at once, and the clock keeps its pace. If the voyage
+  goes on, a notice gives the time skipped and the tons lost, says if she was aground or has started to
+  rock, and replaces the last skip's.
 
 ## The rules that it keeps
 
