@@ -5,7 +5,7 @@ import ./planning
 import ./sounds
 import ./wheel
 
-pub type Order = speed_up | slow_down | plan | cast_off | hurry | mute | pause
+pub type Order = speed_up | slow_down | plan | cast_off | hurry | skip | mute | pause
 
 pub const commands: List<Command<Order>> = [
   Command { id: :speed_up, label: "More power", keys: "up" },
@@ -13,6 +13,7 @@ pub const commands: List<Command<Order>> = [
   Command { id: :plan, label: "Plan the tow", keys: "l" },
   Command { id: :cast_off, label: "Cast off the line", keys: "c" },
   Command { id: :hurry, label: "Fast forward", keys: "f" },
+  Command { id: :skip, label: "Skip to the next order", keys: "n" },
   Command { id: :mute, label: "Sound on or off", keys: "m" },
   Command { id: :pause, label: "Pause", keys: "p" },
 ]
@@ -37,6 +38,7 @@ pub fn press(event: KeyEvent) {
     :plan => planning.open()
     :cast_off => game.cast_off()
     :hurry => game.toggle_hurry()
+    :skip => game.skip_to_order()
     :mute => sounds.toggle_mute()
     :pause => game.pause()
   }

@@ -16,7 +16,7 @@
   font-variant-numeric: tabular-nums;
 }
 
-.plan :global(svg) { display: block; }
+span :global(svg) { display: block; }
 .segmented { background: rgb(255 255 255 / 0.08); }
 
 button[aria-pressed="true"] {
@@ -32,9 +32,11 @@ button[aria-pressed="true"] {
   .course { margin-right: 6px; }
 }
 
-/* On a narrow phone, the seven buttons share what room there is. */
-@media (max-width: 440px) {
-  .controls { width: calc(100vw - 16px); justify-content: space-between; }
-  .segmented, .controls button { flex: auto; }
-  .controls button { width: auto; min-width: 0; padding-inline: 2px; }
+/* On a narrow phone, the eight buttons have equal shares of what room there is. */
+@media (max-width: 500px) {
+  .controls { width: calc(100vw - 8px); padding-inline: 6px 2px; font-size: 0.875rem; }
+  .course { margin-right: 4px; }
+  .course small { font-size: 0.7rem; }
+  .segmented { flex: 3; }
+  .controls button { flex: 1; width: auto; min-width: 0; padding-inline: 0; font-size: inherit; }
 }

@@ -19,7 +19,7 @@ pub view Controls() {
       }
     </div>
     <button
-      class="ghost plan"
+      class="ghost"
       data-tip="Stop the clock, and try orders on the chart"
       data-tip-keys="L"
       disabled={not game.is_towing}
@@ -47,6 +47,16 @@ pub view Controls() {
       on.click={game.toggle_hurry()}
     >
       <Icon name={icons.fast_forward}/>
+    </button>
+    <button
+      class="ghost"
+      data-tip="Skip to the next order, or twelve hours"
+      data-tip-keys="N"
+      disabled={not game.can_skip}
+      on.click={game.skip_to_order()}
+      on.keydown.enter={if event.repeat { event.prevent_default() }}
+    >
+      <span class="wide-only"><Icon name={icons.skip_forward}/></span>"Skip"
     </button>
     <button
       class="ghost icon"

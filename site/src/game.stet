@@ -9,6 +9,7 @@ import ./rules/passage { Passage }
 import ./rules/pilot
 import ./rules/plan { Engine }
 import ./rules/records { Records }
+import ./rules/skip { skip_ahead }
 import ./rules/tow { Tow }
 import ./rules/vector { Vector }
 import ./sounds
@@ -55,6 +56,7 @@ pub live is_first_tow = @minutes_towed < first_tow_minutes
 
 // Nobody should race through a warning, or try to circle at three times the speed.
 pub live can_hurry = @is_towing and @voyage.ice.balance == :upright
+pub live can_skip = skip.can_skip(@voyage)
 
 pub live outlook: Forecast =
   forecast(@voyage, wheel.helm(@camera, @voyage.tow), orders: wheel.plan.orders)
@@ -96,6 +98,19 @@ pub fn resume() {
 }
 
 pub fn toggle_hurry() { @is_hurrying = @can_hurry and not @is_hurrying }
+
+pub fn skip_to_order() {
+  if @screen != :sailing or not @can_skip { return }
+  wheel.let_go_for_skip()
+  var plan = copy wheel.plan
+  skipped = skip_ahead(edit @passage, edit plan)
+  wheel.adopt(plan)
+
+  // The sounds of the whole skip would all come at once.
+  for event in skipped.last_events { announce(event) }
+  take_stock(skipped.minutes)
+  @camera = framing()
+}
 
 pub fn ring(engine: Engine) {
   if wheel.ring(engine, @voyage) { announce_cancelling() }
@@ -180,7 +195,13 @@ fn pass_minute(pace: F64) {
   wheel.steer(@camera, @voyage.tow, 1.0 / 60.0 / pace)
   for event in @passage.advance(wheel.helm(@camera, @voyage.tow)) { announce(event) }
   if wheel.keep_up(@voyage) { announce_cancelling() }
-  if @can_hurry { @minutes_towed += 1 } else { @is_hurrying = false }
+  take_stock(1)
+}
+
+// Follows up the minutes that have just passed. Only the last can have brought a warning.
+fn take_stock(minutes: Int) {
+  @minutes_towed += if @can_hurry { minutes } else { minutes - 1 }
+  if not @can_hurry { @is_hurrying = false }
   if @voyage.status != :underway { arrive() }
 }
 

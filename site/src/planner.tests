@@ -1,16 +1,38 @@
-import test_tabs { css, open_blank_tab, wait }
+import test_tabs { BrowserTab, css, open_blank_tab, wait }
 import ./helpers { add_order, circle_berg, listed, set_sail }
 
 with test_tabs
 
-test "on a phone, the controls and a full plan fit the window, and are large enough for a finger" {
-  set_time_limit(120s)
+// The line has just been made fast, on the Cold River.
+fn tow_by_touch() -> BrowserTab {
   tab = open_blank_tab()
   tab.add_touch_screen()
   tab.visit("/")
   tab.set_frame_rate(4)
   tab.click("Set sail")
   circle_berg(tab)
+  tab
+}
+
+test "all eight controls are in the window and large enough for a finger, on any phone or tablet" {
+  set_time_limit(120s)
+  tab = tow_by_touch()
+  for (width, height) in [(390, 750), (441, 800), (501, 800), (568, 320), (768, 1024), (844, 390)] {
+    tab.resize(width, height)
+    buttons = tab.bounding_boxes(css(".controls button"))
+    expect buttons.size == 8 and not tab.overflows_horizontally(css(".controls, .controls button"))
+    for at, button in buttons {
+      expect button.x >= 0.0 and button.x + button.width <= F64(width)
+      expect button.y + button.height <= F64(height)
+      expect button.width >= 40.0 and button.height >= 38.0
+      expect not buttons[..at].any(other => other.overlaps(button))
+    }
+  }
+}
+
+test "on a phone, the controls and a full plan fit the window, and are large enough for a finger" {
+  set_time_limit(120s)
+  tab = tow_by_touch()
   tab.resize(360, 640)
   wait(5s)
   expect not tab.overflows_horizontally(css(".controls"))

@@ -9,7 +9,7 @@ import ./watch { Picture, Watch }
 
 with test_tabs
 
-const funnel = TestColor { r: 22, g: 29, b: 40, a: 255 }
+pub const funnel = TestColor { r: 22, g: 29, b: 40, a: 255 }
 const taut_rope = TestColor { r: 255, g: 224, b: 138, a: 255 }
 const rope = TestColor { r: 255, g: 177, b: 61, a: 255 }
 const arc = TestColor { r: 255, g: 201, b: 77, a: 255 }

@@ -108,6 +108,13 @@ pub fn Watch.stand_by(edit self, minutes: Int) {
   }
 }
 
+// Presses N, which should bring the page to this minute.
+pub fn Watch.skip_to(edit self, minutes: Int) {
+  @tab.press("n")
+  while @twin.voyage.minutes < minutes { @pass_minute() }
+  expect number_in(@tab, "#kept") == @twin.voyage.ice.afloat()
+}
+
 // `turn` is 1 to hold the right key, -1 for the left and 0 for neither.
 pub fn Watch.pass_frame(edit self, turn: F64 = 0.0) {
   key = if turn > 0.0 { "right" } else { "left" }

@@ -25,6 +25,9 @@ var grip: Grip? = none
 // down while one is held.
 var held_keys = Map<Text, F64>()
 
+// A key that was down during a skip may go on repeating, and mustn't take the wheel back.
+var dropped_keys = Set<Text>()
+
 pub fn reset() {
   @plan = Plan()
   let_go()
@@ -74,7 +77,8 @@ pub fn hold_key(event: KeyEvent) {
   turn = turn_of(event)
   if turn == 0.0 { return }
   event.prevent_default()
-  @held_keys[event.code] = turn
+  if not event.repeat { _ = @dropped_keys.swap_remove(event.code) }
+  if not @dropped_keys.has(event.code) { @held_keys[event.code] = turn }
 }
 
 pub fn release_key(event: KeyEvent) { _ = @held_keys.swap_remove(event.code) }
@@ -82,6 +86,12 @@ pub fn release_key(event: KeyEvent) { _ = @held_keys.swap_remove(event.code) }
 pub fn let_go() {
   @grip = none
   @held_keys = Map<Text, F64>()
+}
+
+// Lets go of each key until it's pressed afresh.
+pub fn let_go_for_skip() {
+  for code, _ in @held_keys { _ = @dropped_keys.add(code) }
+  let_go()
 }
 
 // Brings the course up to date with what's being held, over the next `hours`.
