@@ -74,8 +74,8 @@ just as if you'd watched with your hands off, and a voyage that ends on the way 
   mention rolls, but the brief says that she rocks as a warning first, and nobody would see a skipped one.
 - **A key or finger that's steering is let go first,** and steers again only once it's pressed afresh.
 - **Afterwards** the view is on the berg and the tug at once, and the clock keeps its pace. If the voyage
-  goes on, a notice gives the time skipped and the tons lost, says if she was aground or has started to
-  rock, and replaces the last skip's.
+  goes on, a notice gives the time skipped and the tons lost, says if she was aground or is now
+  rocking, and replaces the last skip's.
 
 ## The rules that it keeps
 

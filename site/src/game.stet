@@ -9,7 +9,7 @@ import ./rules/passage { Passage }
 import ./rules/pilot
 import ./rules/plan { Engine }
 import ./rules/records { Records }
-import ./rules/skip { skip_ahead }
+import ./rules/skip { Skip, skip_ahead }
 import ./rules/tow { Tow }
 import ./rules/vector { Vector }
 import ./sounds
@@ -78,6 +78,7 @@ fn begin(take fresh: Passage, first_screen: Screen) {
   @minutes_towed = 0
   @camera = framing()
   wheel.reset()
+  report_skip.stop()
   sounds.hush()
 }
 
@@ -108,6 +109,7 @@ pub fn skip_to_order() {
 
   // The sounds of the whole skip would all come at once.
   for event in skipped.last_events { announce(event) }
+  report_skip(skipped)
   take_stock(skipped.minutes)
   @camera = framing()
 }
@@ -209,6 +211,7 @@ fn arrive() {
   (contract, delivered) = (@voyage.contract, @voyage.ice.delivered)
   @is_new_record = @saved_records.change(it => it.add(contract, delivered))
   sounds.play_ending(@voyage.status == :delivered)
+  report_skip.stop()
   @screen = :arrival
   @is_hurrying = false
 }
@@ -216,6 +219,13 @@ fn arrive() {
 fn announce(event: Event) {
   sounds.play_event(event)
   if words.news(event) is some(news) { toasts.show(news, duration: 4s) }
+}
+
+// Only a toast that has a button can be taken down, which stopping this action does.
+action report_skip(skipped: Skip) {
+  restart if running
+
+  _ = await toasts.show_with_button(words.skip_news(skipped), "OK", duration: 5s)
 }
 
 fn announce_cancelling() { toasts.show("The plan is cancelled.", duration: 4s) }

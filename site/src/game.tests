@@ -1,4 +1,4 @@
-import test_tabs { css, wait }
+import test_tabs { BoundingBox, BrowserTab, css, wait }
 import ./helpers { engine, number_in, sea, text_of }
 import ./rules/plan { minute_of }
 import ./sea_view { funnel }
@@ -9,10 +9,14 @@ with test_tabs
 // By keys, the line isn't fast until after noon, so these begin four hours after the ticket's
 // cases. Every frame and every skip of a Watch holds the page's tons to its twin's.
 
-fn under_tow(contract: Contract = :cold_river) -> Watch {
-  var watch = Watch(contract: contract)
+fn under_tow() -> Watch {
+  var watch = Watch()
   watch.sail_to(14 * 60)
   watch
+}
+
+fn skip_notices(tab: BrowserTab) -> List<Text> {
+  tab.texts(css(".toast > span", showing: "Skipped"))
 }
 
 test "quick skips carry out each order once, and the voyage still does what the trial said" {
@@ -26,18 +30,64 @@ test "quick skips carry out each order once, and the voyage still does what the 
   promised = text_of(tab, "#figures")
   watch.carry_on()
 
-  for (minute, helm, next) in [
-    (minute_of(1, 16, 0), "060° Half", "Next order in 14 h 000° Full"),
-    (minute_of(2, 6, 0), "000° Full", "Next order in 16 h 315° Full"),
-    (minute_of(2, 22, 0), "315° Full", ""),
-    (minute_of(3, 10, 0), "315° Full", ""),
+  for (minute, hours, helm, next) in [
+    (minute_of(1, 16, 0), 2, "060° Half", "Next order in 14 h 000° Full"),
+    (minute_of(2, 6, 0), 14, "000° Full", "Next order in 16 h 315° Full"),
+    (minute_of(2, 22, 0), 16, "315° Full", ""),
+    (minute_of(3, 10, 0), 12, "315° Full", ""),
   ] {
+    before = number_in(tab, "#kept")
     watch.skip_to(minute)
+    lost = (before - number_in(tab, "#kept")).with_commas()
+    expect skip_notices(tab) == ["Skipped {hours} hours, and lost {lost} t."]
     expect "{text_of(tab, "#course")} {engine(tab)}" == helm and text_of(tab, "#next-order") == next
   }
 
   watch.stand_by(minute_of(3, 14, 0))
   expect "{text_of(tab, "#kept")}, {text_of(tab, "#stability")} stability" == promised
+  wait(4s)
+  expect skip_notices(tab) == []
+}
+
+test "the notice says that she was aground, leaves her in view on a phone, and goes with the voyage" {
+  set_time_limit(120s)
+  var watch = Watch(contract: :teeth)
+  watch.sail_to(16 * 60)
+  tab = watch.tab
+  watch.plan()
+  watch.order(1, 21, 20)
+  watch.order(3, 14, 90, engine: :half)
+  expect text_of(tab, "#mishaps") == "Day 2, 21:57: she grounds."
+  watch.carry_on()
+  watch.stand_by(minute_of(2, 6, 15))
+  before = number_in(tab, "#kept")
+  watch.skip_to(minute_of(3, 14, 0))
+  lost = (before - number_in(tab, "#kept")).with_commas()
+  expect skip_notices(tab)
+    == ["Skipped 31 hours and 45 minutes, and lost {lost} t. She was aground."]
+
+  tow = watch.twin.voyage.tow
+  for (width, height) in [(360, 640), (390, 750), (667, 375), (844, 390), (1280, 800)] {
+    tab.resize(width, height)
+    notice = tab.bounding_box(css(".toast"))
+    expect not tab.bounding_boxes(css(".panel")).any(panel => panel.overlaps(notice))
+
+    view_of_sea = Camera.framing(tow, Vector { x: F64(width), y: F64(height) })
+    for (place, radius) in [(tow.berg.position, 130.0), (tow.tug.position, 30.0)] {
+      corner = view_of_sea.to_screen(place - Vector { x: radius, y: radius })
+      side = 2.0 * radius * view_of_sea.scale()
+      expect not notice.overlaps(BoundingBox {
+        x: corner.x,
+        y: corner.y,
+        width: side,
+        height: side,
+      })
+    }
+  }
+
+  tab.press("p")
+  tab.click("Start over")
+  expect skip_notices(tab) == []
 }
 
 test "Skip needs the line to be fast, and does nothing in the pause or the plan" {
@@ -145,6 +195,7 @@ test "however fast Skip is pressed, the whole of a warning is left to watch" {
   rocks_at = watch.twin.voyage.minutes
   expect text_of(tab, "#advice") == "Rocking! She rolls in 7 h" and tab.is_disabled("Skip")
   expect tab.attribute("Fast forward", "aria-pressed") == "false"
+  expect skip_notices(tab).map(it => it.ends_with(" t. Now she's rocking.")) == [true]
 
   tab.resize(320, 240)
   while watch.twin.voyage.ice.rolls == 0 {
@@ -162,11 +213,18 @@ test "a delivery in a skip ends the voyage as usual, and counts toward the contr
   tab = watch.tab
   watch.sail_until(it => it.to_anchorage().length() < 400.0)
   tab.resize(1000, 700)
+  watch.plan()
+  hour = watch.twin.voyage.minutes / 60 + 1
+  watch.order(hour / 24 + 1, hour % 24, 0)
+  tab.click("Carry on")
+  watch.skip_to(hour * 60)
+  expect skip_notices(tab).size == 1
+
   for _ in 0..3 { tab.press("n") }
   while watch.twin.voyage.status == :underway { watch.pass_minute() }
   delivered = watch.twin.voyage.ice.delivered
   expect text_of(tab, "h1") == "Order filled" and number_in(tab, "#kept") == delivered
-  expect tab.is_visible("Your best on this contract")
+  expect tab.is_visible("Your best on this contract") and skip_notices(tab) == []
   tab.reload()
   expect tab.texts(css(".best")) == ["Best {words.millions(delivered)}"]
 }

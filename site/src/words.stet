@@ -1,6 +1,7 @@
 // How the page words its figures and its news.
 import ./rules/logbook { Event }
 import ./rules/plan { Refusal, first_hour, last_hour }
+import ./rules/skip { Skip }
 import ./rules/vector { Vector }
 import ./rules/voyage { Voyage }
 
@@ -34,6 +35,18 @@ pub fn news(event: Event) -> Text? {
   }
 }
 
+pub fn skip_news(skip: Skip) -> Text {
+  var said = "Skipped {span(skip.minutes)}, and lost {tons(skip.tons_lost)}."
+  if skip.was_aground { said.add(" She was aground.") }
+  if skip.last_events.has(:began_rocking) { said.add(" Now she's rocking.") }
+  said
+}
+
+fn span(minutes: Int) -> Text {
+  parts = [(minutes / 60, "hour"), (minutes % 60, "minute")].filter(((count, _)) => count > 0)
+  parts.map(((count, unit)) => count.with_noun(unit)).join(" and ")
+}
+
 pub fn reason(refusal: Refusal, voyage: Voyage) -> Text {
   match refusal {
     :plan_is_full => "A plan holds eight orders. Remove one to make room."
@@ -51,4 +64,9 @@ expect millions(5_499_999) == "5.4" and millions(12_000_000) == "12.0"
 expect clock(59) == "Day 1, 00:00" and clock(1440 + 14 * 60) == "Day 2, 14:00"
 expect time(3 * 1440 + 141) == "Day 4, 02:21"
 expect duration(4 * 1440 + 90) == "4 days and 1 hour"
+
+expect span(1) == "1 minute"
+  and span(48 * 60) == "48 hours"
+  and span(100) == "1 hour and 40 minutes"
+
 expect miles(Vector { x: 300.0, y: -400.0 }) == "20 nm"
