@@ -23,7 +23,7 @@ li, .new {
 .unreached { grid-column: 2 / -1; color: #ff9d8c; }
 li:has(.unreached) .pin { background: #a3bccd; }
 
-.new { grid-template-columns: 54px minmax(0, 1fr) minmax(50px, 17%) 76px 36px; align-items: end; }
+.new { grid-template-columns: 54px minmax(0, 1fr) minmax(50px, 17%) 76px 36px; align-items: end; scroll-margin: 4px; }
 label { gap: 0; color: #a3bccd; font-size: 0.75rem; font-weight: 400; }
 
 input, select {

@@ -79,14 +79,16 @@ view NewOrder() {
   live engine = @rung else @order.engine
 
   fn add() {
-    degrees = planning.read_degrees(@course) else return
-    if planning.add(Order { ..@order, degrees, engine: @engine }) {
+    if planning.read_degrees(@course) is some(degrees) and planning.add(Order { ..@order, degrees, engine: @engine }) {
       @typed = none
       @rung = none
+    } else {
+      // The reason takes its room from the list, which could leave this row out of sight.
+      Window.scroll_into_view("new-order")
     }
   }
 
-  <form class="new" aria-label="A new order" novalidate on.submit={add()}>
+  <form id="new-order" class="new" aria-label="A new order" novalidate on.submit={add()}>
     <label>
       "Day"
       <select value={edit @day}>

@@ -17,11 +17,12 @@ header small { flex: 1; color: #a3bccd; font-size: 0.875rem; }
 .plot { grid-area: chart; }
 .outcome { grid-area: outcome; }
 
-/* The padding leaves room for a field's focus ring. */
-.side { grid-area: side; display: flex; flex-direction: column; gap: 12px; margin: -4px; padding: 4px; overflow-y: auto; }
+/* A refusal has room of its own beneath the list, so it stays in sight and covers nothing. */
+.desk { grid-area: side; display: flex; flex-direction: column; gap: 12px; min-height: 0; margin: 0; }
+.alert { flex: none; margin: 0; background: #5a1710; color: #fff; }
 
-/* It stays in sight when the list is too long for the window. */
-.alert { position: sticky; bottom: 0; margin: 0; background: #5a1710; color: #fff; }
+/* The padding leaves room for a field's focus ring. */
+.side { display: flex; flex-direction: column; gap: 12px; margin: -4px; padding: 4px; overflow-y: auto; }
 
 @media (max-width: 900px), (max-height: 520px) {
   .planner {

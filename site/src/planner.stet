@@ -21,9 +21,11 @@ pub view Planner() {
       <button class="primary" autofocus on.click={planning.close()}>"Carry on"</button>
     </header>
     <Outcome class="outcome" trial={planning.trial}/>
-    <div class="side">
-      <Orders/>
-      <Mishaps trial={planning.trial}/>
+    <div class="desk">
+      <div class="side">
+        <Orders/>
+        <Mishaps trial={planning.trial}/>
+      </div>
       if planning.refusal is some(reason) {
         <p id="refusal" class="alert danger" role="alert">{reason}</p>
       }

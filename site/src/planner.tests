@@ -78,6 +78,27 @@ test "on a phone, the controls and a full plan fit the window, and are large eno
   }
 }
 
+test "on a phone, a refusal and the whole of the new order's row are in sight together" {
+  set_time_limit(120s)
+  tab = tow_by_touch()
+  tab.tap("Plan")
+  for hour in 6..9 { add_order(tab, 2, hour, "334") }
+  for (width, height) in [(390, 750), (360, 640), (568, 320), (844, 390)] {
+    // The hour is taken, the hour is too far, and the course isn't a whole number.
+    for (day, hour, course) in [(2, 7, "10"), (3, 23, "10"), (2, 9, "1.5")] {
+      tab.resize(width, height)
+      tab.type("Power now", if tab.value("Power now") == "full" { "Half" } else { "Full" })
+      expect tab.count(css("#refusal")) == 0
+      add_order(tab, day, hour, course)
+      [list, row, refusal] = [".side", "#new-order", "#refusal"].map(
+        it => tab.bounding_box(css(it))
+      ) else panic("there are three")
+      expect list.y <= row.y and row.y + row.height <= list.y + list.height
+      expect list.y + list.height <= refusal.y and refusal.y + refusal.height <= F64(height)
+    }
+  }
+}
+
 test "no news covers the plan, and it outlasts a tiny window or being left for another" {
   set_time_limit(120s)
   tab = set_sail()
