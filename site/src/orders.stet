@@ -79,7 +79,8 @@ view NewOrder() {
   live engine = @rung else @order.engine
 
   fn add() {
-    if planning.read_degrees(@course) is some(degrees) and planning.add(Order { ..@order, degrees, engine: @engine }) {
+    if planning.read_degrees(@course) is some(degrees)
+        and planning.add(Order { ..@order, degrees, engine: @engine }) {
       @typed = none
       @rung = none
     } else {

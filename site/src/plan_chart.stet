@@ -133,24 +133,26 @@ pub view PlanChart(...figure) {
           if @grip is none { move_chart(gestures.wheel(event, always_zooms: true)) }
         }
       ></canvas>
+    </div>
+    <div class="dials">
+      <label>
+        <span id="picked">"{words.time(@picked.minutes)} " <b>{words.tons(@picked.tons)}</b></span>
+        <input
+          type="range"
+          aria-label="Hour to show"
+          aria-valuetext={words.time(@picked.minutes)}
+          min="0"
+          max={planning.trial.track.size - 1}
+          value={@step}
+          on.input={@wanted = value}
+        />
+      </label>
       <buttons.Buttons
         can_zoom_in={@loupe.zoom.scale < most_zoom}
         can_zoom_out={@loupe.zoom.scale > 1.0}
         on.zoom={move_chart(@loupe.zooming(value))}
       />
     </div>
-    <label>
-      <span id="picked">"{words.time(@picked.minutes)} " <b>{words.tons(@picked.tons)}</b></span>
-      <input
-        type="range"
-        aria-label="Hour to show"
-        aria-valuetext={words.time(@picked.minutes)}
-        min="0"
-        max={planning.trial.track.size - 1}
-        value={@step}
-        on.input={@wanted = value}
-      />
-    </label>
     <div class="wide-only"><ChartKey/></div>
   </figure>
 }

@@ -99,6 +99,28 @@ test "on a phone, a refusal and the whole of the new order's row are in sight to
   }
 }
 
+test "the zoom's buttons work, and cover neither the chart nor its slider, in any window" {
+  set_time_limit(120s)
+  tab = tow_by_touch()
+  tab.resize(390, 750)
+  tab.tap("Plan")
+  tab.type("Course now", "298")
+  tab.press("enter")
+  add_order(tab, 2, 6, "334")
+  for (width, height) in [(390, 750), (360, 640), (568, 320), (844, 390), (901, 700), (1280, 800)] {
+    tab.resize(width, height)
+    others = tab.bounding_boxes(css("#plan-chart, #picked, .plot input, .side"))
+    for button in ["Zoom in", "Zoom out", "Show all"].map(name => tab.bounding_box(name)) {
+      expect button.x + button.width <= F64(width) and button.y + button.height <= F64(height)
+      expect not others.any(other => other.overlaps(button))
+    }
+  }
+
+  expect tab.is_enabled("Zoom out")
+  tab.tap("Show all")
+  expect tab.is_disabled("Zoom out")
+}
+
 test "no news covers the plan, and it outlasts a tiny window or being left for another" {
   set_time_limit(120s)
   tab = set_sail()

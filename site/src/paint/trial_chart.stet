@@ -150,7 +150,9 @@ fn letter(loupe: Loupe, trial: Trial, arrows: [Arrow], captions: [Caption]) -> L
   var lettering = Lettering.around(
     out_of_sight(loupe.size)
       + trial.track.map(seen => square(sheet.at(seen.place), 3.0))
-      + trial.stamps.map(seen => square(sheet.at(seen.place), radius_of(seen, sheet)))
+      + ([trial.track[0]] + trial.stamps).map(
+        seen => square(sheet.at(seen.place), radius_of(seen, sheet))
+      )
       + trial.entries.map(entry => square(sheet.at(entry.place), 8.0))
       + arrows
         .flat_map(it => [it.foot, (it.foot + it.tip) / 2.0, it.tip])
@@ -164,11 +166,10 @@ fn letter(loupe: Loupe, trial: Trial, arrows: [Arrow], captions: [Caption]) -> L
   lettering
 }
 
-// What lies beyond each edge of a frame of this size, and the zoom's buttons in its corner.
+// What lies beyond each edge of a frame of this size.
 fn out_of_sight(size: Vector) -> List<Patch> {
   beyond = [Vector { x: size.x }, Vector { y: size.y }].flat_map(way => [way, way * -1.0])
   beyond.map(shift => Patch { center: size / 2.0 + shift, half: size / 2.0 })
-    + [Patch { center: size, half: Vector { x: 116.0, y: 44.0 } }]
 }
 
 data Caption { kind: Kind, text: Text, minutes: Int, place: Vector }

@@ -27,7 +27,12 @@ test "on a small phone, every label of a crowded trial is in the frame" {
   voyage = straight_route(each(Contract.cold_river, :kettles, :teeth), 1, 10)
   plan = plan_of(voyage, List.filled_by(8, at => order_for(2, 3 * at, 45 * (at % 3))))
   trial = Trial(voyage, plan)
-  size = each(Vector { x: 344.0, y: 298.0 }, Vector { x: 210.0, y: 262.0 })
+  size = each(
+    Vector { x: 344.0, y: 298.0 },
+    Vector { x: 210.0, y: 262.0 },
+    Vector { x: 344.0, y: 271.0 },
+    Vector { x: 210.0, y: 234.0 },
+  )
   loupe = Loupe.framing(trial.track.map(seen => seen.place), size)
   for due in letter(
     loupe,
