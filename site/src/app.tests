@@ -54,6 +54,14 @@ test "the help gives the same advice as the panel does for a berg that rocks" {
   expect help.contains("Stop the engine for the last two hours")
 }
 
+test "the help tells of Skip, and lists its key" {
+  set_time_limit(120s)
+  tab = set_sail()
+  tab.press("p")
+  expect text_of(tab, ".help ul").contains("Skip to the next order, or twelve hours")
+  expect text_of(tab, ".help .shortcuts").contains("Skip to the next order N")
+}
+
 test "holding Escape a moment too long leaves the voyage paused" {
   set_time_limit(120s)
   tab = set_sail()

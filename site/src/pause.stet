@@ -47,6 +47,10 @@ pub view PauseDialog() {
           " once the line is fast. Press on her track to add an order, drag its arrow, and see what she'll do. At sea each order is carried out on its hour. A roll or casting off cancels the plan, and so does Stop in a warning's last two hours."
         </li>
         <li>
+          <b>"Skip"</b>
+          " to the next order, or twelve hours if there's none. It saves only the wait, and never skips her rocking."
+        </li>
+        <li>
           <b>"When she rocks,"</b>
           " she'll roll in seven hours. Tow on, or turn away if she's aground or heading for a shore. Stop the engine for the last two hours, and less will break off."
         </li>
