@@ -149,6 +149,15 @@ place and weight along its track is the berg's in the minute given. That the pag
 the same is only tested, to the ton, at several frame rates, through a pause and in fast forward. So are
 the trial's outlines, marks and words, and that planning leaves the clock, the ice and the records alone.
 
+**A skip saves only the wait, and never passes a warning.** It's proved that each minute that's skipped is
+sailed at the course and power in force, and that a skip ends on the next order's minute, or after twelve
+hours, unless the voyage ends or she starts to rock first. It's proved that it carries out that order just
+when she's still under way in that minute, leaves the later ones standing, and leaves none overdue for the
+next skip. It's proved that she never rolls in a skip, that no minute of rocking goes by in one, and that
+one changes nothing unless she's upright and under tow. The minutes, the tons and the grounding that the
+notice is given are proved true. That the berg, the tug and the charts end up just as if they'd been
+watched is only tested, as are the button, the key, letting go, the view and the notice's wording.
+
 The proofs say nothing about a call that panics. Also only tested: the currents, the wind and waves,
 melting, drag, grounding, the forecast, the advice, the controls, the pace of the clock, and that each
 contract has a route that earns three stars. Tests read the cable, the forecast's dots and the rocking
@@ -173,6 +182,8 @@ sounds, or played it by hand.
   it marks the next blow. Its twelve hours are counted from now, and its outlines are at their true size.
 - What a trial says a roll breaks off is what the news will say. Its last figures are those after the roll.
 - After a turn by hand, the orders on the small chart take up to half a second to follow.
+- A skip's notice says that she was aground if she touched in any of its minutes, even in a scrape that
+  began earlier. Only the sounds of a skip's last minute are played.
 - The advice mentions planning for a voyage's first eight hours under tow, but not during a warning.
 - A berg is delivered when its middle enters the anchorage, whether or not it's under tow.
 - A berg that's down to less than 15% of its weight goes to pieces, and the rest counts as broken off.
@@ -188,7 +199,7 @@ sounds, or played it by hand.
 ## The code
 
 - site/src/rules/ is the simulation and its claims, with no vars or views. Start at voyage.stet,
-  and for planning at plan.stet and trial.stet.
+  and for planning at plan.stet, trial.stet and skip.stet.
 - site/src/paint/ draws the sea and the charts.
 - site/src/ has the state, in game.stet, wheel.stet and planning.stet, and the views, starting at app.stet.
 - site/src/watch.tests plays the page beside a twin of its voyage, for tests of what's drawn.

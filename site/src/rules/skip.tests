@@ -104,6 +104,20 @@ test "a delivery ends a skip in its own minute" {
   expect not can_skip(passage.voyage)
 }
 
+test "a berg that goes to pieces ends a skip in that minute" {
+  var passage = Passage(:teeth), plan = plan_of(passage.voyage, [])
+  expect plan.set_course(180) is none
+  var watched = copy passage, last_skip = 0
+  while passage.voyage.status == :underway {
+    pilot_until(edit passage, can_skip)
+    watched = copy passage
+    last_skip = skip_ahead(edit passage, edit plan).minutes
+  }
+
+  watch_until(edit watched, edit plan, watched.voyage.minutes + 12 * 60)
+  expect passage.voyage.status == :lost and 0 < last_skip < 12 * 60 and passage == watched
+}
+
 test "a skip stops as she starts to rock, and no other passes a minute of the warning" {
   var passage = straight_passage(:cold_river, minute_of(3, 0, 0))
   var plan = plan_of(passage.voyage, [order_for(4, 2, 0, engine: :stop), order_for(4, 6, 0)])
