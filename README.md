@@ -79,91 +79,93 @@ just as if you'd watched with your hands off, and a voyage that ends on the way 
 
 ## The rules that it keeps
 
-**The cable can pull and can never push.** It's proved that in every minute of a voyage no part of
-the cable's force on the berg or on the tug points away from the other, and that it has no force when
-it's slack or off the berg. It's also proved that each ends the minute moving as it would have with no
-cable, or else more toward the other. That second proof leaves out the berg in a minute when it's
-aground or starts to roll, and the tug when it touches ice or shore. Unless the berg is aground, it's
-proved that only its own velocity moves it. That the cable does haul the berg along is only tested, as
-are the way that it swings the berg round, that ramming the berg doesn't move it, and that no force
-ever comes out as "not a number".
+The proofs are about the simulation. The page around it is only tested: reading keys and presses,
+running the clock, bringing the plan up to date each minute, and what's worded or drawn, apart from the
+labels named below. So is measuring distances, bearings and courses. The proofs say nothing about a call
+that panics.
+
+**The cable can pull and can never push.**
+- Proved: its force on the berg and on the tug never points away from the other, and it has no force when
+  it's slack or off. Each ends a minute moving as it would have with no cable, or else more toward the
+  other, unless it strikes something or the berg starts to roll. Unless the berg is aground, only its own
+  velocity moves it.
+- Only tested: that the cable does haul the berg along and swing it round, that ramming doesn't move the
+  berg, and that no force comes out as "not a number".
 
 **The berg rolls only when its melted shape is unstable, and it rocks first.** Unstable means that
-somewhere it's less than 80% as wide as it's tall. It's proved that a stable berg stays upright, and
-that an unstable one rocks for seven hours, rolls for two and settles, unless the voyage ends first.
-No orders can roll a berg in less than seven hours from when it starts to rock, and no line stays on
-a rolling berg. Working out widths from tons is only tested, as is that the berg is drawn rocking.
+somewhere it's less than 80% as wide as it's tall.
+- Proved: a stable berg stays upright. An unstable one rocks for seven hours, rolls for two and settles,
+  unless the voyage ends first. Nothing that the player does can roll it sooner, and no line stays on a
+  rolling berg.
+- Only tested: working out its widths from its tons.
 
-**Tons delivered plus tons melted or broken off equal the starting weight.** Ice is counted in whole
-tons. It's proved that those three and the tons still afloat always add up to the starting weight,
-that the three alone do once a voyage has ended, and that lost ice never comes back. It's proved that
-a roll breaks off 10% if the engine is running and the line is taut in that minute, and otherwise 3%,
-each rounded down. So with the engine stopped or the line off it's 3%, whatever the wind and current
-do. Judging whether a line that's made fast is taut is only tested, as is that the page's panels show
-those figures.
+**Tons delivered plus tons melted or broken off equal the starting weight.**
+- Proved: that holds to the ton once a voyage has ended, and until then with the tons afloat counted in.
+  Lost ice never comes back. A roll breaks off 10% if the engine is running and the line is taut in that
+  minute, and otherwise 3%, each rounded down. So with the engine stopped or the line off, it's 3%.
+- Only tested: judging whether a line that's made fast is taut.
 
-**Circling the berg attaches the tow.** Unless the berg is rolling, it's proved that the line is made
-fast as soon as the tug is a whole turn, either way, from any point that it has reached in this lap,
-and that nothing less does it. Until then, it's proved that the lap is the longest such stretch that
-ends at the tug, so a wobble costs only the way retraced. Leaving the ring starts the lap again, and
-so does a roll. Measuring the tug's bearing, to the nearest degree, is only tested, as is that the
-percentage, the arc and the laid line show that stretch.
+**Circling the berg attaches the tow.**
+- Proved: the line is made fast as soon as the tug is a whole turn, either way, from any point of its lap,
+  and no sooner. A wobble costs only the way retraced. Leaving the ring starts the lap again. So does a
+  roll, and no line can be laid until it's over.
 
-**A voyage ends in the anchorage, or when the berg is spent.** It's proved that a berg is delivered
-in just the minute that its middle reaches the anchorage, and that elsewhere it goes to pieces in just
-the minute that it falls under 15% of its weight. Measuring a distance, here and for the ring and the
-cable, is only tested.
+**A voyage ends in the anchorage, or when the berg is spent.**
+- Proved: she's delivered in the minute that her middle reaches the anchorage. Elsewhere she goes to
+  pieces in the minute that she falls under 15% of her weight. Neither happens at any other time.
 
-**The arrival chart shows the route, and the dwindling outline.** It's proved that the chart is given
-a label for each stamp with that stamp's own weight, and a caption with the tons delivered. It's proved
-that the space allowed for a weight or a day never overlaps another's, or a mark that was found. That
-space is estimated from the count of letters. Finding the marks is only tested, as are that each label
-is near its stamp, that each stamp holds the berg's true weight and outline, the wording of a number
-and all that's drawn. A test reads the route, each outline and each roll's mark from the screen and
-from the saved picture, for one delivered voyage. Others read each grounding's cross, and the stamp of
-a berg that's lost.
+**The arrival chart shows the route, and the dwindling outline.**
+- Proved: each stamp gets a label with the weight that was recorded for it, and the caption has the tons
+  delivered. The space allowed for a label, which is estimated from its count of letters, never overlaps
+  another's, or a mark that it was told of.
+- Only tested: that the route and the stamps are recorded truly, that the labels are told of every mark,
+  and that each label is near its stamp.
 
-**The forecast's marks give their true hours.** It's proved that each hour that's written is beside the
-place where the forecast has the berg at that hour. That the marks are drawn at all, and that the berg
-then goes there, are only tested.
+**The forecast's marks give their true hours.**
+- Proved: any hour that's written is beside the place where the forecast has the berg at that hour.
+- Only tested: that the marks are drawn at all, and that the berg then goes there.
 
-**A plan holds only orders that can be given.** It's proved that it has at most eight, listed by time,
-with no two for one hour and each course from 0 to 359. It's proved that adding or changing one is
-refused just when it would be a ninth, its hour is taken or out of range, or its course is, that the
-reason given is a true one, and that a refusal changes nothing. Reading what's typed, finding the hour
-or the arrow under a press, and the wording of a reason are only tested.
+**A plan holds only orders that can be given.**
+- Proved: it has at most eight, listed by time, with no two for one hour and each course from 0 to 359.
+  Adding or changing one is refused if it would break that rule, or if its hour isn't in the next 48, and
+  never otherwise. A refusal has a true reason, and changes nothing.
 
-**An order takes effect on its hour, once.** It's proved that bringing the plan up to a minute carries
-out the next order just when its hour has begun, takes it off the plan, and leaves the course to a
-player who's steering. It's proved that no order is left once the line is off, and that choosing a
-power cancels the plan just when it's Stop in a warning's last two hours under tow. From such a Stop
-until those hours end, it's proved that no order or press on the sea starts the engine. That the page
-does this every minute, gives the notice and starts each voyage without a plan is only tested, as is
-turning a compass course into the angle that's steered.
+**An order takes effect on its hour, once.**
+- Proved: when the plan is brought up to date, the next order is carried out if its hour has begun, and
+  never sooner. It then leaves the plan. If you're steering, it sets only the power. If the line is off,
+  every order is cancelled.
+- Also proved: choosing Stop at sea, under tow in a warning's last two hours, cancels the plan. No other
+  choice of power at sea does. For the rest of those hours, neither an old order nor a press on the sea
+  starts the engine.
+- An order can still start the engine before she rolls if you add it after that Stop, if you stopped
+  earlier, or if you stopped in the plan's "Now" row.
 
-**The trial tells the truth, and costs nothing.** It's proved that a trial sails by the voyage's own
-minutes, so the rules above hold in it too, and that each minute has the course and power of the latest
-order whose hour has begun. It's proved that it ends after 48 hours or at the first roll, delivery or
-breakup, that it reaches each order that's due before its end and none that's due after, and that each
-place and weight along its track is the berg's in the minute given. That the page's voyage then does
-the same is only tested, to the ton, at several frame rates, through a pause and in fast forward. So are
-the trial's outlines, marks and words, and that planning leaves the clock, the ice and the records alone.
+**The trial tells the truth, and costs nothing.**
+- Proved: a trial is sailed by the same rules as the voyage, each minute at the course and power that the
+  plan gives it. It ends after 48 hours, or at the first roll, delivery or breakup. It reaches each order
+  that's due before then, and none that's due after. Each place and weight along its track is the one
+  that she has in that minute of the trial.
+- Only tested: that the real voyage then does the same, to the ton, at several frame rates, through a
+  pause and in fast forward. So are the trial's outlines and marks, and that planning leaves the clock,
+  the ice and the records alone.
 
-**A skip saves only the wait, and never passes a warning.** It's proved that each minute that's skipped is
-sailed at the course and power in force, and that a skip ends on the next order's minute, or after twelve
-hours, unless the voyage ends or she starts to rock first. It's proved that it carries out that order just
-when she's still under way in that minute, leaves the later ones standing, and leaves none overdue for the
-next skip. It's proved that she never rolls in a skip, that no minute of rocking goes by in one, and that
-one changes nothing unless she's upright and under tow. The minutes, the tons and the grounding that the
-notice is given are proved true. That the berg, the tug and the charts end up just as if they'd been
-watched is only tested, as are the button, the key, letting go, the view and the notice's wording.
+**A skip saves only the wait, and never passes a warning.**
+- Proved: it does nothing unless she's upright and under tow. It sails at the course and power in force,
+  as far as the next order's minute, or for twelve hours if there's none. It stops sooner only if the
+  voyage ends or she starts to rock, so no rocking or roll is ever skipped. If she reaches the order's
+  minute still under way, that order is carried out, and the later ones stand. The notice is given the
+  true minutes and tons, and whether she was aground.
+- Only tested: that the berg, the tug and the charts end up just as if you'd watched.
 
-The proofs say nothing about a call that panics. Also only tested: the currents, the wind and waves,
-melting, drag, grounding, the forecast, the advice, the controls, the pace of the clock, and that each
-contract has a route that earns three stars. Tests read the cable, the forecast's dots and the rocking
-from the canvas. No test checks how the days or the scenery are drawn, or the colors of the advice's
-panel. Tests see when a sound is played or ended, but not how it sounds. Nobody has listened to the
-sounds, or played it by hand.
+What's proved of the orders in a trial or a skip assumes that none is already overdue when it begins.
+
+Also only tested: the currents, the wind and waves, melting, drag, grounding, the forecast, the advice,
+and that each contract has a route that earns three stars. Tests read the cable, the forecast's dots and
+the rocking from the canvas. They read the route, the outlines and the marks from the arrival chart, and
+for one delivered voyage from the saved picture too.
+
+No test checks how the days or the scenery are drawn, or the colors of the advice's panel. Tests see when
+a sound is played or ended, but not how it sounds. Nobody has listened to the sounds, or played it by hand.
 
 ## Where the brief was silent
 
