@@ -58,3 +58,62 @@ always make fast again. All four bugs are in the page's controls and layout.
   000° into 058° with a mouse, and into 022° with a finger, so she no longer did what the trial showed.
 - **Should Skip stop for a warning?** It stops when she starts to rock, and is unavailable while she does.
   README.md says so, and it fits the brief, but the ticket asks only that the line be fast.
+
+## 2027-01-09, a second look, of 9c23c09
+
+**Tried.** I looked where the review above didn't, again in headless Chromium with input sent through its
+DevTools. The code hasn't changed since, so its findings still stand, and aren't repeated here.
+
+These all worked: circling by keys alone, keys after the focused button is disabled, a mouse that's let go
+off the sea or held into the pause, two mouse buttons at once, a double click on ✕, arrows and typed words
+in the plan's fields, zooming, and deliveries in two tabs, which kept both records. Tones start, and end
+when the sound is turned off, but I didn't hear them. I didn't try a real phone or another browser.
+
+In the rules, I towed on 24 courses in each contract, and made fast again after each roll. Neither the
+berg nor the tug ever got onto land, and in the first tow the dots gave at least 15 hours' warning of the
+first grounding. A voyage that's never touched does end. I found nothing against a proved rule.
+
+### Bugs, worst first
+
+**1. Dragging an order's arrow just after typing its course can add an order instead.**
+- Input: with a mouse at 1280x800, make fast on the Cold River and open Plan. Set "Now" to 000°, and add
+  000° for Day 2, 04:00. Type 90 over that order's course, without Enter. Its arrow still points north.
+  Press on the arrow's head, and drag it due west of its pin.
+- Right: one order, at 270°. README.md says that dragging an arrow turns its order. That's what happens
+  with a finger, or if nothing was typed.
+- Seen: the order is at 090°, and there's a second that nobody asked for, 248° on Day 2, 09:00. She ends
+  the trial with 9,306,909 t and 4% stability, in place of 9,603,861 t and 30%.
+
+**2. On a short phone, a skip's notice hides the tug when she's towed to the south or southeast.**
+- Input: on a touch screen of 375x553, make fast on the Cold River. Tow at 000° for two skips, set "Now"
+  to 135°, and skip twice more. Or set 135° as soon as she's fast, and skip once.
+- Right: the ticket and README.md say that the berg and the tug are in view at once after a skip.
+- Seen: the tug is wholly under the notice. In the second case "The tow is made fast" is still up, and
+  the two hide the tug and the berg's southern edge. The tug was under a notice at 320x568 too, and at
+  390x664 on 180°. At 390x750 and 844x390, with one notice up, it stayed in view on 180°.
+
+**3. On the arrival chart, a roll's dot hides a grounding's cross, or a lost berg's outline.**
+- Input: on the Teeth, make fast, tow at 330° and Full, and leave her alone once she has rolled. Or tow
+  the Cold River at 000° and Full throughout, making fast again after each roll.
+- Right: each mark can be made out. README.md gives a lost berg an outline that's "empty, dashed and red",
+  and the chart's key promises a ✕ where she was aground.
+- Seen: on the Teeth, at 1000x760, her last outline is under a dot, and the saved picture has only scraps
+  of it. Another dot and a cross make one red blob. On the Cold River she ground on the north shore for
+  days, and the only cross was half under a dot in one voyage, and all but gone in another. Deliveries
+  aren't spared: in 8 of 72 voyages sailed in the rules, a later roll fell within two pixels of a cross.
+
+**4. With a Russian keyboard layout, A and D steer, but the other letter keys do nothing.**
+- Input: under tow, press the keys S, N, L, F, C, P and M as that layout sends them, such as "т" for N.
+- Right: they give their orders, as README.md and the help list them, and as A and D do in that layout.
+- Seen: nothing happens. The arrows, Escape and the buttons don't depend on the layout, but Skip, Plan,
+  Cast off and Fast forward have no other key.
+
+### For the owner to decide
+
+- **Should a tap on an order's pin add another order?** On a phone, a tap 4 pixels from the middle of the
+  pin for Day 2, 04:00 added one for 05:00, whose pin lies over it. Dragging the arrow then turned the
+  first to 090°, and the second brings her back to 000° an hour later. The list does show both.
+- **Should the cable pass over an island?** On the Teeth at 345° and Full, after two skips, the tug is
+  north of a skerry and the berg is aground south of it, with the cable taut straight across the rock.
+- **Should ↑ and ↓ in a course go round past north?** ↓ at 000 is refused, as README.md says, and doesn't
+  give 359. Most of a tow is near north, so a small turn to port has to be typed or dragged.
