@@ -2,18 +2,12 @@ import test_tabs { BoundingBox, BrowserTab, css, wait }
 import ./helpers { engine, number_in, sea, text_of }
 import ./rules/plan { minute_of }
 import ./sea_view { funnel }
-import ./watch { Picture, Watch }
+import ./watch { Picture, Watch, under_tow }
 
 with test_tabs
 
 // By keys, the line isn't fast until after noon, so these begin four hours after the ticket's
 // cases. Every frame and every skip of a Watch holds the page's tons to its twin's.
-
-fn under_tow() -> Watch {
-  var watch = Watch()
-  watch.sail_to(14 * 60)
-  watch
-}
 
 fn skip_notices(tab: BrowserTab) -> List<Text> {
   tab.texts(css(".toast > span", showing: "Skipped"))

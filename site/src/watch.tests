@@ -52,6 +52,13 @@ pub fn Watch.sail_to(edit self, minutes: Int) {
   expect @twin.voyage.minutes == minutes and @twin.voyage.tow.line is :fast(_)
 }
 
+// The Cold River on Day 1, 14:00, soon after the keys have made the line fast.
+pub fn under_tow() -> Watch {
+  var watch = Watch()
+  watch.sail_to(14 * 60)
+  watch
+}
+
 pub fn Watch.hurry(edit self, is_wanted: Bool) {
   if is_wanted != @is_hurrying { @tab.press("f") }
   @is_hurrying = is_wanted

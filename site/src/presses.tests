@@ -1,0 +1,77 @@
+import test_tabs { BrowserTab, css, wait }
+import ./helpers { engine, number_in, sea, text_of }
+import ./watch { Watch, under_tow }
+
+with test_tabs
+
+fn tap_with_second_finger(tab: BrowserTab, button: Str) {
+  tab.finger_down(button, 15.0, 15.0, finger: 2)
+  tab.finger_up(finger: 2)
+}
+
+// Moves the first finger, and says whether that turned the wheel.
+fn is_steering(tab: BrowserTab, x: F64) -> Bool {
+  course = text_of(tab, "#course")
+  tab.finger_move(css(sea), x, 300.0)
+  wait(250ms)
+  text_of(tab, "#course") != course
+}
+
+test "while a finger steers, another works the buttons, and Skip, Plan and Pause let go of it" {
+  set_time_limit(120s)
+  var watch = under_tow()
+  tab = watch.tab
+  watch.plan()
+  watch.order(2, 10, 30, engine: :half)
+  tab.press("escape")
+  tab.resize(390, 750)
+  tab.finger_down(css(sea), 195.0, 300.0)
+  tap_with_second_finger(tab, "Skip")
+  expect text_of(tab, "#clock") == "Day 2, 10:00"
+  expect not is_steering(tab, 50.0) and text_of(tab, "#course") == "030°" and engine(tab) == "Half"
+  tab.finger_up()
+
+  for (button, heading) in [("Plan", "Plan"), ("Pause", "Paused")] {
+    tab.finger_down(css(sea), 195.0, 300.0)
+    tap_with_second_finger(tab, button)
+    expect text_of(tab, "dialog h2") == heading
+    tab.press("escape")
+    expect not is_steering(tab, 50.0)
+    tab.finger_up()
+  }
+
+  tab.finger_down(css(sea), 195.0, 300.0)
+  tap_with_second_finger(tab, "Fast forward")
+  expect is_steering(tab, 50.0) and tab.attribute("Fast forward", "aria-pressed") == "true"
+  tap_with_second_finger(tab, "Cast off")
+  expect is_steering(tab, 340.0) and tab.is_disabled("Cast off")
+  tap_with_second_finger(tab, "Stop")
+  expect is_steering(tab, 50.0) and engine(tab) == "Stop"
+  tab.finger_up()
+  tab.finger_down(css(sea), 195.0, 300.0)
+  expect engine(tab) == "Full"
+}
+
+test "in a warning, a second finger's Stop cancels the plan, and the roll breaks off only 3%" {
+  set_time_limit(240s)
+  var watch = Watch()
+  tab = watch.tab
+  watch.sail_until(it => it.ice.balance is :rocking(minutes) and minutes >= 300)
+  tab.resize(390, 750)
+  watch.plan()
+  hour = watch.twin.voyage.minutes / 60 + 1
+  watch.order(hour / 24 + 1, hour % 24, 10)
+  tab.press("escape")
+
+  tab.finger_down(css(sea), 195.0, 300.0)
+  tap_with_second_finger(tab, "Stop")
+  expect engine(tab) == "Stop" and tab.is_visible("The plan is cancelled.")
+  var x = 120.0
+  while tab.is_enabled("Cast off") {
+    x = 390.0 - x
+    expect is_steering(tab, x) and engine(tab) == "Stop"
+  }
+
+  broken = number_in(tab, "#broken")
+  expect (F64(broken) / F64(broken + number_in(tab, "#kept"))).is_near(0.03, 0.0005)
+}
