@@ -72,6 +72,98 @@ test "in a warning, a second finger's Stop cancels the plan, and the roll breaks
     expect is_steering(tab, x) and engine(tab) == "Stop"
   }
 
+  tab.resize(1000, 700)
   broken = number_in(tab, "#broken")
   expect (F64(broken) / F64(broken + number_in(tab, "#kept"))).is_near(0.03, 0.0005)
+}
+
+// Plays a gesture in which "b" and "B" put a finger on the button and lift it, and "o" and "O" do
+// the same with another finger on `elsewhere`.
+fn play(tab: BrowserTab, gesture: Str, button: Str, elsewhere: Str) {
+  for step in gesture.chars {
+    match step {
+      'b' => tab.finger_down(button, 15.0, 15.0, finger: 2)
+      'B' => tab.finger_up(finger: 2)
+      'o' => tab.finger_down(elsewhere, 10.0, if elsewhere == css(sea) { 300.0 } else { 10.0 })
+      else => tab.finger_up()
+    }
+  }
+}
+
+test "each button acts just once, however another finger comes and goes" {
+  set_time_limit(360s)
+  var watch = under_tow()
+  tab = watch.tab
+  watch.plan()
+  for hour in 15..22 { watch.order(1, hour, 0) }
+  tab.press("escape")
+  tab.resize(390, 750)
+  (water, bar) = (css(sea), css(".course"))
+  for at, (gesture, elsewhere) in [
+    ("bB", water), ("obBO", water), ("obOB", water), ("boBO", water), ("boOB", water),
+    ("obBO", bar), ("boOB", bar),
+  ] {
+    for power in ["Half", "Stop", "Full"] {
+      play(tab, gesture, power, elsewhere)
+      expect engine(tab) == power
+    }
+
+    for is_on in [true, false] {
+      play(tab, gesture, "Fast forward", elsewhere)
+      expect tab.attribute("Fast forward", "aria-pressed") == "{is_on}"
+    }
+
+    play(tab, gesture, "Skip", elsewhere)
+    expect text_of(tab, "#clock") == "Day 1, {15 + at}:00"
+    play(tab, gesture, css(".toast:first-child .toast-dismiss"), elsewhere)
+    expect tab.count(css(".toast"), showing: "Skipped") == 0
+
+    for (button, heading) in [("Plan", "Plan"), ("Pause", "Paused")] {
+      play(tab, gesture, button, elsewhere)
+      expect text_of(tab, "dialog h2") == heading
+      play(tab, gesture, "Carry on", css("dialog h2"))
+      expect tab.count(css("dialog")) == 0
+    }
+  }
+
+  play(tab, "boBO", "Cast off", water)
+  expect tab.is_disabled("Cast off")
+}
+
+test "two buttons that are pressed together both act, even if the fingers shift a little" {
+  set_time_limit(120s)
+  tab = under_tow().tab
+  tab.resize(390, 750)
+  tab.finger_down("Half", 35.0, 15.0)
+  tab.finger_down("Skip", 5.0, 15.0, finger: 2)
+  tab.finger_move("Half", 5.0, 15.0)
+  tab.finger_move("Skip", 35.0, 15.0, finger: 2)
+  tab.finger_up()
+  tab.finger_up(finger: 2)
+  expect engine(tab) == "Half" and text_of(tab, "#clock") == "Day 2, 02:00"
+}
+
+test "a second finger presses nothing if it slides off or on, is interrupted, or has been covered" {
+  set_time_limit(120s)
+  tab = under_tow().tab
+  tab.resize(390, 750)
+  for way in ["off", "on", "interrupted", "covered"] {
+    tab.finger_down(css(sea), 195.0, 300.0)
+    tab.finger_down(if way == "on" { css(".course") } else { "Stop" }, 15.0, 15.0, finger: 2)
+    match way {
+      "off" => tab.finger_move("Half", 15.0, 15.0, finger: 2)
+      "on" => tab.finger_move("Stop", 15.0, 15.0, finger: 2)
+      "covered" => tab.press("l")
+      else => {}
+    }
+
+    if way == "interrupted" {
+      tab.cancel_touch()
+    } else {
+      tab.finger_up(finger: 2)
+      tab.finger_up()
+    }
+
+    expect engine(tab) == "Full"
+  }
 }
