@@ -34,6 +34,10 @@ one has been tried only in Chromium.
 | Pause, for the chart and help | ⏸ | P or Escape |
 | Turn the sound on or off | In the pause | M |
 
+A button acts once for each press, whatever your other fingers are doing. Plan, Skip and Pause let go of
+a finger that's steering. After the others it steers on, but starts a stopped engine only if it's pressed
+afresh.
+
 ## Planning
 
 While the line is fast, **Plan** stops the clock and opens a large chart, where you can give orders
@@ -204,6 +208,7 @@ a sound is played or ended, but not how it sounds. Nobody has listened to the so
   and for planning at plan.stet, trial.stet and skip.stet.
 - site/src/paint/ draws the sea and the charts.
 - site/src/ has the state, in game.stet, wheel.stet and planning.stet, and the views, starting at app.stet.
+- site/src/presses.stet hears every press on the page, and clicks a button for a finger that isn't alone.
 - site/src/watch.tests plays the page beside a twin of its voyage, for tests of what's drawn.
 
 It uses Stet's look, icons, dialog, toasts, tooltips and shortcuts. The plan's chart uses

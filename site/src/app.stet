@@ -8,6 +8,7 @@ import ./game
 import ./instruments { AdvicePanel, BergPanel }
 import ./pause { PauseDialog }
 import ./planner { Planner }
+import ./presses
 import ./sea_view { SeaView }
 import ./sounds { Speaker, WebAudio }
 import ./title { Title }
@@ -16,7 +17,7 @@ import ./wheel
 with Speaker = WebAudio {}
 
 view Page() {
-  <main class="dark" on.keydown={commands.press(event)} on.keyup={wheel.release_key(event)}>
+  <main class="dark" on.mount={presses.listen()} on.keydown={commands.press(event)} on.keyup={wheel.release_key(event)}>
     <SeaView/>
     match game.screen {
       :title => <Title/>

@@ -7,6 +7,9 @@
   gap: 6px;
   padding: 8px 10px 8px 16px;
   white-space: nowrap;
+
+  /* Otherwise the browser would take two fingers on the bar for a pinch. */
+  touch-action: none;
 }
 
 .course {

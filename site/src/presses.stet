@@ -1,0 +1,45 @@
+// Follows the presses on the whole page, for what a button's own click doesn't tell.
+import browser
+
+// The button that each finger landed on, if it was available.
+var touched = Map<Int, HTMLButtonElement>()
+
+// Whether two fingers have been down at once since the screen was last clear.
+var is_crowded = false
+
+// These hear an event before any of the page's handlers do.
+pub fn listen() {
+  window.on_pointerdown(event => land(event), capture: true)
+  window.on_pointerup(event => lift(event), capture: true)
+  window.on_pointercancel(event => _ = @touched.swap_remove(event.pointer_id), capture: true)
+  window.on_touchend(event => end_touch(event), capture: true)
+}
+
+fn land(event: browser.PointerEvent) {
+  if event.pointer_type != "touch" { return }
+  @is_crowded = not event.is_primary
+  if button_under(event) is some(button) { @touched[event.pointer_id] = button }
+}
+
+// A browser takes two fingers for a gesture, and clicks for neither, so that's done here.
+fn lift(event: browser.PointerEvent) {
+  button = @touched.swap_remove(event.pointer_id) else return
+  if @is_crowded and button_under(event) == button { click(button) }
+}
+
+// If some browser did click for one, the button would act twice.
+fn end_touch(event: TouchEvent) {
+  if @is_crowded and event.cancelable { event.prevent_default() }
+}
+
+action click(button: HTMLButtonElement) {
+  overlap if running
+
+  button.focus()
+  _ = await button.dispatch_event(MouseEvent("click", detail: 1, bubbles: true, cancelable: true))
+}
+
+fn button_under(event: browser.PointerEvent) -> HTMLButtonElement? {
+  element = try document.element_from_point(event.client_x, event.client_y)
+  element.closest("button:enabled")
+}
