@@ -1,8 +1,10 @@
 import test_tabs { BrowserTab, TestColor, becomes_true, css, role, wait }
 import ./helpers { circle_berg, color_on_chart, number_in, sea, set_sail, text_of }
+import ./rules/pilot
 import ./rules/tug { Helm }
-import ./rules/vector { Vector, toward }
-import ./rules/voyage { sail }
+import ./rules/vector { Vector, compass_degrees, toward }
+import ./rules/voyage { good_route, sail }
+import ./watch { under_tow }
 
 // Plays as a beginner would, by heading for the port on the bearing that the page gives.
 fn tow_to_port(tab: BrowserTab) {
@@ -84,4 +86,60 @@ test "the verdict and the story fit each way that a voyage can end" {
   var adrift = Voyage(:teeth)
   while adrift.status == :underway { adrift.advance(Helm {}) }
   expect verdict(adrift) == "Lost at sea" and story(adrift).ends_with("Cinder Bay stays thirsty.")
+}
+
+// Skips up the Cold River until the next skip will deliver her.
+fn near_port(width: Int, height: Int) -> BrowserTab {
+  var watch = under_tow()
+  loop {
+    wanted = pilot.helm_for(watch.twin.voyage, good_route(:cold_river))
+    watch.set_course(compass_degrees(wanted.course))
+    var ahead = copy watch.twin.voyage
+    for _ in 0..12 * 60 { ahead.advance(watch.helm) }
+    if ahead.status == :delivered { break }
+    watch.skip_to(ahead.minutes)
+  }
+
+  watch.tab.resize(width, height)
+  watch.tab
+}
+
+fn is_at_arrival(tab: BrowserTab) -> Bool { tab.count(css("#arrival-chart")) == 1 }
+
+test "a press too many on Skip leaves the chart, and a fresh one works after two seconds"
+    with test_tabs {
+  set_time_limit(300s)
+  is_by_key = each(false, true)
+  tab = if is_by_key { near_port(1000, 600) } else { near_port(390, 570) }
+  skip = tab.bounding_box("Skip")
+  tab.focus("Skip")
+  for pause in [0ms, 300ms, 500ms, 700ms] {
+    wait(pause)
+    if is_by_key {
+      tab.press("enter")
+    } else {
+      tab.finger_down(css("main"), skip.x + skip.width / 2.0, skip.y + skip.height / 2.0)
+      tab.finger_up()
+    }
+
+    expect is_at_arrival(tab)
+  }
+
+  if is_by_key {
+    tab.key_down("enter")
+    for _ in 0..12 {
+      wait(250ms)
+      tab.key_repeat("enter")
+    }
+
+    tab.key_up("enter")
+    expect is_at_arrival(tab)
+    tab.press("enter")
+  } else {
+    expect tab.bounding_box("Next contract").overlaps(skip)
+    wait(500ms)
+    tab.tap("Next contract")
+  }
+
+  expect text_of(tab, ".offer[aria-pressed=true] b") == "The Kettles"
 }

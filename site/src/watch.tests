@@ -94,6 +94,15 @@ pub fn Watch.plan(edit self) {
   @helm = Helm { course: north, power: 1.0 }
 }
 
+// Tows on this course at full power.
+pub fn Watch.set_course(edit self, degrees: Int) {
+  @ring(1.0)
+  @tab.press("l")
+  @tab.type("Course now", "{degrees}")
+  for key in ["enter", "escape"] { @tab.press(key) }
+  @helm.course = north + F64(degrees).to_radians()
+}
+
 pub fn Watch.order(edit self, day: Int, hour: Int, degrees: Int, engine: Engine = :full) {
   add_order(@tab, day, hour, "{degrees}", power: engine.label)
   @orders[(day - 1) * 24 + hour] = Helm {

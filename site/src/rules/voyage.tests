@@ -19,7 +19,7 @@ pub fn sail(contract: Contract, route: [Vector]) -> Voyage {
   sail_until(contract, route, _ => false)
 }
 
-fn good_route(contract: Contract) -> List<Vector> {
+pub fn good_route(contract: Contract) -> List<Vector> {
   route_through(match contract {
     :cold_river => [2150, 2300, 1650, 1050, 950, 2000, 1950]
     :kettles => [1850, 1750, 1750, 1600, 1500, 1000, 850]
