@@ -143,3 +143,61 @@ test "a press too many on Skip leaves the chart, and a fresh one works after two
 
   expect text_of(tab, ".offer[aria-pressed=true] b") == "The Kettles"
 }
+
+fn begin_press(tab: BrowserTab, way: Str, button: Str) {
+  match way {
+    "mouse" => {
+      tab.point_at(button, 15.0, 15.0)
+      tab.pointer_down()
+    }
+    "finger" => tab.finger_down(button, 15.0, 15.0)
+    "second finger" => {
+      tab.finger_down(css("h1"), 5.0, 5.0, finger: 2)
+      tab.finger_down(button, 15.0, 15.0)
+      tab.finger_up(finger: 2)
+    }
+    else => {
+      tab.focus(button)
+      tab.key_down(way)
+    }
+  }
+}
+
+fn end_press(tab: BrowserTab, way: Str) {
+  match way {
+    "mouse" => tab.pointer_up()
+    "finger" | "second finger" => tab.finger_up()
+    else => {
+      tab.key_repeat(way)
+      tab.key_up(way)
+    }
+  }
+}
+
+test "no press that begins in the arrival's first two seconds counts, and the next one does"
+    with test_tabs {
+  set_time_limit(300s)
+  way = each("mouse", "finger", "second finger", "enter", "space")
+  tab = near_port(1000, 600)
+  tab.press("n")
+  buttons = tab.texts(css(".page button"))
+  expect buttons == ["Next contract", "Sail again", "Contracts", "Save chart"]
+  for pause in [0ms, 1990ms] {
+    wait(pause)
+    for button in buttons {
+      begin_press(tab, way, button)
+      end_press(tab, way)
+      expect is_at_arrival(tab) and tab.is_disabled(button)
+    }
+  }
+
+  begin_press(tab, way, "Sail again")
+  wait(20ms)
+  expect buttons.all(button => tab.is_enabled(button))
+  end_press(tab, way)
+  expect is_at_arrival(tab) and tab.downloads().is_empty()
+
+  begin_press(tab, way, "Sail again")
+  end_press(tab, way)
+  expect text_of(tab, "#clock") == "Day 1, 00:00"
+}

@@ -158,6 +158,10 @@ test "a berg that's left adrift and lost is stamped as an empty, dashed red outl
   tab = set_sail("The Kettles")
   tab.resize(160, 120)
   wait(1s * (twin.voyage.minutes / 60 + 1))
+
+  // The buttons wait for two seconds, as they do after a delivery.
+  expect tab.is_focused("Sail again") and tab.is_disabled("Sail again")
+  tab.press("enter")
   show_finely(tab)
   expect text_of(tab, "#story").starts_with("After 38 days and 7 hours, the last of the berg went")
   expect_lost(twin.logbook, place => color_on_chart(tab, "#arrival-chart", place.x, place.y))
