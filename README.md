@@ -38,6 +38,9 @@ A button acts once for each press, whatever your other fingers are doing. Plan, 
 a finger that's steering. After the others it steers on, but starts a stopped engine only if it's pressed
 afresh.
 
+**For two seconds after a voyage ends,** the arrival's buttons are dimmed and do nothing, so a press too
+many can't throw away the chart. A press that began sooner never counts, however long it's held.
+
 ## Planning
 
 While the line is fast, **Plan** stops the clock and opens a large chart, where you can give orders

@@ -41,5 +41,5 @@ action click(button: HTMLButtonElement) {
 
 fn button_under(event: browser.PointerEvent) -> HTMLButtonElement? {
   element = try document.element_from_point(event.client_x, event.client_y)
-  element.closest("button:enabled")
+  element.closest("button:enabled:not([aria-disabled=true])")
 }
