@@ -1,5 +1,7 @@
 import test_tabs { BrowserTab, TestColor, becomes_true, css, wait }
 import ./helpers { circle_berg, engine, sea, set_sail, text_of }
+import ./rules/plan { minute_of }
+import ./watch { under_tow }
 
 with test_tabs
 
@@ -114,4 +116,54 @@ test "heading for the western shore brings a warning, and turning away clears it
   wait(2s)
   expect text_of(tab, "#advice") == "Tow her north to Cinder Bay"
     and text_of(tab, "#broken") == "0 t"
+}
+
+fn helm_shown(tab: BrowserTab) -> Text { "{text_of(tab, "#course")} {engine(tab)}" }
+
+// Clicks or taps the target, at this point of the window.
+fn press_at(tab: BrowserTab, way: Str, target: Str, x: F64, y: F64) {
+  box = tab.bounding_box(target)
+  if way == "click" {
+    tab.point_at(target, x - box.x, y - box.y)
+    tab.pointer_down()
+    tab.pointer_up()
+  } else {
+    tab.finger_down(target, x - box.x, y - box.y)
+    tab.finger_up()
+  }
+}
+
+test "after a double click or tap on Carry on, she does what the trial showed" {
+  set_time_limit(120s)
+  var watch = under_tow()
+  tab = watch.tab
+  watch.plan()
+  promised = text_of(tab, "#figures")
+  for way in ["click", "tap"] {
+    button = tab.bounding_box("Carry on")
+    for target in ["Carry on", css(sea)] {
+      press_at(tab, way, target, button.x + 20.0, button.y + 20.0)
+    }
+
+    expect helm_shown(tab) == "000° Full"
+    if way == "click" { tab.press("l") }
+  }
+
+  for half_days in 1..=4 { watch.skip_to(minute_of(1, 14, 0) + half_days * 12 * 60) }
+  expect "{text_of(tab, "#kept")}, {text_of(tab, "#stability")} stability" == promised
+}
+
+test "a double click on the pause's Carry on leaves a stopped engine stopped" {
+  set_time_limit(120s)
+  tab = set_sail()
+  tab.press("p")
+  button = tab.bounding_box("Carry on")
+  for (target, pause) in [("Carry on", 150ms), (css(sea), 1s)] {
+    press_at(tab, "click", target, button.x + 20.0, button.y + 20.0)
+    wait(pause)
+  }
+
+  expect helm_shown(tab) == "000° Stop"
+  press_at(tab, "click", css(sea), button.x + 20.0, button.y + 20.0)
+  expect text_of(tab, "#course") != "000°" and engine(tab) == "Full"
 }
