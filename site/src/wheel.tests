@@ -167,3 +167,63 @@ test "a double click on the pause's Carry on leaves a stopped engine stopped" {
   press_at(tab, "click", css(sea), button.x + 20.0, button.y + 20.0)
   expect text_of(tab, "#course") != "000°" and engine(tab) == "Full"
 }
+
+// Stops the engine, and says whether a press on the sea then takes the helm. It has to take all of
+// it or none.
+fn does_sea_answer(tab: BrowserTab, way: Str, x: F64) -> Bool {
+  tab.click("Stop")
+  before = text_of(tab, "#course")
+  press_at(tab, way, css(sea), x, 300.0)
+  expect (text_of(tab, "#course") != before) == (engine(tab) == "Full")
+  engine(tab) == "Full"
+}
+
+test "the sea waits half a second after any pointer closes a dialog, and never after a key" {
+  set_time_limit(240s)
+  tab = under_tow().tab
+  var x = 400.0
+  for opener in ["l", "p"] {
+    for way in ["click", "tap", "second finger", "outside", "escape", "enter", "space", opener] {
+      tab.press(opener)
+      button = tab.bounding_box("Carry on")
+      is_by_pointer = way is "click" | "tap" | "second finger" | "outside"
+      if way == "second finger" { tab.finger_down(css("dialog h2"), 5.0, 5.0, finger: 2) }
+      match way {
+        "outside" => press_at(tab, "click", css("dialog"), 5.0, 300.0)
+        _ if is_by_pointer => press_at(tab, way, "Carry on", button.x + 20.0, button.y + 20.0)
+        else => tab.press(way)
+      }
+
+      if way == "second finger" { tab.finger_up(finger: 2) }
+      x = 1000.0 - x
+      if is_by_pointer {
+        for pause in [0ms, 490ms] {
+          wait(pause)
+          expect not does_sea_answer(tab, way, x)
+        }
+
+        wait(20ms)
+      }
+
+      expect does_sea_answer(tab, if is_by_pointer { way } else { "click" }, x)
+    }
+  }
+}
+
+test "in that wait keys and buttons work, and a finger that lands in it never steers" {
+  set_time_limit(120s)
+  tab = set_sail()
+  tab.press("p")
+  tab.click("Carry on")
+  tab.finger_down(css(sea), 900.0, 400.0)
+  tab.press("up")
+  expect helm_shown(tab) == "000° Half"
+  tab.key_down("right")
+  wait(490ms)
+  tab.key_up("right")
+  before = text_of(tab, "#course")
+  expect before != "000°"
+  tab.finger_move(css(sea), 300.0, 400.0)
+  wait(1s)
+  expect text_of(tab, "#course") == before
+}
