@@ -2,6 +2,7 @@
 import storage
 import widgets/toasts
 import ./camera { Camera }
+import ./presses
 import ./rules/contract { Contract }
 import ./rules/forecast { Forecast, forecast }
 import ./rules/logbook { Event }
@@ -28,6 +29,9 @@ const demo_head_start = 15 * 60
 
 // The advice mentions planning for this much of a voyage's first tow.
 const first_tow_minutes = 8 * 60
+
+// The second half of a double click or tap comes within this time.
+const double_press = 500ms
 
 // After a delivery the camera looks this far south of the shore, to take in the town.
 const town_view_y = 330.0
@@ -96,6 +100,15 @@ pub fn open_plan() {
 
 pub fn resume() {
   if @screen is :paused | :planning { @screen = :sailing }
+  if presses.is_by_key { shield_sea.stop() } else { shield_sea() }
+}
+
+// A press that closes a dialog leaves the sea under the pointer. While this runs, the sea takes no
+// new press.
+action shield_sea() {
+  restart if running
+
+  await sleep(double_press)
 }
 
 pub fn toggle_hurry() { @is_hurrying = @can_hurry and not @is_hurrying }
@@ -126,7 +139,7 @@ pub fn cast_off() {
 
 // A tap may be over before the next frame, so it sets the course at once.
 pub fn take_hold(event: PointerEvent) {
-  if @screen != :sailing { return }
+  if @screen != :sailing or shield_sea.running { return }
   wheel.take_hold(event, @voyage)
   wheel.steer(@camera, @voyage.tow, 0.0)
 }

@@ -148,7 +148,7 @@ test "a skip lets go of a finger" {
   tab = watch.tab
   watch.plan()
   watch.order(1, 16, 60, engine: :half)
-  tab.click("Carry on")
+  tab.press("escape")
   tab.finger_down(css(sea), 300.0, 300.0)
   expect text_of(tab, "#course") != "000°"
   tab.press("n")

@@ -136,7 +136,7 @@ test "in the last two hours, Stop at sea cancels the plan, and a press on the se
   // On the chart it's only something to try.
   for power in ["Stop", "Half"] { tab.type("Power now", power) }
   expect listed(tab).size == 1
-  tab.click("Carry on")
+  tab.press("escape")
   if each(false, true) { tab.press("down") } else { tab.click("Stop") }
   expect tab.is_visible(notice)
 

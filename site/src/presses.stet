@@ -1,6 +1,9 @@
 // Follows the presses on the whole page, for what a button's own click doesn't tell.
 import browser
 
+// Whether a button that acts now was worked by a key, and not by a pointer.
+pub var is_by_key = false
+
 // The button that each finger landed on, if it was available.
 var touched = Map<Int, HTMLButtonElement>()
 
@@ -9,6 +12,7 @@ var is_crowded = false
 
 // These hear an event before any of the page's handlers do.
 pub fn listen() {
+  window.on_keydown(event => if not event.repeat { @is_by_key = true }, capture: true)
   window.on_pointerdown(event => land(event), capture: true)
   window.on_pointerup(event => lift(event), capture: true)
   window.on_pointercancel(event => _ = @touched.swap_remove(event.pointer_id), capture: true)
@@ -21,8 +25,10 @@ fn land(event: browser.PointerEvent) {
   if button_under(event) is some(button) { @touched[event.pointer_id] = button }
 }
 
-// A browser takes two fingers for a gesture, and clicks for neither, so that's done here.
 fn lift(event: browser.PointerEvent) {
+  @is_by_key = false
+
+  // A browser takes two fingers for a gesture, and clicks for neither, so that's done here.
   button = @touched.swap_remove(event.pointer_id) else return
   if @is_crowded and button_under(event) == button { click(button) }
 }
