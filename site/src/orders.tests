@@ -1,11 +1,13 @@
 import test_tabs { BrowserTab, css, wait }
 import ./helpers { add_order, engine, listed, number_in, text_of }
-import ./watch { Watch }
+import ./watch { Watch, under_tow }
 
 with test_tabs
 
 // By keys, the line isn't fast until after noon, so these begin four hours after the ticket's
 // cases.
+
+const bad_course = "A course is a whole number from 0 to 359."
 
 fn retype(tab: BrowserTab, field: Str, text: Str) {
   tab.type(field, text)
@@ -52,7 +54,6 @@ test "a bad order is refused with the reason, and leaves the plan as it was" {
   add_order(tab, 1, 15, "0")
   add_order(tab, 3, 14, "0")
   course = tab.value("Course now")
-  bad_course = "A course is a whole number from 0 to 359."
   taken = "There's already an order for that hour."
   for (attempt, reason) in [
     ("past", "An order has to be later than now, so Day 1, 15:00 at the earliest."),
@@ -106,4 +107,45 @@ test "orders are added, changed, retimed and removed by keys alone" {
   expect listed(tab) == ["15 091 stop", "16 090 full"]
   for key in ["tab", "enter"] { tab.press(key) }
   expect listed(tab) == ["16 090 full"]
+}
+
+// The plan is open, with "Now" at 090° and an order for 030° on Day 2, 20:00.
+fn plan_to_retype() -> BrowserTab {
+  tab = under_tow().tab
+  tab.press("l")
+  retype(tab, "Course now", "90")
+  add_order(tab, 2, 20, "30")
+  tab
+}
+
+test "Escape keeps a course that has just been typed" {
+  set_time_limit(120s)
+  tab = plan_to_retype()
+  tab.type("Course now", "0")
+  tab.press("escape")
+  expect not tab.is_visible("Carry on") and text_of(tab, "#course") == "000°"
+
+  tab.press("l")
+  tab.type("Course of order 1", "45")
+  tab.press("escape")
+  tab.press("l")
+  expect listed(tab) == ["44 045 full"]
+}
+
+test "Carry on stays open once for a bad course, but not for a refusal that was already showing" {
+  set_time_limit(120s)
+  tab = plan_to_retype()
+  tab.type("Course now", "360")
+  tab.click("Carry on")
+  wait(1s)
+  expect text_of(tab, "#refusal") == bad_course and tab.value("Course now") == "090"
+  expect text_of(tab, "#clock") == "Day 1, 14:00"
+  tab.click("Carry on")
+  expect not tab.is_visible("Carry on") and text_of(tab, "#course") == "090°"
+
+  tab.press("l")
+  retype(tab, "Course now", "360")
+  expect text_of(tab, "#refusal") == bad_course
+  tab.click("Carry on")
+  expect not tab.is_visible("Carry on") and text_of(tab, "#course") == "090°"
 }
