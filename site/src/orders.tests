@@ -149,3 +149,91 @@ test "Carry on stays open once for a bad course, but not for a refusal that was 
   tab.click("Carry on")
   expect not tab.is_visible("Carry on") and text_of(tab, "#course") == "090°"
 }
+
+fn close_by(tab: BrowserTab, way: Str) {
+  match way {
+    "click" => tab.click("Carry on")
+    "tap" => tab.tap("Carry on")
+    "second finger" => {
+      tab.finger_down(css("dialog h2"), 5.0, 5.0, finger: 2)
+      tab.finger_down("Carry on", 15.0, 15.0)
+      tab.finger_up()
+      tab.finger_up(finger: 2)
+    }
+    "outside" => {
+      tab.point_at(css("dialog"), -8.0, 300.0)
+      tab.pointer_down()
+      tab.pointer_up()
+    }
+    else => {
+      tab.key_down("escape")
+      tab.key_repeat("escape")
+      tab.key_up("escape")
+    }
+  }
+}
+
+test "however the plan is closed, a typed course is kept, or its reason stays until the next press" {
+  set_time_limit(300s)
+  tab = plan_to_retype()
+  var good = 0
+  for field in ["Course now", "Course of order 1"] {
+    for at, way in ["escape", "click", "tap", "second finger", "outside"] {
+      good += 7
+      tab.type(field, "{good}")
+      close_by(tab, way)
+      expect not tab.is_visible("Carry on")
+      tab.press("l")
+      expect tab.value(field) == good.zero_pad(3)
+
+      // The second is refused while the first's reason is still showing.
+      for bad in ["", ["360", "400", "-1", "12.5", "1e"][at]] {
+        tab.type(field, bad)
+        close_by(tab, way)
+        expect text_of(tab, "#refusal") == bad_course and tab.value(field) == good.zero_pad(3)
+      }
+
+      close_by(tab, way)
+      expect not tab.is_visible("Carry on")
+      tab.press("l")
+      expect tab.value(field) == good.zero_pad(3)
+    }
+  }
+}
+
+test "the press that has a course refused can't wipe out the reason by another change" {
+  set_time_limit(120s)
+  tab = plan_to_retype()
+  tab.type("Hour", "21:00")
+  for (button, orders, reason) in [
+    ("Add order", 2, bad_course),
+    ("Add order", 2, "{bad_course} There's already an order for that hour."),
+    ("Remove order 2", 1, bad_course),
+  ] {
+    tab.type("Course now", "360")
+    tab.click(button)
+    expect text_of(tab, "#refusal") == reason and listed(tab).size == orders
+  }
+
+  tab.click("Remove order 1")
+  expect tab.count(css("#refusal")) == 0
+}
+
+test "closing neither adds the new order's row nor waits for it, nor rounds a course that's untouched" {
+  set_time_limit(120s)
+  var watch = under_tow()
+  tab = watch.tab
+  for (typed, way) in [("45", "escape"), ("45", "click"), ("400", "escape"), ("400", "click")] {
+    tab.press("l")
+    expect listed(tab) == []
+    tab.type("Course", typed)
+    close_by(tab, way)
+    expect not tab.is_visible("Carry on")
+  }
+
+  // The keys have left her between two whole degrees, and the twin keeps to that.
+  tab.press("l")
+  tab.focus("Course now")
+  tab.press("escape")
+  watch.skip_to(26 * 60)
+}
