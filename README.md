@@ -64,6 +64,9 @@ L outside a field.
 - **An order** has a whole hour, later than now and at most 48 hours ahead, a course from 0 to 359, and
   Stop, Half or Full. A plan has up to eight, no two for the same hour, under a "Now" row that sets the
   present course and power. Anything else is refused with the reason, and changes nothing.
+- **A course that you've just typed,** into "Now" or an order, is kept when the plan closes. If it's bad or
+  empty, the plan stays open instead, with the reason and the old course, and the next press closes it. A
+  reason that was already showing doesn't hold it open, and closing never adds the row under the list.
 - **The trial** sails the plan for 48 hours, or until she rolls, is delivered or goes to pieces. It
   shows her track, her outline and weight every twelve hours, each grounding, the start of rocking and
   the roll, and marks an order that it doesn't reach. It costs nothing. Leave the helm and the line

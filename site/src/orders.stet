@@ -11,11 +11,7 @@ pub view Orders() {
   <ol class="orders" aria-label="Orders" tabindex="-1">
     <li>
       <b class="now">"Now"</b>
-      <CourseField
-        aria-label="Course now"
-        degrees={compass_degrees(wheel.course)}
-        on.steer={planning.set_course(value)}
-      />
+      <CourseField aria-label="Course now" hour={none} degrees={compass_degrees(wheel.course)}/>
       <PowerField
         aria-label="Power now"
         engine={wheel.engine}
@@ -46,11 +42,7 @@ view OrderRow(number: Int, order: Order) {
         <option value={hour}>{words.clock(hour * 60)}</option>
       }
     </select>
-    <CourseField
-      aria-label="Course of order {number}"
-      degrees={order.degrees}
-      on.steer={planning.change(order.hour, Order { ..order, degrees: value })}
-    />
+    <CourseField aria-label="Course of order {number}" hour={order.hour} degrees={order.degrees}/>
     <PowerField
       aria-label="Power of order {number}"
       engine={order.engine}
@@ -112,12 +104,13 @@ view NewOrder() {
   </form>
 }
 
-view CourseField(degrees: Int, on.steer: Int, ...input) {
+// The course of the order for `hour`, or with none the present course.
+view CourseField(hour: Int?, degrees: Int, ...input) {
   <input
     type="number"
     inputmode="numeric"
     value={degrees.zero_pad(3)}
-    on.change={on.steer(planning.read_degrees(value) else return)}
+    on.change={planning.enter_course(hour, value)}
     ...
   />
 }

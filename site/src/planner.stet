@@ -1,4 +1,5 @@
 // The large chart on which the tow is planned, with the clock stopped.
+import browser
 import widgets/dialog
 import widgets/shortcuts
 import ./game
@@ -12,13 +13,13 @@ pub view Planner() {
   <dialog.Dialog
     class="planner"
     aria-label="The plan"
-    on.close={planning.close()}
+    on.close={close()}
     on.keydown={press(event)}
   >
     <header>
       <h2>"Plan"</h2>
       <small id="planned-at">{words.time(game.voyage.minutes)}</small>
-      <button class="primary" autofocus on.click={planning.close()}>"Carry on"</button>
+      <button class="primary" autofocus on.click={close()}>"Carry on"</button>
     </header>
     <Outcome class="outcome" trial={planning.trial}/>
     <div class="desk">
@@ -26,17 +27,33 @@ pub view Planner() {
         <Orders/>
         <Mishaps trial={planning.trial}/>
       </div>
-      if planning.refusal is some(reason) {
-        <p id="refusal" class="alert danger" role="alert">{reason}</p>
+      if not planning.reasons.is_empty() {
+        <p id="refusal" class="alert danger" role="alert">{planning.reasons.join(" ")}</p>
       }
     </div>
     <PlanChart class="plot"/>
   </dialog.Dialog>
 }
 
+// A field hands over what has been typed only as it's left, and Escape doesn't leave it.
+action close() {
+  skip if running
+
+  if document.active_element?.as<HTMLInputElement>() is some(field) {
+    field.blur()
+    field.focus()
+    await next_draw()
+  }
+
+  planning.close()
+}
+
 // A dialog keeps its keys from the rest of the page.
 fn press(event: KeyEvent) {
-  if shortcuts.keys_of(event) == "l" and not event.repeat and not event.in_text_field {
-    planning.close()
+  match shortcuts.keys_of(event) else "" {
+    // A repeat of the Escape that had a course refused would close the plan over the reason.
+    "escape" if event.repeat => event.prevent_default()
+    "l" if not event.repeat and not event.in_text_field => close()
+    else => {}
   }
 }

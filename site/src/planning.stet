@@ -1,5 +1,6 @@
 // The plan's trial, and the changes that are made on its chart. Nothing here can move the voyage.
 import ./game
+import ./presses
 import ./rules/plan { Engine, Order, Plan, Refusal }
 import ./rules/trial { Trial }
 import ./rules/vector { Vector }
@@ -8,19 +9,31 @@ import ./words
 
 pub live trial = Trial(game.voyage, wheel.plan)
 
-// Why the latest change was refused, if it was.
-pub var refusal: Text? = none
+// Why the latest change was refused, if it was, after the reason for any course that's still unread.
+var refusals = List<Refusal>()
+pub live reasons = @refusals.map(refused => words.reason(refused, game.voyage))
+
+// A typed course is refused as its field is left, by a press that's meant for something else.
+// Nobody can have read the reason before the next press, so until then nothing may hide it.
+var course_refused_in: Int? = none
+live is_reason_unread = @course_refused_in == presses.serial
 
 // Where the orders fell in the latest trial, and those of them that are still to come.
 var charted = List<(Order, Vector)>()
 pub live order_places = @charted.filter(((order, _)) => wheel.plan.orders.has(order))
 
 pub fn open() {
-  @refusal = none
+  @refusals.clear()
   game.open_plan()
 }
 
+// This leaves the plan open once for a reason that's unread.
 pub fn close() {
+  if @is_reason_unread {
+    @course_refused_in = none
+    return
+  }
+
   @charted = @trial.reached
   game.resume()
 }
@@ -48,14 +61,19 @@ pub fn change(hour: Int, order: Order) -> ignorable Bool {
   amend(it => it.change(hour, order, game.voyage))
 }
 
-pub fn set_course(degrees: Int) -> ignorable Bool { amend(it => it.set_course(degrees)) }
-
 // Turns the order for this hour, or with none the present course.
 pub fn turn(hour: Int?, degrees: Int) {
   match hour {
     some(due) => change(due, Order { ..wheel.plan.order_at(due), degrees })
-    none => set_course(degrees)
+    none => amend(it => it.set_course(degrees))
   }
+}
+
+// The same, for a course that has been typed.
+pub fn enter_course(hour: Int?, typed: Str) {
+  @course_refused_in = none
+  if read_degrees(typed) is some(degrees) { turn(hour, degrees) }
+  if not @refusals.is_empty() { @course_refused_in = presses.serial }
 }
 
 pub fn remove(hour: Int) {
@@ -76,13 +94,19 @@ pub fn set_engine(engine: Engine) {
 // Reads a course that has been typed, and refuses one that isn't a whole number.
 pub fn read_degrees(typed: Str) -> Int? {
   degrees = typed.trim().to_int()
-  if degrees is none { @refusal = words.reason(:no_such_course, game.voyage) }
+  if degrees is none { report(:no_such_course) }
   degrees
 }
 
 fn amend(attempt: fn(edit Plan) -> Refusal?) -> ignorable Bool {
   var amended = copy wheel.plan
-  @refusal = attempt(edit amended).map(refused => words.reason(refused, game.voyage))
+  refusal = attempt(edit amended)
+  report(refusal)
   wheel.adopt(amended)
-  @refusal is none
+  refusal is none
+}
+
+fn report(refusal: Refusal?) {
+  if not @is_reason_unread { @refusals.clear() }
+  if refusal is some(refused) and not @refusals.has(refused) { @refusals.push(refused) }
 }

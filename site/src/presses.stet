@@ -1,6 +1,10 @@
 // Follows the presses on the whole page, for what a button's own click doesn't tell.
 import browser
 
+// This goes up as a pointer lands, and as a key goes down or comes up. So it's the same for all
+// that one press sets off, such as leaving a field and then clicking a button.
+pub var serial = 0
+
 // Whether a button that acts now was worked by a key, and not by a pointer.
 pub var is_by_key = false
 
@@ -12,14 +16,22 @@ var is_crowded = false
 
 // These hear an event before any of the page's handlers do.
 pub fn listen() {
-  window.on_keydown(event => if not event.repeat { @is_by_key = true }, capture: true)
+  window.on_keydown(event => strike(event), capture: true)
+  window.on_keyup(_ => @serial += 1, capture: true)
   window.on_pointerdown(event => land(event), capture: true)
   window.on_pointerup(event => lift(event), capture: true)
   window.on_pointercancel(event => _ = @touched.swap_remove(event.pointer_id), capture: true)
   window.on_touchend(event => end_touch(event), capture: true)
 }
 
+fn strike(event: KeyboardEvent) {
+  if event.repeat { return }
+  @serial += 1
+  @is_by_key = true
+}
+
 fn land(event: browser.PointerEvent) {
+  @serial += 1
   if event.pointer_type != "touch" { return }
   @is_crowded = not event.is_primary
   if button_under(event) is some(button) { @touched[event.pointer_id] = button }
