@@ -1,8 +1,11 @@
-import test_tabs { css, wait }
+import test_tabs { BoundingBox, css, wait }
+import ./camera { Camera }
 import ./helpers { number_in, set_sail, text_of }
+import ./rules/berg { outline }
 import ./rules/tug { Helm }
+import ./rules/vector { Vector }
 import ./rules/voyage { Voyage }
-import ./watch { Watch }
+import ./watch { Watch, under_tow }
 
 with test_tabs
 
@@ -71,4 +74,33 @@ test "the advice mentions planning when the line is first made fast, and the hel
   tab.press("p")
   expect text_of(tab, ".help").contains("Press on her track to add an order")
   expect text_of(tab, ".help").contains("Plan the tow")
+}
+
+const phones_on_side = [(568, 320), (667, 331), (640, 360), (667, 375)]
+
+// Boxes round the berg and the tug, as they're drawn in a window of this size. The berg's allows
+// for her height and her surf.
+fn tow_in_window(voyage: Voyage, width: Int, height: Int) -> List<BoundingBox> {
+  (berg, tug) = (voyage.tow.berg, voyage.tow.tug)
+  camera = Camera.framing(voyage.tow, Vector { x: F64(width), y: F64(height) })
+  reach = outline(voyage.ice.shape, berg.angle).map(it => it.length()).max() else panic("no ice")
+  [(berg.position, reach + 25.0), (tug.position, 35.0)].map(((place, radius)) => {
+    corner = camera.to_screen(place - Vector { x: radius, y: radius })
+    side = 2.0 * radius * camera.scale()
+    BoundingBox { x: corner.x, y: corner.y, width: side, height: side }
+  })
+}
+
+test "towing north on a small phone that's on its side, no panel covers the berg or the tug" {
+  set_time_limit(120s)
+  var watch = under_tow()
+  watch.set_course(0)
+  watch.skip_to(26 * 60)
+  for (width, height) in phones_on_side {
+    watch.tab.resize(width, height)
+    tow = tow_in_window(watch.twin.voyage, width, height)
+    for panel in watch.tab.bounding_boxes(css(".panel")) {
+      expect not tow.any(box => box.overlaps(panel))
+    }
+  }
 }
