@@ -1,11 +1,13 @@
 // Steps that several of the page's tests take. At sea, a second is an hour.
-import test_tabs { BrowserTab, TestColor, css, open_tab, wait }
+import test_tabs { BrowserTab, TestColor, css, open_blank_tab, wait }
 
 pub const sea = "#sea"
 
 // The frames are few, since each has to be painted.
-pub fn set_sail(contract: Str = "The Cold River") -> BrowserTab {
-  tab = open_tab("/")
+pub fn set_sail(contract: Str = "The Cold River", has_touch_screen: Bool = false) -> BrowserTab {
+  tab = open_blank_tab()
+  if has_touch_screen { tab.add_touch_screen() }
+  tab.visit("/")
   tab.set_frame_rate(4)
   tab.click(css(".offer", showing: contract))
   tab.click("Set sail")

@@ -1,11 +1,15 @@
+import math { pi, tau }
+import random
 import test_tabs { BoundingBox, css, wait }
 import ./camera { Camera }
 import ./helpers { number_in, set_sail, text_of }
 import ./rules/berg { outline }
+import ./rules/contract { Contract }
+import ./rules/pilot
 import ./rules/tug { Helm }
 import ./rules/vector { Vector }
 import ./rules/voyage { Voyage }
-import ./watch { Watch, under_tow }
+import ./watch { Watch }
 
 with test_tabs
 
@@ -93,7 +97,8 @@ fn tow_in_window(voyage: Voyage, width: Int, height: Int) -> List<BoundingBox> {
 
 test "towing north on a small phone that's on its side, no panel covers the berg or the tug" {
   set_time_limit(120s)
-  var watch = under_tow()
+  var watch = Watch(has_touch_screen: each(false, true))
+  watch.sail_to(14 * 60)
   watch.set_course(0)
   watch.skip_to(26 * 60)
   for (width, height) in phones_on_side {
@@ -103,4 +108,71 @@ test "towing north on a small phone that's on its side, no panel covers the berg
       expect not tow.any(box => box.overlaps(panel))
     }
   }
+}
+
+// Each half hour under tow of some wild voyages, which stop, turn about and wear the berg small.
+fn wild_tows() -> List<Voyage> {
+  var rng = random.new(1), seen = List<Voyage>()
+  for contract in Contract.all[..] + Contract.all {
+    var voyage = Voyage(contract), helm = Helm {}
+    while voyage.status == :underway and voyage.minutes < 200 * 60 {
+      if rng.below(8 * 60) == 0 {
+        turn = if rng.below(2) == 0 { pi } else { rng.float() * tau }
+        helm = Helm { course: helm.course + turn, power: if rng.below(5) == 0 { 0.0 } else { 1.0 } }
+      }
+
+      is_towing = voyage.tow.line is :fast(_)
+      if is_towing and voyage.minutes % 30 == 0 { seen.push(voyage) }
+      voyage.advance(if is_towing { helm } else { pilot.helm_for(voyage, []) })
+    }
+  }
+
+  seen
+}
+
+// These lie at the corners of each range of sizes that has a layout of its own.
+const wide_windows = [
+  (568, 378), (700, 320), (700, 466), (701, 320), (701, 361), (701, 467), (780, 520), (844, 390),
+  (782, 521), (1000, 521), (1000, 666), (1001, 520), (1001, 521), (1280, 800),
+]
+
+test "in any wide window, the advice is whole, and clear of the other panels and of any tow" {
+  set_time_limit(480s)
+  tows = wild_tows()
+  windows = (phones_on_side[..] + wide_windows).map(((width, height)) => {
+    (width, height, tows.flat_map(voyage => tow_in_window(voyage, width, height)))
+  })
+
+  // A touch screen has the taller buttons.
+  var watch = Watch(has_touch_screen: true), said = Set<Text>()
+  tab = watch.tab
+  while watch.twin.voyage.ice.rolls == 0 {
+    // A countdown's hours make no new wording.
+    wording = text_of(tab, ".advice").bytes.filter(it => not it.is_digit()).utf8_lossy()
+    if not said.has(wording) {
+      _ = said.add(wording)
+      for (width, height, tow) in windows {
+        tab.resize(width, height)
+        panels = tab.bounding_boxes(css(".panel"))
+        for at, panel in panels {
+          expect panel.x >= 0.0 and panel.x + panel.width <= F64(width)
+          expect panel.y >= 0.0 and panel.y + panel.height <= F64(height)
+          expect not panels[..at].any(other => other.overlaps(panel))
+        }
+
+        advice = tab.bounding_box(css(".advice"))
+        expect not tow.any(box => box.overlaps(advice))
+        expect not tab.overflows_horizontally(css(".advice"))
+      }
+
+      tab.resize(320, 240)
+    }
+
+    hour = watch.twin.voyage.minutes / 60
+    watch.sail_until(it => it.minutes / 60 > hour)
+  }
+
+  expect said.has(
+    "Keep the engine stopped. She rolls in  h Hauling as she goes over tears off more ice."
+  )
 }

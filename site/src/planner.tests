@@ -1,15 +1,11 @@
-import test_tabs { BrowserTab, css, open_blank_tab, wait }
+import test_tabs { BrowserTab, css, wait }
 import ./helpers { add_order, circle_berg, listed, set_sail }
 
 with test_tabs
 
 // The line has just been made fast, on the Cold River.
 fn tow_by_touch() -> BrowserTab {
-  tab = open_blank_tab()
-  tab.add_touch_screen()
-  tab.visit("/")
-  tab.set_frame_rate(4)
-  tab.click("Set sail")
+  tab = set_sail(has_touch_screen: true)
   circle_berg(tab)
   tab
 }

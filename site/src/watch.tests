@@ -24,8 +24,8 @@ pub data Watch {
 }
 
 // A small window is quick to paint.
-pub fn Watch.new(contract: Contract = :cold_river) -> Watch {
-  tab = set_sail(contract.terms().title)
+pub fn Watch.new(contract: Contract = :cold_river, has_touch_screen: Bool = false) -> Watch {
+  tab = set_sail(contract.terms().title, has_touch_screen: has_touch_screen)
   tab.resize(320, 240)
   Watch { tab, twin: Passage(contract) }
 }
