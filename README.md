@@ -46,6 +46,10 @@ closing by a key.
 **For two seconds after a voyage ends,** the arrival's buttons are dimmed and do nothing, so a press too
 many can't throw away the chart. A press that began sooner never counts, however long it's held.
 
+**On a phone that's on its side,** the advice goes under the figures. It covers neither the berg nor the
+tug, on any course under tow, in any window from 568 × 320 up that's at least half as wide again as it's
+tall.
+
 ## Planning
 
 While the line is fast, **Plan** stops the clock and opens a large chart, where you can give orders

@@ -70,7 +70,26 @@ h1 { margin: 0; font-size: 1.05rem; }
   .advice span { font-size: 0.8rem; }
 }
 
-/* On a phone that's on its side, the advice would cover the berg. */
-@media (min-width: 701px) and (max-height: 520px) {
-  .advice { inset: 152px auto auto 8px; translate: none; width: 226px; text-align: left; }
+/* In a wide window, the advice would cover the berg down there, so it goes under her figures. The
+   camera keeps the tow within 40dvh of the middle, and the advice stops short of that. */
+@media (min-width: 701px) and (max-height: 520px),
+  (568px <= width <= 1000px) and (min-height: 320px) and (min-aspect-ratio: 3 / 2) {
+  .advice {
+    inset: 152px auto auto 8px;
+    translate: none;
+    width: min(226px, 50vw - 40dvh - 12px);
+    padding-inline: 12px;
+    text-align: left;
+  }
+
+  @media (height > 520px) {
+    .advice { inset: 240px auto auto 16px; width: min(272px, 50vw - 40dvh - 20px); }
+  }
+
+  /* On the smallest phones it only just fits above the controls. */
+  @media (max-width: 700px), (max-height: 360px) {
+    .advice { padding: 4px 8px; font-size: 0.8rem; line-height: 1.2; }
+    .advice span { font-size: 0.75rem; }
+    .advice.urgent b { font-size: 1.05em; line-height: inherit; }
+  }
 }
