@@ -53,7 +53,8 @@ fn end_touch(event: TouchEvent) {
 action click(button: HTMLButtonElement) {
   overlap if running
 
-  button.focus()
+  // A lone finger's tap moves the focus too, with no ring or tooltip.
+  button.focus(focus_visible: false)
   _ = await button.dispatch_event(MouseEvent("click", detail: 1, bubbles: true, cancelable: true))
 }
 
