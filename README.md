@@ -183,6 +183,10 @@ and that each contract has a route that earns three stars. Tests read the cable,
 the rocking from the canvas. They read the route, the outlines and the marks from the arrival chart, and
 for one delivered voyage from the saved picture too.
 
+The controls are only tested, in Chromium: each button under two fingers, both waits by each way of
+pressing, and typed courses by each way of closing the plan. So is the advice's place, against tows that
+stop and turn about at random, in eighteen sizes of window.
+
 No test checks how the days or the scenery are drawn, or the colors of the advice's panel. Tests see when
 a sound is played or ended, but not how it sounds. Nobody has listened to the sounds, or played it by hand.
 
