@@ -39,9 +39,8 @@ a finger that's steering. After the others it steers on, but starts a stopped en
 afresh.
 
 **For half a second after Carry on is clicked or tapped,** in the plan or the pause, a new press on the
-sea neither steers nor starts the engine, so a double click can't spoil a plan. That goes for a press
-outside either, too, which also closes it. Keys and buttons work at once, and there's no wait after
-closing by a key.
+sea neither steers nor starts the engine, so a double click can't spoil a plan. Closing either by a press
+outside it has the same wait. Keys and buttons work at once, and there's no wait after closing by a key.
 
 **For two seconds after a voyage ends,** the arrival's buttons are dimmed and do nothing, so a press too
 many can't throw away the chart. A press that began sooner never counts, however long it's held.

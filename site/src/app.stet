@@ -17,7 +17,12 @@ import ./wheel
 with Speaker = WebAudio {}
 
 view Page() {
-  <main class="dark" on.mount={presses.listen()} on.keydown={commands.press(event)} on.keyup={wheel.release_key(event)}>
+  <main
+    class="dark"
+    on.mount={presses.listen()}
+    on.keydown={commands.press(event)}
+    on.keyup={wheel.release_key(event)}
+  >
     <SeaView/>
     match game.screen {
       :title => <Title/>

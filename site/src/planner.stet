@@ -10,12 +10,7 @@ import ./planning
 import ./words
 
 pub view Planner() {
-  <dialog.Dialog
-    class="planner"
-    aria-label="The plan"
-    on.close={close()}
-    on.keydown={press(event)}
-  >
+  <dialog.Dialog class="planner" aria-label="The plan" on.close={close()} on.keydown={press(event)}>
     <header>
       <h2>"Plan"</h2>
       <small id="planned-at">{words.time(game.voyage.minutes)}</small>

@@ -9,7 +9,8 @@ import ./words
 
 pub live trial = Trial(game.voyage, wheel.plan)
 
-// Why the latest change was refused, if it was, after the reason for any course that's still unread.
+// Why the latest change was refused, if it was, after the reason for any course that's still
+// unread.
 var refusals = List<Refusal>()
 pub live reasons = @refusals.map(refused => words.reason(refused, game.voyage))
 
