@@ -1,5 +1,8 @@
 import test_tabs { BrowserTab, TestColor, becomes_true, css, role, wait }
-import ./helpers { circle_berg, color_on_chart, number_in, sea, set_sail, text_of }
+import ./hands {
+  OtherFinger, Spot, Way, begin_press, end_press, on_heading, on_sea, press, press_at,
+}
+import ./helpers { circle_berg, color_on_chart, number_in, set_sail, text_of }
 import ./rules/pilot
 import ./rules/tug { Helm }
 import ./rules/vector { Vector, compass_degrees, toward }
@@ -28,9 +31,7 @@ fn tow_to_port(tab: BrowserTab) {
 
     (_, bearing) = text_of(tab, "#way").replace("°", "").cut_text(", ")
     angle = ((bearing else "").to_float() else panic("no bearing")).to_radians()
-    tab.point_at(css(sea), 640.0 + 300.0 * angle.sin(), 500.0 - 300.0 * angle.cos())
-    tab.pointer_down()
-    tab.pointer_up()
+    press_at(tab, :mouse, on_sea(640.0 + 300.0 * angle.sin(), 500.0 - 300.0 * angle.cos()))
     if tab.attribute("Fast forward", "aria-pressed") == "false" { tab.press("f") }
     wait(3s)
   }
@@ -118,8 +119,8 @@ test "a press too many on Skip leaves the chart, and a fresh one works after two
     if is_by_key {
       tab.press("enter")
     } else {
-      tab.finger_down(css("main"), skip.x + skip.width / 2.0, skip.y + skip.height / 2.0)
-      tab.finger_up()
+      (x, y) = (skip.x + skip.width / 2.0, skip.y + skip.height / 2.0)
+      press_at(tab, :finger, Spot { target: css("main"), x, y })
     }
 
     expect is_at_arrival(tab)
@@ -144,40 +145,16 @@ test "a press too many on Skip leaves the chart, and a fresh one works after two
   expect text_of(tab, ".offer[aria-pressed=true] b") == "The Kettles"
 }
 
-fn begin_press(tab: BrowserTab, way: Str, button: Str) {
-  match way {
-    "mouse" => {
-      tab.point_at(button, 15.0, 15.0)
-      tab.pointer_down()
-    }
-    "finger" => tab.finger_down(button, 15.0, 15.0)
-    "second finger" => {
-      tab.finger_down(css("h1"), 5.0, 5.0, finger: 2)
-      tab.finger_down(button, 15.0, 15.0)
-      tab.finger_up(finger: 2)
-    }
-    else => {
-      tab.focus(button)
-      tab.key_down(way)
-    }
-  }
-}
-
-fn end_press(tab: BrowserTab, way: Str) {
-  match way {
-    "mouse" => tab.pointer_up()
-    "finger" | "second finger" => tab.finger_up()
-    else => {
-      tab.key_repeat(way)
-      tab.key_up(way)
-    }
-  }
-}
-
 test "no press that begins in the arrival's first two seconds counts, and the next one does"
     with test_tabs {
   set_time_limit(300s)
-  way = each("mouse", "finger", "second finger", "enter", "space")
+  way = each(
+    Way.mouse,
+    :finger,
+    :two_fingers(OtherFinger { spot: on_heading("h1"), lifts_first: true }),
+    :key("enter"),
+    :key("space"),
+  )
   tab = near_port(1000, 600)
   tab.press("n")
   buttons = tab.texts(css(".page button"))
@@ -185,19 +162,17 @@ test "no press that begins in the arrival's first two seconds counts, and the ne
   for pause in [0ms, 1990ms] {
     wait(pause)
     for button in buttons {
-      begin_press(tab, way, button)
-      end_press(tab, way)
+      press(tab, way, button)
       expect is_at_arrival(tab) and tab.is_disabled(button)
     }
   }
 
-  begin_press(tab, way, "Sail again")
+  begin_press(tab, way, Spot { target: "Sail again" })
   wait(20ms)
   expect buttons.all(button => tab.is_enabled(button))
   end_press(tab, way)
   expect is_at_arrival(tab) and tab.downloads().is_empty()
 
-  begin_press(tab, way, "Sail again")
-  end_press(tab, way)
+  press(tab, way, "Sail again")
   expect text_of(tab, "#clock") == "Day 1, 00:00"
 }

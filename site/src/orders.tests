@@ -1,4 +1,5 @@
 import test_tabs { BrowserTab, css, wait }
+import ./hands { Closing, close_dialog, closings_by_pointer }
 import ./helpers { add_order, engine, listed, number_in, text_of }
 import ./watch { Watch, under_tow }
 
@@ -150,50 +151,27 @@ test "Carry on stays open once for a bad course, but not for a refusal that was 
   expect not tab.is_visible("Carry on") and text_of(tab, "#course") == "090°"
 }
 
-fn close_by(tab: BrowserTab, way: Str) {
-  match way {
-    "click" => tab.click("Carry on")
-    "tap" => tab.tap("Carry on")
-    "second finger" => {
-      tab.finger_down(css("dialog h2"), 5.0, 5.0, finger: 2)
-      tab.finger_down("Carry on", 15.0, 15.0)
-      tab.finger_up()
-      tab.finger_up(finger: 2)
-    }
-    "outside" => {
-      tab.point_at(css("dialog"), -8.0, 300.0)
-      tab.pointer_down()
-      tab.pointer_up()
-    }
-    else => {
-      tab.key_down("escape")
-      tab.key_repeat("escape")
-      tab.key_up("escape")
-    }
-  }
-}
-
 test "however the plan is closed, a typed course is kept, or its reason stays until the next press" {
   set_time_limit(300s)
   tab = plan_to_retype()
   var good = 0
   for field in ["Course now", "Course of order 1"] {
-    for at, way in ["escape", "click", "tap", "second finger", "outside"] {
+    for at, closing in closings_by_pointer() + [:held_escape] {
       good += 7
       tab.type(field, "{good}")
-      close_by(tab, way)
+      close_dialog(tab, closing)
       expect not tab.is_visible("Carry on")
       tab.press("l")
       expect tab.value(field) == good.zero_pad(3)
 
       // The second is refused while the first's reason is still showing.
-      for bad in ["", ["360", "400", "-1", "12.5", "1e"][at]] {
+      for bad in ["", ["400", "-1", "12.5", "1e", "360"][at]] {
         tab.type(field, bad)
-        close_by(tab, way)
+        close_dialog(tab, closing)
         expect text_of(tab, "#refusal") == bad_course and tab.value(field) == good.zero_pad(3)
       }
 
-      close_by(tab, way)
+      close_dialog(tab, closing)
       expect not tab.is_visible("Carry on")
       tab.press("l")
       expect tab.value(field) == good.zero_pad(3)
@@ -223,11 +201,12 @@ test "closing neither adds the new order's row nor waits for it, nor rounds a co
   set_time_limit(120s)
   var watch = under_tow()
   tab = watch.tab
-  for (typed, way) in [("45", "escape"), ("45", "click"), ("400", "escape"), ("400", "click")] {
+  (escape, click) = (Closing.held_escape, Closing.carry_on(:mouse))
+  for (typed, closing) in [("45", escape), ("45", click), ("400", escape), ("400", click)] {
     tab.press("l")
     expect listed(tab) == []
     tab.type("Course", typed)
-    close_by(tab, way)
+    close_dialog(tab, closing)
     expect not tab.is_visible("Carry on")
   }
 

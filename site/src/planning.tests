@@ -1,5 +1,6 @@
 import test_tabs { css, wait }
-import ./helpers { engine, listed, number_in, sea, text_of }
+import ./hands { on_sea, press_at }
+import ./helpers { engine, listed, number_in, text_of }
 import ./rules/passage { Passage }
 import ./rules/plan { minute_of }
 import ./watch { Watch }
@@ -140,9 +141,7 @@ test "in the last two hours, Stop at sea cancels the plan, and a press on the se
   if each(false, true) { tab.press("down") } else { tab.click("Stop") }
   expect tab.is_visible(notice)
 
-  tab.point_at(css(sea), 700.0, 300.0)
-  tab.pointer_down()
-  tab.pointer_up()
+  press_at(tab, :mouse, on_sea(700.0, 300.0))
   expect text_of(tab, "#course") != "000°" and engine(tab) == "Stop"
 
   tab.resize(320, 240)

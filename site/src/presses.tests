@@ -1,13 +1,9 @@
 import test_tabs { BrowserTab, css, wait }
+import ./hands { OtherFinger, Spot, Way, on_sea, press }
 import ./helpers { engine, number_in, sea, text_of }
 import ./watch { Watch, under_tow }
 
 with test_tabs
-
-fn tap_with_second_finger(tab: BrowserTab, button: Str) {
-  tab.finger_down(button, 15.0, 15.0, finger: 2)
-  tab.finger_up(finger: 2)
-}
 
 // Moves the first finger, and says whether that turned the wheel.
 fn is_steering(tab: BrowserTab, x: F64) -> Bool {
@@ -26,14 +22,14 @@ test "while a finger steers, another works the buttons, and Skip, Plan and Pause
   tab.press("escape")
   tab.resize(390, 750)
   tab.finger_down(css(sea), 195.0, 300.0)
-  tap_with_second_finger(tab, "Skip")
+  press(tab, :finger, "Skip")
   expect text_of(tab, "#clock") == "Day 2, 10:00"
   expect not is_steering(tab, 50.0) and text_of(tab, "#course") == "030°" and engine(tab) == "Half"
   tab.finger_up()
 
   for (button, heading) in [("Plan", "Plan"), ("Pause", "Paused")] {
     tab.finger_down(css(sea), 195.0, 300.0)
-    tap_with_second_finger(tab, button)
+    press(tab, :finger, button)
     expect text_of(tab, "dialog h2") == heading
     tab.press("escape")
     expect not is_steering(tab, 50.0)
@@ -41,11 +37,11 @@ test "while a finger steers, another works the buttons, and Skip, Plan and Pause
   }
 
   tab.finger_down(css(sea), 195.0, 300.0)
-  tap_with_second_finger(tab, "Fast forward")
+  press(tab, :finger, "Fast forward")
   expect is_steering(tab, 50.0) and tab.attribute("Fast forward", "aria-pressed") == "true"
-  tap_with_second_finger(tab, "Cast off")
+  press(tab, :finger, "Cast off")
   expect is_steering(tab, 340.0) and tab.is_disabled("Cast off")
-  tap_with_second_finger(tab, "Stop")
+  press(tab, :finger, "Stop")
   expect is_steering(tab, 50.0) and engine(tab) == "Stop"
   tab.finger_up()
   tab.finger_down(css(sea), 195.0, 300.0)
@@ -64,7 +60,7 @@ test "in a warning, a second finger's Stop cancels the plan, and the roll breaks
   tab.press("escape")
 
   tab.finger_down(css(sea), 195.0, 300.0)
-  tap_with_second_finger(tab, "Stop")
+  press(tab, :finger, "Stop")
   expect engine(tab) == "Stop" and tab.is_visible("The plan is cancelled.")
   var x = 120.0
   while tab.is_enabled("Cast off") {
@@ -77,17 +73,9 @@ test "in a warning, a second finger's Stop cancels the plan, and the roll breaks
   expect (F64(broken) / F64(broken + number_in(tab, "#kept"))).is_near(0.03, 0.0005)
 }
 
-// Plays a gesture in which "b" and "B" put a finger on the button and lift it, and "o" and "O" do
-// the same with another finger on `elsewhere`.
-fn play(tab: BrowserTab, gesture: Str, button: Str, elsewhere: Str) {
-  for step in gesture.chars {
-    match step {
-      'b' => tab.finger_down(button, 15.0, 15.0, finger: 2)
-      'B' => tab.finger_up(finger: 2)
-      'o' => tab.finger_down(elsewhere, 10.0, if elsewhere == css(sea) { 300.0 } else { 10.0 })
-      else => tab.finger_up()
-    }
-  }
+// The same way of tapping, with any other finger moved to this spot.
+fn beside(way: Way, spot: Spot) -> Way {
+  if way is :two_fingers(other) { :two_fingers(OtherFinger { ..other, spot }) } else { way }
 }
 
 test "each button acts just once, however another finger comes and goes" {
@@ -98,35 +86,41 @@ test "each button acts just once, however another finger comes and goes" {
   for hour in 15..22 { watch.order(1, hour, 0) }
   tab.press("escape")
   tab.resize(390, 750)
-  (water, bar) = (css(sea), css(".course"))
-  for at, (gesture, elsewhere) in [
-    ("bB", water), ("obBO", water), ("obOB", water), ("boBO", water), ("boOB", water),
-    ("obBO", bar), ("boOB", bar),
+  (water, bar) = (on_sea(10.0, 300.0), Spot { target: css(".course"), x: 10.0, y: 10.0 })
+  on_title = Spot { ..bar, target: css("dialog h2") }
+  for at, way in [
+    Way.finger,
+    :two_fingers(OtherFinger { spot: water }),
+    :two_fingers(OtherFinger { spot: water, lifts_first: true }),
+    :two_fingers(OtherFinger { spot: water, lands_first: false }),
+    :two_fingers(OtherFinger { spot: water, lands_first: false, lifts_first: true }),
+    :two_fingers(OtherFinger { spot: bar }),
+    :two_fingers(OtherFinger { spot: bar, lands_first: false, lifts_first: true }),
   ] {
     for power in ["Half", "Stop", "Full"] {
-      play(tab, gesture, power, elsewhere)
+      press(tab, way, power)
       expect engine(tab) == power
     }
 
     for is_on in [true, false] {
-      play(tab, gesture, "Fast forward", elsewhere)
+      press(tab, way, "Fast forward")
       expect tab.attribute("Fast forward", "aria-pressed") == "{is_on}"
     }
 
-    play(tab, gesture, "Skip", elsewhere)
+    press(tab, way, "Skip")
     expect text_of(tab, "#clock") == "Day 1, {15 + at}:00"
-    play(tab, gesture, css(".toast:first-child .toast-dismiss"), elsewhere)
+    press(tab, way, css(".toast:first-child .toast-dismiss"))
     expect tab.count(css(".toast"), showing: "Skipped") == 0
 
     for (button, heading) in [("Plan", "Plan"), ("Pause", "Paused")] {
-      play(tab, gesture, button, elsewhere)
+      press(tab, way, button)
       expect text_of(tab, "dialog h2") == heading
-      play(tab, gesture, "Carry on", css("dialog h2"))
+      press(tab, beside(way, on_title), "Carry on")
       expect tab.count(css("dialog")) == 0
     }
   }
 
-  play(tab, "boBO", "Cast off", water)
+  press(tab, :two_fingers(OtherFinger { spot: water, lands_first: false }), "Cast off")
   expect tab.is_disabled("Cast off")
 }
 
@@ -143,21 +137,23 @@ test "two buttons that are pressed together both act, even if the fingers shift 
   expect engine(tab) == "Half" and text_of(tab, "#clock") == "Day 2, 02:00"
 }
 
+type Slip = slides_off | slides_on | interrupted | covered
+
 test "a second finger presses nothing if it slides off or on, is interrupted, or has been covered" {
   set_time_limit(120s)
   tab = under_tow().tab
   tab.resize(390, 750)
-  for way in ["off", "on", "interrupted", "covered"] {
+  for slip in Slip.all {
     tab.finger_down(css(sea), 195.0, 300.0)
-    tab.finger_down(if way == "on" { css(".course") } else { "Stop" }, 15.0, 15.0, finger: 2)
-    match way {
-      "off" => tab.finger_move("Half", 15.0, 15.0, finger: 2)
-      "on" => tab.finger_move("Stop", 15.0, 15.0, finger: 2)
-      "covered" => tab.press("l")
-      else => {}
+    tab.finger_down(if slip == :slides_on { css(".course") } else { "Stop" }, 15.0, 15.0, finger: 2)
+    match slip {
+      :slides_off => tab.finger_move("Half", 15.0, 15.0, finger: 2)
+      :slides_on => tab.finger_move("Stop", 15.0, 15.0, finger: 2)
+      :covered => tab.press("l")
+      :interrupted => {}
     }
 
-    if way == "interrupted" {
+    if slip == :interrupted {
       tab.cancel_touch()
     } else {
       tab.finger_up(finger: 2)

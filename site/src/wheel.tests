@@ -1,4 +1,5 @@
 import test_tabs { BrowserTab, TestColor, becomes_true, css, wait }
+import ./hands { Spot, Way, close_dialog, closings_by_pointer, on_sea, press_at }
 import ./helpers { circle_berg, engine, sea, set_sail, text_of }
 import ./rules/plan { minute_of }
 import ./watch { under_tow }
@@ -11,9 +12,7 @@ test "a click sets the course and starts the engine, and both hold afterward" {
   expect engine(tab) == "Stop" and text_of(tab, "#course") == "000°"
 
   // The tug starts 167 pixels left of the middle and 29 below it.
-  tab.point_at(css(sea), 173.0, 429.0)
-  tab.pointer_down()
-  tab.pointer_up()
+  press_at(tab, :mouse, on_sea(173.0, 429.0))
   expect engine(tab) == "Full" and text_of(tab, "#course") == "270°"
   tab.point_at(css(sea), 900.0, 100.0)
   wait(1s)
@@ -107,9 +106,7 @@ test "heading for the western shore brings a warning, and turning away clears it
   set_time_limit(120s)
   tab = set_sail(contract: "The Teeth")
   circle_berg(tab)
-  tab.point_at(css(sea), 100.0, 450.0)
-  tab.pointer_down()
-  tab.pointer_up()
+  press_at(tab, :mouse, on_sea(100.0, 450.0))
   expect becomes_true(10s, () => text_of(tab, "#advice").starts_with("Aground in"))
   tab.point_at(css(sea), 1100.0, 600.0)
   tab.pointer_down()
@@ -120,17 +117,10 @@ test "heading for the western shore brings a warning, and turning away clears it
 
 fn helm_shown(tab: BrowserTab) -> Text { "{text_of(tab, "#course")} {engine(tab)}" }
 
-// Clicks or taps the target, at this point of the window.
-fn press_at(tab: BrowserTab, way: Str, target: Str, x: F64, y: F64) {
-  box = tab.bounding_box(target)
-  if way == "click" {
-    tab.point_at(target, x - box.x, y - box.y)
-    tab.pointer_down()
-    tab.pointer_up()
-  } else {
-    tab.finger_down(target, x - box.x, y - box.y)
-    tab.finger_up()
-  }
+// A spot on Carry on, and the spot of sea that's under it.
+fn carry_on_and_sea(tab: BrowserTab) -> (Spot, Spot) {
+  (button, box) = (Spot { target: "Carry on" }, tab.bounding_box("Carry on"))
+  (button, on_sea(box.x + button.x, box.y + button.y))
 }
 
 test "after a double click or tap on Carry on, she does what the trial showed" {
@@ -139,14 +129,11 @@ test "after a double click or tap on Carry on, she does what the trial showed" {
   tab = watch.tab
   watch.plan()
   promised = text_of(tab, "#figures")
-  for way in ["click", "tap"] {
-    button = tab.bounding_box("Carry on")
-    for target in ["Carry on", css(sea)] {
-      press_at(tab, way, target, button.x + 20.0, button.y + 20.0)
-    }
-
+  for way in [Way.mouse, :finger] {
+    (button, beneath) = carry_on_and_sea(tab)
+    for spot in [button, beneath] { press_at(tab, way, spot) }
     expect helm_shown(tab) == "000° Full"
-    if way == "click" { tab.press("l") }
+    if way == :mouse { tab.press("l") }
   }
 
   for half_days in 1..=4 { watch.skip_to(minute_of(1, 14, 0) + half_days * 12 * 60) }
@@ -157,23 +144,23 @@ test "a double click on the pause's Carry on leaves a stopped engine stopped" {
   set_time_limit(120s)
   tab = set_sail()
   tab.press("p")
-  button = tab.bounding_box("Carry on")
-  for (target, pause) in [("Carry on", 150ms), (css(sea), 1s)] {
-    press_at(tab, "click", target, button.x + 20.0, button.y + 20.0)
+  (button, beneath) = carry_on_and_sea(tab)
+  for (spot, pause) in [(button, 150ms), (beneath, 1s)] {
+    press_at(tab, :mouse, spot)
     wait(pause)
   }
 
   expect helm_shown(tab) == "000° Stop"
-  press_at(tab, "click", css(sea), button.x + 20.0, button.y + 20.0)
+  press_at(tab, :mouse, beneath)
   expect text_of(tab, "#course") != "000°" and engine(tab) == "Full"
 }
 
 // Stops the engine, and says whether a press on the sea then takes the helm. It has to take all of
 // it or none.
-fn does_sea_answer(tab: BrowserTab, way: Str, x: F64) -> Bool {
+fn does_sea_answer(tab: BrowserTab, way: Way, x: F64) -> Bool {
   tab.click("Stop")
   before = text_of(tab, "#course")
-  press_at(tab, way, css(sea), x, 300.0)
+  press_at(tab, way, on_sea(x, 300.0))
   expect (text_of(tab, "#course") != before) == (engine(tab) == "Full")
   engine(tab) == "Full"
 }
@@ -183,29 +170,25 @@ test "the sea waits half a second after any pointer closes a dialog, and never a
   tab = under_tow().tab
   var x = 400.0
   for opener in ["l", "p"] {
-    for way in ["click", "tap", "second finger", "outside", "escape", "enter", "space", opener] {
+    for closing in closings_by_pointer() {
       tab.press(opener)
-      button = tab.bounding_box("Carry on")
-      is_by_pointer = way is "click" | "tap" | "second finger" | "outside"
-      if way == "second finger" { tab.finger_down(css("dialog h2"), 5.0, 5.0, finger: 2) }
-      match way {
-        "outside" => press_at(tab, "click", css("dialog"), 5.0, 300.0)
-        _ if is_by_pointer => press_at(tab, way, "Carry on", button.x + 20.0, button.y + 20.0)
-        else => tab.press(way)
-      }
-
-      if way == "second finger" { tab.finger_up(finger: 2) }
+      close_dialog(tab, closing)
       x = 1000.0 - x
-      if is_by_pointer {
-        for pause in [0ms, 490ms] {
-          wait(pause)
-          expect not does_sea_answer(tab, way, x)
-        }
-
-        wait(20ms)
+      way = if closing == :carry_on(:mouse) { Way.mouse } else { :finger }
+      for pause in [0ms, 490ms] {
+        wait(pause)
+        expect not does_sea_answer(tab, way, x)
       }
 
-      expect does_sea_answer(tab, if is_by_pointer { way } else { "click" }, x)
+      wait(20ms)
+      expect does_sea_answer(tab, way, x)
+    }
+
+    for key in ["escape", "enter", "space", opener] {
+      tab.press(opener)
+      tab.press(key)
+      x = 1000.0 - x
+      expect does_sea_answer(tab, :mouse, x)
     }
   }
 }
