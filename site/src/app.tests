@@ -1,5 +1,5 @@
 import test_tabs { BoundingBox, css, open_tab, wait }
-import ./helpers { circle_berg, engine, number_in, sea, set_sail, text_of }
+import ./helpers { circle_berg, engine, is_in_window, number_in, sea, set_sail, text_of }
 
 with test_tabs
 
@@ -138,8 +138,7 @@ test "the panels stay in the window and clear of each other, on phones and table
     panels = tab.bounding_boxes(css(".panel"))
     expect panels.size == 4
     for at, panel in panels {
-      expect panel.x >= 0.0 and panel.x + panel.width <= F64(width)
-      expect panel.y >= 0.0 and panel.y + panel.height <= F64(height)
+      expect is_in_window(panel, width, height)
       expect not panels[..at].any(other => other.overlaps(panel))
     }
   }
@@ -166,8 +165,7 @@ test "in any window the news is in sight, and clear of the panels and the tug's 
     tab.resize(width, height)
     wait(250ms)
     news = tab.bounding_box(css(".toast"))
-    expect news.x >= 0.0 and news.x + news.width <= F64(width)
-    expect news.y >= 0.0 and news.y + news.height <= F64(height)
+    expect is_in_window(news, width, height)
     expect not tab.bounding_boxes(css(".panel")).any(panel => panel.overlaps(news))
 
     // The tug circles within a fifth of the window's shorter side.

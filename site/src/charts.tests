@@ -1,9 +1,9 @@
 import test_tabs { BrowserTab, TestColor, css, wait }
-import ./helpers { color_on_chart, set_sail, text_of }
+import ./helpers { color_on_chart, is_in_window, set_sail, text_of }
 import ./rules/plan { minute_of, order_for, plan_of }
 import ./rules/trial { Trial, trial_of }
 import ./rules/vector { Vector }
-import ./watch { Watch }
+import ./watch { Watch, under_tow }
 
 with test_tabs
 
@@ -28,8 +28,7 @@ fn has_order_at(tab: BrowserTab, chart: Str, place: Vector) -> Bool {
 
 test "the small chart and the pause's show where the orders fall, and follow a turn by hand" {
   set_time_limit(120s)
-  var watch = Watch()
-  watch.sail_to(14 * 60)
+  var watch = under_tow()
   tab = watch.tab
   orders = [order_for(2, 0, 60, engine: :half), order_for(3, 10, 0)]
   planned = trial_of(watch.twin.voyage, orders).reached.map(it => it.1)
@@ -61,8 +60,7 @@ test "the small chart and the pause's show where the orders fall, and follow a t
 
 test "the page shows the next order and how soon it's due, clear of the other panels" {
   set_time_limit(120s)
-  var watch = Watch()
-  watch.sail_to(14 * 60)
+  var watch = under_tow()
   tab = watch.tab
   expect tab.count(css("#next-order")) == 0
   watch.plan()
@@ -81,7 +79,7 @@ test "the page shows the next order and how soon it's due, clear of the other pa
   for (width, height) in [(360, 640), (667, 375), (844, 390), (768, 1024), (1024, 768)] {
     tab.resize(width, height)
     inset = tab.bounding_box(css(".inset"))
-    expect inset.y + inset.height <= F64(height) and not tab.overflows_horizontally(css(".inset"))
+    expect is_in_window(inset, width, height) and not tab.overflows_horizontally(css(".inset"))
     expect tab.bounding_boxes(css(".panel")).count(panel => panel.overlaps(inset)) == 1
   }
 

@@ -1,5 +1,5 @@
 // Steps that several of the page's tests take. At sea, a second is an hour.
-import test_tabs { BrowserTab, TestColor, css, open_blank_tab, wait }
+import test_tabs { BoundingBox, BrowserTab, TestColor, css, open_blank_tab, wait }
 
 pub const sea = "#sea"
 
@@ -37,6 +37,20 @@ pub fn circle_berg(tab: BrowserTab) {
 pub fn number_in(tab: BrowserTab, selector: Str) -> Int {
   (figure, _) = text_of(tab, selector).replace(",", "").replace("%", "").cut(' ')
   figure.to_int() else panic("{selector} has no number")
+}
+
+// Checks that she has just rolled for the first time, at a cost of 3%. It needs a large window,
+// since a small one leaves out the tons broken off.
+pub fn expect_three_percent_broken(tab: BrowserTab) {
+  broken = number_in(tab, "#broken")
+  expect (F64(broken) / F64(broken + number_in(tab, "#kept"))).is_near(0.03, 0.0005)
+}
+
+pub fn is_in_window(box: BoundingBox, width: Int, height: Int) -> Bool {
+  box.x >= 0.0
+    and box.x + box.width <= F64(width)
+    and box.y >= 0.0
+    and box.y + box.height <= F64(height)
 }
 
 // The color of a place at sea, on a chart that shows 3,800 units across from (-300, -420).

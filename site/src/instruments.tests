@@ -2,14 +2,14 @@ import math { pi, tau }
 import random
 import test_tabs { BoundingBox, css, wait }
 import ./camera { Camera }
-import ./helpers { number_in, set_sail, text_of }
+import ./helpers { expect_three_percent_broken, is_in_window, number_in, set_sail, text_of }
 import ./rules/berg { outline }
 import ./rules/contract { Contract }
 import ./rules/pilot
 import ./rules/tug { Helm }
 import ./rules/vector { Vector }
 import ./rules/voyage { Voyage }
-import ./watch { Watch }
+import ./watch { Watch, under_tow }
 
 with test_tabs
 
@@ -51,14 +51,12 @@ test "the advice's panel changes its look for the last two hours, and a stop the
   for (width, height) in [(360, 640), (667, 375), (844, 390), (768, 1024), (1001, 768)] {
     tab.resize(width, height)
     advice = tab.bounding_box(css(".advice"))
-    expect advice.x >= 0.0 and advice.x + advice.width <= F64(width)
-    expect advice.y >= 0.0 and advice.y + advice.height <= F64(height)
+    expect is_in_window(advice, width, height)
     expect tab.bounding_boxes(css(".panel")).count(panel => panel.overlaps(advice)) == 1
   }
 
   while watch.twin.voyage.ice.rolls == 0 { watch.pass_frame() }
-  broken = number_in(tab, "#broken")
-  expect (F64(broken) / F64(broken + number_in(tab, "#kept"))).is_near(0.03, 0.0005)
+  expect_three_percent_broken(tab)
 }
 
 test "the advice mentions planning when the line is first made fast, and the help teaches it" {
@@ -97,8 +95,7 @@ fn tow_in_window(voyage: Voyage, width: Int, height: Int) -> List<BoundingBox> {
 
 test "towing north on a small phone that's on its side, no panel covers the berg or the tug" {
   set_time_limit(120s)
-  var watch = Watch(has_touch_screen: each(false, true))
-  watch.sail_to(14 * 60)
+  var watch = under_tow(has_touch_screen: each(false, true))
   watch.set_course(0)
   watch.skip_to(26 * 60)
   for (width, height) in phones_on_side {
@@ -155,8 +152,7 @@ test "in any wide window, the advice is whole, and clear of the other panels and
         tab.resize(width, height)
         panels = tab.bounding_boxes(css(".panel"))
         for at, panel in panels {
-          expect panel.x >= 0.0 and panel.x + panel.width <= F64(width)
-          expect panel.y >= 0.0 and panel.y + panel.height <= F64(height)
+          expect is_in_window(panel, width, height)
           expect not panels[..at].any(other => other.overlaps(panel))
         }
 

@@ -5,9 +5,6 @@ import ./watch { Watch, under_tow }
 
 with test_tabs
 
-// By keys, the line isn't fast until after noon, so these begin four hours after the ticket's
-// cases.
-
 const bad_course = "A course is a whole number from 0 to 359."
 
 fn retype(tab: BrowserTab, field: Str, text: Str) {
@@ -48,9 +45,7 @@ test "Plan needs the line to be fast, stops the clock, and keeps the plan when i
 
 test "a bad order is refused with the reason, and leaves the plan as it was" {
   set_time_limit(120s)
-  var watch = Watch()
-  watch.sail_to(14 * 60 + 15)
-  tab = watch.tab
+  tab = under_tow(minutes: 14 * 60 + 15).tab
   tab.press("l")
   add_order(tab, 1, 15, "0")
   add_order(tab, 3, 14, "0")
@@ -90,9 +85,7 @@ test "a bad order is refused with the reason, and leaves the plan as it was" {
 
 test "orders are added, changed, retimed and removed by keys alone" {
   set_time_limit(120s)
-  var watch = Watch()
-  watch.sail_to(14 * 60)
-  tab = watch.tab
+  tab = under_tow().tab
   tab.press("l")
   for key in ["tab", "tab", "tab", "tab", "down", "tab", "9", "0", "enter"] { tab.press(key) }
   for key in ["shift+tab", "down", "down", "tab", "tab", "up", "tab", "enter"] { tab.press(key) }

@@ -4,7 +4,7 @@ import ./paint/paper { Sheet }
 import ./rules/plan { Order, order_for }
 import ./rules/trial { Trial, trial_of }
 import ./rules/vector { north, toward }
-import ./watch { Watch }
+import ./watch { Watch, under_tow }
 
 with test_tabs
 
@@ -23,7 +23,7 @@ data Plot { tab: BrowserTab, trial: Trial, sheet: Sheet }
 fn Plot.new(edit watch: Watch, orders: [Order], width: Int = 1280, height: Int = 800) -> Plot {
   watch.plan()
   for order in orders {
-    watch.order(order.hour / 24 + 1, order.hour % 24, order.degrees, engine: order.engine)
+    watch.order_at(order.hour, order.degrees, engine: order.engine)
   }
 
   watch.tab.resize(width, height)
@@ -48,8 +48,7 @@ fn way(degrees: Int) -> Vector { toward(north + F64(degrees).to_radians()) }
 
 test "the chart shows her track, each order, her outline every twelve hours and each grounding" {
   set_time_limit(120s)
-  var watch = Watch(contract: :teeth)
-  watch.sail_to(20 * 60)
+  var watch = under_tow(contract: :teeth, minutes: 20 * 60)
   plot = Plot(edit watch, [order_for(1, 22, 45), order_for(3, 14, 300)])
   track = plot.trial.track
   for hour in [7, 17, 30, 39, 46] { expect plot.color_at(track[hour].place) == ink }
@@ -73,8 +72,7 @@ test "the chart shows her track, each order, her outline every twelve hours and 
 
 test "the chart marks where she starts to rock with a ring, and where she rolls with a dot" {
   set_time_limit(120s)
-  var watch = Watch()
-  watch.sail_to(60 * 60)
+  var watch = under_tow(minutes: 60 * 60)
   plot = Plot(edit watch, [])
   [rocking, roll] = plot.trial.entries else panic("she should rock and roll")
   expect plot.color_at(roll.place) == red and plot.color_at(rocking.place) != red
@@ -83,8 +81,7 @@ test "the chart marks where she starts to rock with a ring, and where she rolls 
 
 test "picking an hour shows the berg, the eddies and the gales as they'll be then" {
   set_time_limit(120s)
-  var watch = Watch(contract: :teeth)
-  watch.sail_to(16 * 60)
+  var watch = under_tow(contract: :teeth, minutes: 16 * 60)
   plot = Plot(edit watch, [])
   chart = watch.twin.voyage.contract.chart()
   (gale, eddy, then) = (chart.weather.gales[0], chart.sea.eddies[0], plot.trial.track[30])
@@ -116,8 +113,7 @@ fn Plot.click(self, hour: Int, off: Vector = Vector {}) {
 
 test "a press on the track adds an order with the course and power then in force" {
   set_time_limit(120s)
-  var watch = Watch()
-  watch.sail_to(14 * 60)
+  var watch = under_tow()
   plot = Plot(edit watch, [order_for(2, 10, 20, engine: :half)])
   plot.click(30, off: Vector { x: 60.0 })
   expect listed(plot.tab) == ["34 020 half"]
@@ -133,8 +129,7 @@ test "a press on the track adds an order with the course and power then in force
 
 test "dragging an arrow turns its order or the present course, and the trial keeps up" {
   set_time_limit(120s)
-  var watch = Watch()
-  watch.sail_to(14 * 60)
+  var watch = under_tow()
   plot = Plot(edit watch, [order_for(2, 10, 0)])
   plot.point_at(20, off: way(0) * 46.0)
   plot.tab.pointer_down()
@@ -159,8 +154,7 @@ test "dragging an arrow turns its order or the present course, and the trial kee
 
 test "on a phone, one finger adds an order and turns it, and two zoom without adding one" {
   set_time_limit(120s)
-  var watch = Watch()
-  watch.sail_to(14 * 60)
+  var watch = under_tow()
   plot = Plot(edit watch, [], width: 390, height: 844)
   (tab, spot) = (plot.tab, plot.sheet.at(plot.trial.track[24].place))
   tab.finger_down(css(canvas), spot.x, spot.y)

@@ -1,5 +1,5 @@
 import test_tabs { BrowserTab, css, wait }
-import ./helpers { add_order, circle_berg, listed, set_sail }
+import ./helpers { add_order, circle_berg, is_in_window, listed, set_sail }
 
 with test_tabs
 
@@ -18,8 +18,7 @@ test "all eight controls are in the window and large enough for a finger, on any
     buttons = tab.bounding_boxes(css(".controls button"))
     expect buttons.size == 8 and not tab.overflows_horizontally(css(".controls, .controls button"))
     for at, button in buttons {
-      expect button.x >= 0.0 and button.x + button.width <= F64(width)
-      expect button.y + button.height <= F64(height)
+      expect is_in_window(button, width, height)
       expect button.width >= 40.0 and button.height >= 38.0
       expect not buttons[..at].any(other => other.overlaps(button))
     }
@@ -42,7 +41,7 @@ test "on a phone, the controls and a full plan fit the window, and are large eno
   tab.type("Course now", "360")
   tab.press("enter")
   refusal = tab.bounding_box(css("#refusal"))
-  expect refusal.y + refusal.height <= 640.0
+  expect is_in_window(refusal, 360, 640)
   expect not refusal.overlaps(tab.bounding_box("Course now"))
 
   for (width, height) in [(360, 640), (390, 844), (568, 320), (844, 390), (768, 1024)] {
@@ -50,8 +49,7 @@ test "on a phone, the controls and a full plan fit the window, and are large eno
     wait(250ms)
     parts = tab.bounding_boxes(css(".planner header, .outcome, #plan-chart, .plot label, .side"))
     for at, part in parts {
-      expect part.x >= 0.0 and part.x + part.width <= F64(width)
-      expect part.y >= 0.0 and part.y + part.height <= F64(height)
+      expect is_in_window(part, width, height)
       expect not parts[..at].any(other => other.overlaps(part))
     }
 
@@ -69,7 +67,7 @@ test "on a phone, the controls and a full plan fit the window, and are large eno
     tab.resize(width, height)
     wait(250ms)
     controls = tab.bounding_box(css(".controls"))
-    expect controls.x >= 0.0 and controls.x + controls.width <= F64(width)
+    expect is_in_window(controls, width, height)
     expect not controls.overlaps(tab.bounding_box(css(".inset")))
   }
 }
@@ -90,7 +88,7 @@ test "on a phone, a refusal and the whole of the new order's row are in sight to
         it => tab.bounding_box(css(it))
       ) else panic("there are three")
       expect list.y <= row.y and row.y + row.height <= list.y + list.height
-      expect list.y + list.height <= refusal.y and refusal.y + refusal.height <= F64(height)
+      expect list.y + list.height <= refusal.y and is_in_window(refusal, width, height)
     }
   }
 }
@@ -107,7 +105,7 @@ test "the zoom's buttons work, and cover neither the chart nor its slider, in an
     tab.resize(width, height)
     others = tab.bounding_boxes(css("#plan-chart, #picked, .plot input, .side"))
     for button in ["Zoom in", "Zoom out", "Show all"].map(name => tab.bounding_box(name)) {
-      expect button.x + button.width <= F64(width) and button.y + button.height <= F64(height)
+      expect is_in_window(button, width, height)
       expect not others.any(other => other.overlaps(button))
     }
   }

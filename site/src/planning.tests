@@ -1,9 +1,9 @@
 import test_tabs { css, wait }
 import ./hands { on_sea, press_at }
-import ./helpers { engine, listed, number_in, text_of }
+import ./helpers { engine, expect_three_percent_broken, listed, number_in, text_of }
 import ./rules/passage { Passage }
 import ./rules/plan { minute_of }
-import ./watch { Watch }
+import ./watch { Watch, under_tow }
 
 with test_tabs
 
@@ -12,8 +12,7 @@ const notice = "The plan is cancelled."
 test "the voyage does just what the trial said, at any pace and frame rate, and through a pause" {
   set_time_limit(240s)
   way = each("usual pace", "fast forward", "uneven frames")
-  var watch = Watch()
-  watch.sail_to(14 * 60)
+  var watch = under_tow()
   tab = watch.tab
   if way != "usual pace" { watch.hurry(true) }
   watch.plan()
@@ -67,8 +66,7 @@ test "the voyage does just what the trial said, at any pace and frame rate, and 
 
 test "an order doesn't take the wheel from the player, and the next stands unless she's cast off" {
   set_time_limit(240s)
-  var watch = Watch()
-  watch.sail_to(14 * 60)
+  var watch = under_tow()
   tab = watch.tab
   watch.plan()
   watch.order(1, 16, 60, engine: :half)
@@ -108,8 +106,8 @@ test "a roll breaks off what the trial said, and cancels the order that it didn'
   tab = watch.tab
   rolls_at = plan_while_rocking(edit watch, 200)
   last_hour = (rolls_at - 1) / 60
-  watch.order(last_hour / 24 + 1, last_hour % 24, 0, engine: :stop)
-  watch.order((last_hour + 4) / 24 + 1, (last_hour + 4) % 24, 0)
+  watch.order_at(last_hour, 0, engine: :stop)
+  watch.order_at(last_hour + 4, 0)
   expect tab.count(css(".unreached")) == 1
     and tab.has_text(css(".orders li:last-child"), "Not reached")
   foretold = tab.texts(css("#mishaps li"))
@@ -132,7 +130,7 @@ test "in the last two hours, Stop at sea cancels the plan, and a press on the se
   tab = watch.tab
   rolls_at = plan_while_rocking(edit watch, 300)
   last_hour = (rolls_at - 1) / 60
-  watch.order(last_hour / 24 + 1, last_hour % 24, 10)
+  watch.order_at(last_hour, 10)
 
   // On the chart it's only something to try.
   for power in ["Stop", "Half"] { tab.type("Power now", power) }
@@ -147,8 +145,7 @@ test "in the last two hours, Stop at sea cancels the plan, and a press on the se
   tab.resize(320, 240)
   while tab.is_enabled("Cast off") { wait(250ms) }
   tab.resize(1000, 700)
-  broken = number_in(tab, "#broken")
-  expect (F64(broken) / F64(broken + number_in(tab, "#kept"))).is_near(0.03, 0.0005)
+  expect_three_percent_broken(tab)
   expect engine(tab) == "Stop"
 }
 

@@ -1,6 +1,6 @@
 import test_tabs { BrowserTab, css, wait }
 import ./hands { OtherFinger, Spot, Way, on_sea, press }
-import ./helpers { engine, number_in, sea, text_of }
+import ./helpers { engine, expect_three_percent_broken, number_in, sea, text_of }
 import ./watch { Watch, under_tow }
 
 with test_tabs
@@ -56,7 +56,7 @@ test "in a warning, a second finger's Stop cancels the plan, and the roll breaks
   tab.resize(390, 750)
   watch.plan()
   hour = watch.twin.voyage.minutes / 60 + 1
-  watch.order(hour / 24 + 1, hour % 24, 10)
+  watch.order_at(hour, 10)
   tab.press("escape")
 
   tab.finger_down(css(sea), 195.0, 300.0)
@@ -69,8 +69,7 @@ test "in a warning, a second finger's Stop cancels the plan, and the roll breaks
   }
 
   tab.resize(1000, 700)
-  broken = number_in(tab, "#broken")
-  expect (F64(broken) / F64(broken + number_in(tab, "#kept"))).is_near(0.03, 0.0005)
+  expect_three_percent_broken(tab)
 }
 
 // The same way of tapping, with any other finger moved to this spot.

@@ -5,7 +5,7 @@ import ./rules/forecast { forecast }
 import ./rules/plan { order_for }
 import ./rules/tow { Tow }
 import ./rules/vector { Vector, north, toward, turn_between }
-import ./watch { Picture, Watch }
+import ./watch { Picture, Watch, under_tow }
 
 with test_tabs
 
@@ -126,8 +126,7 @@ test "the forecast's dots lie where the berg then goes, and turn red when that's
 
 test "back from the plan, the dots already show a turn, and the advice warns of no grounding" {
   set_time_limit(240s)
-  var watch = Watch(contract: :teeth)
-  watch.sail_to(20 * 60)
+  var watch = under_tow(contract: :teeth, minutes: 20 * 60)
   watch.plan()
   watch.order(1, 22, 45)
   watch.tab.click("Carry on")

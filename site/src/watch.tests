@@ -52,10 +52,14 @@ pub fn Watch.sail_to(edit self, minutes: Int) {
   expect @twin.voyage.minutes == minutes and @twin.voyage.tow.line is :fast(_)
 }
 
-// The Cold River on Day 1, 14:00, soon after the keys have made the line fast.
-pub fn under_tow() -> Watch {
-  var watch = Watch()
-  watch.sail_to(14 * 60)
+// By keys, the line isn't fast until after noon on Day 1, so 14:00 is about the earliest start.
+pub fn under_tow(
+  contract: Contract = :cold_river,
+  minutes: Int = 14 * 60,
+  has_touch_screen: Bool = false,
+) -> Watch {
+  var watch = Watch(contract: contract, has_touch_screen: has_touch_screen)
+  watch.sail_to(minutes)
   watch
 }
 
@@ -109,6 +113,11 @@ pub fn Watch.order(edit self, day: Int, hour: Int, degrees: Int, engine: Engine 
     course: north + F64(degrees).to_radians(),
     power: engine.power,
   }
+}
+
+// The same, for an hour that's counted from the start of the voyage.
+pub fn Watch.order_at(edit self, hour: Int, degrees: Int, engine: Engine = :full) {
+  @order(hour / 24 + 1, hour % 24, degrees, engine: engine)
 }
 
 pub fn Watch.carry_on(self) {

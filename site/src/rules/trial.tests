@@ -70,7 +70,7 @@ test "a trial that begins in the middle of a scrape marks the next blow" {
   expect events_of(trial_of(struck, [])).first() == (voyage.minutes, :grounded)
 }
 
-// Sails a plan by hand, straight from the ticket's words, and gives the voyage at every minute.
+// Sails a plan by hand, without a Plan or a Trial, and gives the voyage at every minute.
 fn sailed_by_hand(start: Voyage, orders: [Order]) -> List<Voyage> {
   var voyage = copy start, helm = Helm { course: north, power: 1.0 }
   var minutes: List<Voyage> = [start]

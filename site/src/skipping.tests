@@ -1,13 +1,16 @@
+// Skip, as it's played on the page.
 import test_tabs { BoundingBox, BrowserTab, css, wait }
+import ./camera { Camera }
 import ./helpers { engine, number_in, sea, text_of }
 import ./rules/plan { minute_of }
+import ./rules/vector { Vector }
 import ./sea_view { funnel }
 import ./watch { Picture, Watch, under_tow }
+import ./words
 
 with test_tabs
 
-// By keys, the line isn't fast until after noon, so these begin four hours after the ticket's
-// cases. Every frame and every skip of a Watch holds the page's tons to its twin's.
+// Every frame and every skip of a Watch holds the page's tons to its twin's.
 
 fn skip_notices(tab: BrowserTab) -> List<Text> {
   tab.texts(css(".toast > span", showing: "Skipped"))
@@ -45,8 +48,7 @@ test "quick skips carry out each order once, and the voyage still does what the 
 
 test "the notice says that she was aground, leaves her in view on a phone, and goes with the voyage" {
   set_time_limit(120s)
-  var watch = Watch(contract: :teeth)
-  watch.sail_to(16 * 60)
+  var watch = under_tow(contract: :teeth, minutes: 16 * 60)
   tab = watch.tab
   watch.plan()
   watch.order(1, 21, 20)
@@ -209,7 +211,7 @@ test "a delivery in a skip ends the voyage as usual, and counts toward the contr
   tab.resize(1000, 700)
   watch.plan()
   hour = watch.twin.voyage.minutes / 60 + 1
-  watch.order(hour / 24 + 1, hour % 24, 0)
+  watch.order_at(hour, 0)
   tab.click("Carry on")
   watch.skip_to(hour * 60)
   expect skip_notices(tab).size == 1
