@@ -1,6 +1,7 @@
 import ./rules/contract { Contract }
 import ./rules/forecast { forecast }
 import ./rules/pilot
+import ./rules/plan { straight_route }
 import ./rules/tug { Helm }
 import ./rules/voyage { sail_until }
 
@@ -17,6 +18,19 @@ test "the advice follows a voyage from the first lap to a roll" {
     == "Tow her north to Port Amparo"
   expect headline(sail_until(:cold_river, [], it => it.minutes == 1800)) == "Warm water"
   expect headline(sail_until(:cold_river, [], it => it.ice.rolls == 1)) == "She's rolling!"
+}
+
+test "a stopped engine outranks warm water, a top-heavy berg and a gale" {
+  (top_heavy, melting) = (straight_route(:cold_river, 3, 6), straight_route(:cold_river, 3, 18))
+  expect top_heavy.ice.shape.stability() == 23 and melting.ice.shape.stability() == 6
+  for (voyage, wanted) in [
+    (top_heavy, "She's getting top-heavy"),
+    (melting, "Warm water"),
+    (straight_route(:kettles, 4, 18), "Gale"),
+  ] {
+    expect advise(voyage, forecast(voyage, Helm { power: 1.0 }), false).headline == wanted
+    expect advise(voyage, forecast(voyage, Helm {}), true).headline == "The engine is stopped"
+  }
 }
 
 test "a first tow's advice mentions planning, but keeps its headline and never hides a warning" {

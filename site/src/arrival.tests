@@ -6,8 +6,10 @@ import ./helpers { circle_berg, color_on_chart, number_in, set_sail, text_of }
 import ./rules/pilot
 import ./rules/tug { Helm }
 import ./rules/vector { Vector, compass_degrees, toward }
-import ./rules/voyage { good_route, sail }
-import ./watch { under_tow }
+import ./rules/voyage { good_route, route_through, sail }
+import ./watch { Watch, under_tow }
+
+const ice_color = TestColor { r: 240, g: 251, b: 255, a: 255 }
 
 // Plays as a beginner would, by heading for the port on the bearing that the page gives.
 fn tow_to_port(tab: BrowserTab) {
@@ -58,11 +60,10 @@ test "a whole voyage ends in a chart, and in figures that add up to the starting
   }
 
   // The first stamp is where the berg started, and the last somewhere on the edge of the anchorage.
-  ice = TestColor { r: 240, g: 251, b: 255, a: 255 }
-  expect color_on_chart(tab, "#arrival-chart", 1500.0, 5320.0) == ice
+  expect color_on_chart(tab, "#arrival-chart", 1500.0, 5320.0) == ice_color
   edge = List.filled_by(24, at => Vector { x: 1900.0, y: 420.0 } + toward(F64(at) * 0.26) * 280.0)
-  expect edge.any(place => color_on_chart(tab, "#arrival-chart", place.x, place.y) == ice)
-  expect color_on_chart(tab, "#arrival-chart", 1500.0, 5550.0) != ice
+  expect edge.any(place => color_on_chart(tab, "#arrival-chart", place.x, place.y) == ice_color)
+  expect color_on_chart(tab, "#arrival-chart", 1500.0, 5550.0) != ice_color
 
   tab.click("Save chart")
   expect becomes_true(5s, () => tab.downloads().size == 1)
@@ -90,7 +91,7 @@ test "the verdict and the story fit each way that a voyage can end" {
 }
 
 // Skips up the Cold River until the next skip will deliver her.
-fn near_port(width: Int, height: Int) -> BrowserTab {
+fn near_port(width: Int, height: Int) -> Watch {
   var watch = under_tow()
   loop {
     wanted = pilot.helm_for(watch.twin.voyage, good_route(:cold_river))
@@ -102,16 +103,63 @@ fn near_port(width: Int, height: Int) -> BrowserTab {
   }
 
   watch.tab.resize(width, height)
-  watch.tab
+  watch
 }
 
 fn is_at_arrival(tab: BrowserTab) -> Bool { tab.count(css("#arrival-chart")) == 1 }
+
+test "three stars leave none to earn, and a delivery that's short of the best doesn't replace it"
+    with test_tabs {
+  set_time_limit(300s)
+  tab = near_port(1000, 700).tab
+  tab.store(:local, "records", `{"best_tons":{"cold_river":11000000}}`)
+  tab.press("n")
+  expect 9_000_000 <= number_in(tab, "#kept") < 11_000_000
+  expect tab.is_visible(role(:img, "3 of 3 stars")) and tab.count(css("#next-star")) == 0
+  expect not tab.is_visible("Your best on this contract")
+  tab.reload()
+  expect tab.texts(css(".best")) == ["Best 11.0"]
+}
+
+test "the last contract has no next one, so the focus is on Sail again" with test_tabs {
+  set_time_limit(480s)
+  var watch = Watch(contract: :teeth)
+  watch.sail_until(_ => false, route: route_through([1500, 1900, 2400, 2700, 2700, 2550, 2400]))
+  tab = watch.tab
+  expect 4_000_000 <= number_in(tab, "#kept") < 5_000_000 and text_of(tab, "h1") == "Order filled"
+  expect text_of(tab, "#next-star") == "Deliver 5,000,000 t for another star."
+  expect tab.texts(css(".page button")) == ["Sail again", "Contracts", "Save chart"]
+  expect tab.is_focused("Sail again")
+}
+
+test "the chart is inked in over two and a half seconds, or at once for reduced motion"
+    with test_tabs {
+  set_time_limit(300s)
+  is_reduced = each(false, true)
+  var watch = near_port(1280, 800)
+  tab = watch.tab
+  tab.set_reduced_motion(is_reduced)
+  tab.press("n")
+  while watch.twin.voyage.status == :underway { watch.pass_minute() }
+
+  // The last stamp is the last thing to be inked. Its weight is written in its middle.
+  place = watch.twin.voyage.tow.berg.position + Vector { y: 100.0 }
+  for (pause, is_inked, is_waiting) in [
+    (500ms, is_reduced, true),
+    (1900ms, is_reduced, false),
+    (350ms, true, false),
+  ] {
+    wait(pause)
+    expect (color_on_chart(tab, "#arrival-chart", place.x, place.y) == ice_color) == is_inked
+    expect tab.is_disabled("Sail again") == is_waiting
+  }
+}
 
 test "a press too many on Skip leaves the chart, and a fresh one works after two seconds"
     with test_tabs {
   set_time_limit(300s)
   is_by_key = each(false, true)
-  tab = if is_by_key { near_port(1000, 600) } else { near_port(390, 570) }
+  tab = if is_by_key { near_port(1000, 600).tab } else { near_port(390, 570).tab }
   skip = tab.bounding_box("Skip")
   tab.focus("Skip")
   for pause in [0ms, 300ms, 500ms, 700ms] {
@@ -155,7 +203,7 @@ test "no press that begins in the arrival's first two seconds counts, and the ne
     :key("enter"),
     :key("space"),
   )
-  tab = near_port(1000, 600)
+  tab = near_port(1000, 600).tab
   tab.press("n")
   buttons = tab.texts(css(".page button"))
   expect buttons == ["Next contract", "Sail again", "Contracts", "Save chart"]

@@ -144,6 +144,22 @@ test "Carry on stays open once for a bad course, but not for a refusal that was 
   expect not tab.is_visible("Carry on") and text_of(tab, "#course") == "090°"
 }
 
+test "a reason doesn't outlast the plan, and a double click on Carry on closes the plan over one" {
+  set_time_limit(120s)
+  tab = plan_to_retype()
+  retype(tab, "Course now", "360")
+  expect text_of(tab, "#refusal") == bad_course
+  tab.click("Carry on")
+  tab.click("Plan")
+  expect tab.count(css("#refusal")) == 0 and tab.value("Course now") == "090"
+
+  tab.type("Course now", "360")
+  tab.double_click("Carry on")
+  wait(1s)
+  expect not tab.is_visible("Carry on")
+  expect text_of(tab, "#course") == "090°" and engine(tab) == "Full"
+}
+
 test "however the plan is closed, a typed course is kept, or its reason stays until the next press" {
   set_time_limit(300s)
   tab = plan_to_retype()

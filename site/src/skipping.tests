@@ -86,6 +86,23 @@ test "the notice says that she was aground, leaves her in view on a phone, and g
   expect skip_notices(tab) == []
 }
 
+test "a skip's notice shows no button but ×, and is hidden by the plan but not by the pause" {
+  set_time_limit(120s)
+  tab = under_tow().tab
+  wait(4s)
+  tab.click("Skip")
+  notices = skip_notices(tab)
+  expect notices.size == 1 and tab.texts(css(".toast :is(button, kbd)")) == ["×"]
+
+  tab.click("Plan")
+  expect tab.texts(css(".toast")) == []
+  wait(750ms)
+  tab.click("Carry on")
+  expect skip_notices(tab) == notices
+  tab.click("Pause")
+  expect skip_notices(tab) == notices
+}
+
 test "Skip needs the line to be fast, and does nothing in the pause or the plan" {
   set_time_limit(120s)
   var watch = Watch()

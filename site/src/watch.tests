@@ -31,9 +31,14 @@ pub fn Watch.new(contract: Contract = :cold_river, has_touch_screen: Bool = fals
 }
 
 // Steers as nearly like the pilot as the keys allow.
-pub fn Watch.sail_until(edit self, is_done: fn(Voyage) -> Bool, may_hurry: Bool = true) {
+pub fn Watch.sail_until(
+  edit self,
+  is_done: fn(Voyage) -> Bool,
+  may_hurry: Bool = true,
+  route: [Vector] = [],
+) {
   while @twin.voyage.status == :underway and not is_done(@twin.voyage) {
-    wanted = pilot.helm_for(@twin.voyage, [])
+    wanted = pilot.helm_for(@twin.voyage, route)
 
     // At half power the keys turn tightly enough to circle the berg.
     @ring(if @twin.voyage.tow.line is :fast(_) { wanted.power } else { 0.5 })

@@ -19,6 +19,40 @@ test "a click sets the course and starts the engine, and both hold afterward" {
   expect engine(tab) == "Full" and text_of(tab, "#course") == "270°"
 }
 
+test "only the left mouse button steers, and a tug that's left to run on is called back" {
+  set_time_limit(120s)
+  tab = set_sail()
+  tab.point_at(css(sea), 900.0, 500.0)
+  tab.right_click(css(sea))
+  expect helm_shown(tab) == "000° Stop"
+  press_at(tab, :mouse, on_sea(900.0, 500.0))
+  expect text_of(tab, "#course") != "000°" and engine(tab) == "Full"
+  wait(4s)
+  expect text_of(tab, ".advice")
+    == "Get back to the berg The line can only be laid inside the yellow ring."
+}
+
+// Says whether the course changes in the next frame.
+fn is_turning(tab: BrowserTab) -> Bool {
+  before = text_of(tab, "#course")
+  wait(250ms)
+  text_of(tab, "#course") != before
+}
+
+test "a held key steers again at its next repeat after Pause or Plan, but not after Skip" {
+  set_time_limit(120s)
+  tab = under_tow().tab
+  tab.key_down("left")
+  for button in ["Pause", "Plan", "Skip"] {
+    expect is_turning(tab)
+    tab.click(button)
+    if button != "Skip" { tab.click("Carry on") }
+    expect not is_turning(tab)
+    tab.key_repeat("left")
+    expect is_turning(tab) == (button != "Skip")
+  }
+}
+
 test "the arrow keys turn the wheel while they're held, and ring the engine up and down" {
   set_time_limit(120s)
   tab = set_sail()
