@@ -6,7 +6,7 @@
 
 header { display: flex; justify-content: space-between; align-items: center; font-size: 1.5rem; }
 h1 { font-size: 2rem; }
-.row button { flex: 1; }
+.row :global(button) { flex: 1; }
 #next-star { color: #ffc94d; }
 
 figcaption { margin: 8px 0 0; color: #c5d7e3; font-size: 0.75rem; text-align: center; }

@@ -5,6 +5,7 @@ import ./ledger { Ledger }
 import ./paint/arrival_chart { paint_arrival }
 import ./paint/paper { Sheet }
 import ./paint/strokes { fit }
+import ./presses { WaitingButton }
 import ./rules/contract { Contract }
 import ./rules/voyage { Voyage }
 import ./stars { Stars }
@@ -13,20 +14,10 @@ import ./words
 // The route is inked in over this long.
 const inking_ms = 2500.0
 
-// Nobody can tell which skip is the last, so the buttons wait this long for a press too many.
-const button_wait = 2s
-
 // A household that's careful with its water uses about this much in a year.
 const tons_a_home = 150
 
 pub view Arrival() {
-  var is_waiting = true
-
-  task wait_for_stray_presses {
-    await sleep(button_wait)
-    @is_waiting = false
-  }
-
   voyage = game.voyage
   terms = voyage.contract.terms()
   stars = voyage.contract.stars_for(voyage.ice.delivered)
@@ -46,28 +37,20 @@ pub view Arrival() {
         </p>
       }
       if stars > 0 and next is some(contract) {
-        <Choice
-          class="primary"
-          autofocus
-          is_waiting={@is_waiting}
-          on.choose={game.show_title(contract)}
-        >
+        <WaitingButton class="primary" autofocus on.press={game.show_title(contract)}>
           "Next contract"
-        </Choice>
+        </WaitingButton>
       }
       <div class="row">
-        <Choice
+        <WaitingButton
           class.primary={stars == 0}
           autofocus={stars == 0 or next is none}
-          is_waiting={@is_waiting}
-          on.choose={game.set_sail()}
+          on.press={game.set_sail()}
         >
           "Sail again"
-        </Choice>
-        <Choice is_waiting={@is_waiting} on.choose={game.show_title(voyage.contract)}>
-          "Contracts"
-        </Choice>
-        <Choice is_waiting={@is_waiting} on.choose={await save_chart()}>"Save chart"</Choice>
+        </WaitingButton>
+        <WaitingButton on.press={game.show_title(voyage.contract)}>"Contracts"</WaitingButton>
+        <WaitingButton on.press={await save_chart()}>"Save chart"</WaitingButton>
       </div>
     </section>
     <figure class="panel sheet">
@@ -83,31 +66,6 @@ pub view Arrival() {
       </figcaption>
     </figure>
   </div>
-}
-
-// A button that takes only a press that began after the wait. It isn't `disabled` meanwhile, since
-// it would then get the focus late, and scroll the chart out of sight.
-view Choice(is_waiting: Bool, on.choose, children: view(), ...button) {
-  var is_pointer_fresh = false
-
-  fn ignore_early_key(event: KeyEvent) {
-    if (is_waiting or event.repeat) and event.key is "Enter" | " " { event.prevent_default() }
-  }
-
-  fn click(event: PointerEvent) {
-    is_by_pointer = event.click_count > 0
-    if not is_waiting and (@is_pointer_fresh or not is_by_pointer) { await on.choose() }
-  }
-
-  <button
-    aria-disabled={is_waiting}
-    on.pointerdown={@is_pointer_fresh = not is_waiting}
-    on.keydown={ignore_early_key(event)}
-    on.click={await click(event)}
-    ...
-  >
-    children()
-  </button>
 }
 
 fn verdict(voyage: Voyage) -> Str {

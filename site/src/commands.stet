@@ -2,6 +2,7 @@
 import widgets/shortcuts { Command }
 import ./game
 import ./planning
+import ./presses
 import ./sounds
 import ./wheel
 
@@ -25,13 +26,10 @@ const alternatives: List<Command<Order>> = [
   Command { id: :pause, label: "Pause", keys: "escape" },
 ]
 
-var listener = shortcuts.Listener()
-
 pub fn press(event: KeyEvent) {
   if game.screen != :sailing { return }
   wheel.hold_key(event)
-  order = @listener.press(event, commands + alternatives) else return
-  if event.repeat { return }
+  order = presses.command_of(event, commands + alternatives) else return
   match order {
     :speed_up => game.ring(wheel.faster)
     :slow_down => game.ring(wheel.slower)

@@ -2,6 +2,7 @@
 import icons { Icon }
 import ./game
 import ./planning
+import ./presses
 import ./rules/plan { Engine }
 import ./rules/vector { compass_degrees }
 import ./wheel
@@ -54,7 +55,7 @@ pub view Controls() {
       data-tip-keys="N"
       disabled={not game.can_skip}
       on.click={game.skip_to_order()}
-      on.keydown.enter={if event.repeat { event.prevent_default() }}
+      on.keydown.enter={presses.ignore_repeat(event)}
     >
       <span class="wide-only"><Icon name={icons.skip_forward}/></span>"Skip"
     </button>

@@ -30,9 +30,6 @@ const demo_head_start = 15 * 60
 // The advice mentions planning for this much of a voyage's first tow.
 const first_tow_minutes = 8 * 60
 
-// The second half of a double click or tap comes within this time.
-const double_press = 500ms
-
 // After a delivery the camera looks this far south of the shore, to take in the town.
 const town_view_y = 330.0
 
@@ -100,15 +97,7 @@ pub fn open_plan() {
 
 pub fn resume() {
   if @screen is :paused | :planning { @screen = :sailing }
-  if presses.is_by_key { shield_sea.stop() } else { shield_sea() }
-}
-
-// A press that closes a dialog leaves the sea under the pointer. While this runs, the sea takes no
-// new press.
-action shield_sea() {
-  restart if running
-
-  await sleep(double_press)
+  presses.note_dialog_closed()
 }
 
 pub fn toggle_hurry() { @is_hurrying = @can_hurry and not @is_hurrying }
@@ -139,7 +128,7 @@ pub fn cast_off() {
 
 // A tap may be over before the next frame, so it sets the course at once.
 pub fn take_hold(event: PointerEvent) {
-  if @screen != :sailing or shield_sea.running { return }
+  if @screen != :sailing or presses.is_sea_waiting { return }
   wheel.take_hold(event, @voyage)
   wheel.steer(@camera, @voyage.tow, 0.0)
 }

@@ -4,6 +4,7 @@ import widgets/shortcuts
 import ./charts { ChartKey, ProgressChart }
 import ./commands
 import ./game
+import ./presses
 import ./sounds
 
 pub view PauseDialog() {
@@ -63,11 +64,9 @@ pub view PauseDialog() {
 
 // A dialog keeps its keys from the rest of the page.
 fn press(event: KeyEvent) {
-  match shortcuts.keys_of(event) else "" {
-    // The browser would close the dialog on a repeat of the Escape that opened it.
-    "escape" if event.repeat => event.prevent_default()
-    "p" if not event.repeat => game.resume()
-    "m" if not event.repeat => sounds.toggle_mute()
+  match presses.key_in_dialog(event) {
+    "p" => game.resume()
+    "m" => sounds.toggle_mute()
     else => {}
   }
 }

@@ -1,4 +1,5 @@
 // The plan's trial, and the changes that are made on its chart. Nothing here can move the voyage.
+import browser
 import ./game
 import ./presses
 import ./rules/plan { Engine, Order, Plan, Refusal }
@@ -9,15 +10,10 @@ import ./words
 
 pub live trial = Trial(game.voyage, wheel.plan)
 
-// Why the latest change was refused, if it was, after the reason for any course that's still
-// unread.
+// Why the latest change was refused, if it was. The reason for a course that the same press had
+// refused is kept, and comes first.
 var refusals = List<Refusal>()
 pub live reasons = @refusals.map(refused => words.reason(refused, game.voyage))
-
-// A typed course is refused as its field is left, by a press that's meant for something else.
-// Nobody can have read the reason before the next press, so until then nothing may hide it.
-var course_refused_in: Int? = none
-live is_reason_unread = @course_refused_in == presses.serial
 
 // Where the orders fell in the latest trial, and those of them that are still to come.
 var charted = List<(Order, Vector)>()
@@ -28,12 +24,18 @@ pub fn open() {
   game.open_plan()
 }
 
-// This leaves the plan open once for a reason that's unread.
-pub fn close() {
-  if @is_reason_unread {
-    @course_refused_in = none
-    return
+pub action close() {
+  skip if running
+
+  // A field hands over what has been typed only as it's left, and Escape doesn't leave it.
+  if document.active_element?.as<HTMLInputElement>() is some(field) {
+    field.blur()
+    field.focus()
+    await next_draw()
   }
+
+  // The plan stays open just once, so that the reason can be read.
+  if presses.is_refused { return presses.set_refused(false) }
 
   @charted = @trial.reached
   game.resume()
@@ -72,9 +74,9 @@ pub fn turn(hour: Int?, degrees: Int) {
 
 // The same, for a course that has been typed.
 pub fn enter_course(hour: Int?, typed: Str) {
-  @course_refused_in = none
+  @refusals.clear()
   if read_degrees(typed) is some(degrees) { turn(hour, degrees) }
-  if not @refusals.is_empty() { @course_refused_in = presses.serial }
+  presses.set_refused(not @refusals.is_empty())
 }
 
 pub fn remove(hour: Int) {
@@ -108,6 +110,6 @@ fn amend(attempt: fn(edit Plan) -> Refusal?) -> ignorable Bool {
 }
 
 fn report(refusal: Refusal?) {
-  if not @is_reason_unread { @refusals.clear() }
+  if not presses.is_refused { @refusals.clear() }
   if refusal is some(refused) and not @refusals.has(refused) { @refusals.push(refused) }
 }

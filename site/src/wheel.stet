@@ -1,5 +1,6 @@
 // The player's orders, as given by pointer, keys and buttons.
 import ./camera { Camera }
+import ./presses
 import ./rules/plan { Engine, Plan }
 import ./rules/tow { Tow }
 import ./rules/tug { Helm }
@@ -24,9 +25,6 @@ var grip: Grip? = none
 // The way that each held key turns. They're known by their codes, which don't change if Shift goes
 // down while one is held.
 var held_keys = Map<Text, F64>()
-
-// A key that was down during a skip may go on repeating, and mustn't take the wheel back.
-var dropped_keys = Set<Text>()
 
 pub fn reset() {
   @plan = Plan()
@@ -77,8 +75,7 @@ pub fn hold_key(event: KeyEvent) {
   turn = turn_of(event)
   if turn == 0.0 { return }
   event.prevent_default()
-  if not event.repeat { _ = @dropped_keys.swap_remove(event.code) }
-  if not @dropped_keys.has(event.code) { @held_keys[event.code] = turn }
+  if presses.may_steer(event) { @held_keys[event.code] = turn }
 }
 
 pub fn release_key(event: KeyEvent) { _ = @held_keys.swap_remove(event.code) }
@@ -90,7 +87,7 @@ pub fn let_go() {
 
 // Lets go of each key until it's pressed afresh.
 pub fn let_go_for_skip() {
-  for code, _ in @held_keys { _ = @dropped_keys.add(code) }
+  for code, _ in @held_keys { presses.drop_key(code) }
   let_go()
 }
 
