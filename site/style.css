@@ -62,18 +62,6 @@ main {
 
 .toasts { --toasts-inset: auto 16px 84px auto; }
 
-/* A skip's notice has a button only so that it can be replaced. Its × is enough. */
-.toast > :is(button:not(.toast-dismiss), kbd) { display: none; }
-
-/* On a phone, that notice has to leave the berg and the tug in view. */
-@media (max-width: 700px), (max-height: 520px) {
-  .toast { gap: 0; padding: 3px 2px 3px 10px; font-size: 0.8rem; line-height: 1.25; }
-  .toast-dismiss { min-width: 32px; min-height: 32px; }
-}
-
-/* The plan fills the window, and the sea's news would cover its orders. */
-:root:has(.planner) .toasts { display: none; }
-
 /* The advice moves down to just above the controls, so the news goes above that. */
 @media (max-width: 1000px) {
   .toasts { --toasts-inset: auto 16px 150px auto; }

@@ -1,4 +1,3 @@
-import widgets/toasts
 import widgets/tooltips
 import ./arrival { Arrival }
 import ./charts { ChartPanel }
@@ -6,6 +5,7 @@ import ./commands
 import ./controls { Controls }
 import ./game
 import ./instruments { AdvicePanel, BergPanel }
+import ./notices { Notices }
 import ./pause { PauseDialog }
 import ./planner { Planner }
 import ./presses
@@ -36,7 +36,8 @@ view Page() {
     }
     if game.screen == :paused { <PauseDialog/> }
     if game.screen == :planning { <Planner/> }
-    <toasts.ToastList/>
+    // The plan fills the window, and a notice would cover its orders.
+    <Notices is_hidden={game.screen == :planning}/>
     <tooltips.Tooltips/>
   </main>
 }

@@ -1,5 +1,6 @@
 // The end of a voyage: how it went, and its chart.
 import browser
+import ./bests
 import ./game
 import ./ledger { Ledger }
 import ./paint/arrival_chart { paint_arrival }
@@ -27,7 +28,7 @@ pub view Arrival() {
     <section class="panel page">
       <header><h1>{verdict(voyage)}</h1><Stars count={stars}/></header>
       <p id="story">{story(voyage)}</p>
-      if game.is_new_record {
+      if bests.is_new_record {
         <p><span class="badge primary">"Your best on this contract"</span></p>
       }
       <div><Ledger voyage={voyage}/></div>

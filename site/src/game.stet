@@ -1,21 +1,19 @@
 // The voyage that's being sailed, and the clock that drives it.
-import storage
-import widgets/toasts
+import ./bests
 import ./camera { Camera }
+import ./demo
+import ./notices
 import ./presses
 import ./rules/contract { Contract }
 import ./rules/forecast { Forecast, forecast }
 import ./rules/logbook { Event }
 import ./rules/passage { Passage }
-import ./rules/pilot
 import ./rules/plan { Engine }
-import ./rules/records { Records }
-import ./rules/skip { Skip, skip_ahead }
+import ./rules/skip { skip_ahead }
 import ./rules/tow { Tow }
 import ./rules/vector { Vector }
 import ./sounds
 import ./wheel
-import ./words
 
 // An hour at sea takes a second, or a third of one in a hurry.
 const minutes_a_second = 60.0
@@ -23,9 +21,6 @@ const hurry_factor = 3.0
 
 // A hidden tab gets no frames, so a long gap between two counts as no more than this.
 const longest_frame_seconds = 0.25
-
-// Behind the title, the pilot is already this far into a voyage.
-const demo_head_start = 15 * 60
 
 // The advice mentions planning for this much of a voyage's first tow.
 const first_tow_minutes = 8 * 60
@@ -36,14 +31,10 @@ const town_view_y = 330.0
 pub type Screen = title | sailing | paused | planning | arrival
 
 pub var screen = Screen.title
-pub var passage = demo(:cold_river)
+pub var passage = demo.start(:cold_river)
 pub live voyage = @passage.voyage
 pub var camera = Camera.framing(@voyage.tow, Vector { x: 1280.0, y: 800.0 })
 pub var is_hurrying = false
-
-live saved_records = storage.slot("records", Records())
-pub live records = @saved_records.value
-pub var is_new_record = false
 
 // The time since the voyage last advanced. It goes on growing after the end, to keep the sea
 // moving.
@@ -62,13 +53,7 @@ pub live can_skip = skip.can_skip(@voyage)
 pub live outlook: Forecast =
   forecast(@voyage, wheel.helm(@camera, @voyage.tow), orders: wheel.plan.orders)
 
-fn demo(contract: Contract) -> Passage {
-  var shown = Passage(contract)
-  for _ in 0..demo_head_start { _ = shown.advance(pilot.helm_for(shown.voyage, [])) }
-  shown
-}
-
-pub fn show_title(contract: Contract) { begin(demo(contract), :title) }
+pub fn show_title(contract: Contract) { begin(demo.start(contract), :title) }
 pub fn set_sail() { begin(Passage(@voyage.contract), :sailing) }
 
 fn begin(take fresh: Passage, first_screen: Screen) {
@@ -79,7 +64,7 @@ fn begin(take fresh: Passage, first_screen: Screen) {
   @minutes_towed = 0
   @camera = framing()
   wheel.reset()
-  report_skip.stop()
+  notices.take_down_skip()
   sounds.hush()
 }
 
@@ -111,18 +96,18 @@ pub fn skip_to_order() {
 
   // The sounds of the whole skip would all come at once.
   for event in skipped.last_events { announce(event) }
-  report_skip(skipped)
+  notices.report_skip(skipped)
   take_stock(skipped.minutes)
   @camera = framing()
 }
 
 pub fn ring(engine: Engine) {
-  if wheel.ring(engine, @voyage) { announce_cancelling() }
+  if wheel.ring(engine, @voyage) { notices.report_cancelling() }
 }
 
 pub fn cast_off() {
   for event in @passage.cast_off() { announce(event) }
-  if wheel.keep_up(@voyage) { announce_cancelling() }
+  if wheel.keep_up(@voyage) { notices.report_cancelling() }
   @is_hurrying = false
 }
 
@@ -190,7 +175,7 @@ fn framing() -> Camera {
 }
 
 fn pass_demo_minute() {
-  _ = @passage.advance(pilot.helm_for(@voyage, []))
+  demo.advance(edit @passage)
   if @voyage.status != :underway { show_title(@voyage.contract) }
 }
 
@@ -198,7 +183,7 @@ fn pass_minute(pace: F64) {
   // The wheel turns at the same rate under the player's hand, whatever the pace.
   wheel.steer(@camera, @voyage.tow, 1.0 / 60.0 / pace)
   for event in @passage.advance(wheel.helm(@camera, @voyage.tow)) { announce(event) }
-  if wheel.keep_up(@voyage) { announce_cancelling() }
+  if wheel.keep_up(@voyage) { notices.report_cancelling() }
   take_stock(1)
 }
 
@@ -210,24 +195,14 @@ fn take_stock(minutes: Int) {
 }
 
 fn arrive() {
-  (contract, delivered) = (@voyage.contract, @voyage.ice.delivered)
-  @is_new_record = @saved_records.change(it => it.add(contract, delivered))
+  bests.add(@voyage)
   sounds.play_ending(@voyage.status == :delivered)
-  report_skip.stop()
+  notices.take_down_skip()
   @screen = :arrival
   @is_hurrying = false
 }
 
 fn announce(event: Event) {
   sounds.play_event(event)
-  if words.news(event) is some(news) { toasts.show(news, duration: 4s) }
+  notices.report_event(event)
 }
-
-// Only a toast that has a button can be taken down, which stopping this action does.
-action report_skip(skipped: Skip) {
-  restart if running
-
-  _ = await toasts.show_with_button(words.skip_news(skipped), "OK", duration: 5s)
-}
-
-fn announce_cancelling() { toasts.show("The plan is cancelled.", duration: 4s) }

@@ -1,5 +1,6 @@
 // The first screen, where a contract is chosen.
 import icons { Icon }
+import ./bests
 import ./charts { ChartKey, ProgressChart }
 import ./game
 import ./rules/contract { Contract }
@@ -27,7 +28,7 @@ pub view Title() {
 
 view Offer(contract: Contract) {
   terms = contract.terms()
-  best = game.records.best(contract)
+  best = bests.records.best(contract)
 
   <button
     class="plain offer"
