@@ -3,12 +3,12 @@ import ./arrival { Arrival }
 import ./charts { ChartPanel }
 import ./commands
 import ./controls { Controls }
-import ./game
 import ./instruments { AdvicePanel, BergPanel }
 import ./notices { Notices }
 import ./pause { PauseDialog }
 import ./planner { Planner }
 import ./presses
+import ./screens
 import ./sea_view { SeaView }
 import ./sounds { Speaker, WebAudio }
 import ./title { Title }
@@ -24,7 +24,7 @@ view Page() {
     on.keyup={wheel.release_key(event)}
   >
     <SeaView/>
-    match game.screen {
+    match screens.current {
       :title => <Title/>
       :arrival => <Arrival/>
       :sailing | :paused | :planning => {
@@ -34,10 +34,10 @@ view Page() {
         <Controls/>
       }
     }
-    if game.screen == :paused { <PauseDialog/> }
-    if game.screen == :planning { <Planner/> }
+    if screens.current == :paused { <PauseDialog/> }
+    if screens.current == :planning { <Planner/> }
     // The plan fills the window, and a notice would cover its orders.
-    <Notices is_hidden={game.screen == :planning}/>
+    <Notices is_hidden={screens.current == :planning}/>
     <tooltips.Tooltips/>
   </main>
 }

@@ -3,6 +3,7 @@ import widgets/shortcuts { Command }
 import ./game
 import ./planning
 import ./presses
+import ./screens
 import ./sounds
 import ./wheel
 
@@ -27,7 +28,7 @@ const alternatives: List<Command<Order>> = [
 ]
 
 pub fn press(event: KeyEvent) {
-  if game.screen != :sailing { return }
+  if screens.current != :sailing { return }
   wheel.hold_key(event)
   order = presses.command_of(event, commands + alternatives) else return
   match order {
@@ -38,6 +39,6 @@ pub fn press(event: KeyEvent) {
     :hurry => game.toggle_hurry()
     :skip => game.skip_to_order()
     :mute => sounds.toggle_mute()
-    :pause => game.pause()
+    :pause => screens.pause()
   }
 }

@@ -1,10 +1,12 @@
 // The bar of buttons along the bottom of the sea.
 import icons { Icon }
+import ./clock
 import ./game
 import ./planning
 import ./presses
 import ./rules/plan { Engine }
 import ./rules/vector { compass_degrees }
+import ./screens
 import ./wheel
 
 pub view Controls() {
@@ -43,8 +45,8 @@ pub view Controls() {
       aria-label="Fast forward"
       data-tip="Fast forward"
       data-tip-keys="F"
-      aria-pressed={game.is_hurrying}
-      disabled={not game.can_hurry}
+      aria-pressed={clock.is_hurrying}
+      disabled={not game.is_in_steady_tow}
       on.click={game.toggle_hurry()}
     >
       <Icon name={icons.fast_forward}/>
@@ -53,7 +55,7 @@ pub view Controls() {
       class="ghost"
       data-tip="Skip to the next order, or twelve hours"
       data-tip-keys="N"
-      disabled={not game.can_skip}
+      disabled={not game.is_in_steady_tow}
       on.click={game.skip_to_order()}
       on.keydown.enter={presses.ignore_repeat(event)}
     >
@@ -64,7 +66,7 @@ pub view Controls() {
       aria-label="Pause"
       data-tip="Pause, for the chart and help"
       data-tip-keys="P"
-      on.click={game.pause()}
+      on.click={screens.pause()}
     >
       <Icon name={icons.pause}/>
     </button>

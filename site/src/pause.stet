@@ -5,19 +5,20 @@ import ./charts { ChartKey, ProgressChart }
 import ./commands
 import ./game
 import ./presses
+import ./screens
 import ./sounds
 
 pub view PauseDialog() {
   <dialog.Dialog
     class="pause"
     aria-label="Paused"
-    on.close={game.resume()}
+    on.close={screens.resume()}
     on.keydown={press(event)}
   >
     <div class="help">
       <h2>"Paused"</h2>
       <div class="row">
-        <button class="primary" autofocus on.click={game.resume()}>"Carry on"</button>
+        <button class="primary" autofocus on.click={screens.resume()}>"Carry on"</button>
         <button on.click={game.set_sail()}>"Start over"</button>
         <button on.click={game.show_title(game.voyage.contract)}>"Give up"</button>
         <label class="end">
@@ -65,7 +66,7 @@ pub view PauseDialog() {
 // A dialog keeps its keys from the rest of the page.
 fn press(event: KeyEvent) {
   match presses.key_in_dialog(event) {
-    "p" => game.resume()
+    "p" => screens.resume()
     "m" => sounds.toggle_mute()
     else => {}
   }

@@ -5,6 +5,7 @@ import ./presses
 import ./rules/plan { Engine, Order, Plan, Refusal }
 import ./rules/trial { Trial }
 import ./rules/vector { Vector }
+import ./screens
 import ./wheel
 import ./words
 
@@ -21,7 +22,7 @@ pub live order_places = @charted.filter(((order, _)) => wheel.plan.orders.has(or
 
 pub fn open() {
   @refusals.clear()
-  game.open_plan()
+  if game.is_towing { screens.open_plan() }
 }
 
 pub action close() {
@@ -38,7 +39,7 @@ pub action close() {
   if presses.is_refused { return presses.set_refused(false) }
 
   @charted = @trial.reached
-  game.resume()
+  screens.resume()
 }
 
 // Those places hold until the player takes a hand.

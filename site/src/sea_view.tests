@@ -3,7 +3,6 @@ import ./helpers { text_of }
 import ./rules/berg { outline }
 import ./rules/forecast { forecast }
 import ./rules/plan { order_for }
-import ./rules/tow { Tow }
 import ./rules/vector { Vector, north, toward, turn_between }
 import ./watch { Picture, Watch, under_tow }
 

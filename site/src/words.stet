@@ -38,7 +38,7 @@ pub fn news(event: Event) -> Text? {
 pub fn skip_news(skip: Skip) -> Text {
   var said = "Skipped {span(skip.minutes)}, and lost {tons(skip.tons_lost)}."
   if skip.was_aground { said.add(" She was aground.") }
-  if skip.last_events.has(:began_rocking) { said.add(" Now she's rocking.") }
+  if skip.ends_in_warning() { said.add(" Now she's rocking.") }
   said
 }
 

@@ -10,9 +10,11 @@ const open_minutes = 12 * 60
 // `last_events` are those of the minute in which the skip ended.
 pub data Skip { minutes: Int, tons_lost: Int, was_aground: Bool, last_events: List<Event> }
 
-// A warning that's skipped would warn nobody.
-pub fn can_skip(voyage: Voyage) -> Bool {
-  voyage.status == :underway and voyage.tow.line is :fast(_) and voyage.ice.balance == :upright
+pub fn Skip.ends_in_warning(self) -> Bool { @last_events.has(:began_rocking) }
+
+// The minute in which she starts to rock belongs to the warning.
+pub fn Skip.minutes_before_warning(self) -> Int {
+  if @ends_in_warning() { @minutes - 1 } else { @minutes }
 }
 
 pub fn skip_ahead(edit passage: Passage, edit plan: Plan) -> Skip {
@@ -73,7 +75,7 @@ pub fn skip_ahead(edit passage: Passage, edit plan: Plan) -> Skip {
   start = copy passage.voyage
   due = plan.orders.first().map(next => next.hour * 60) else (start.minutes + open_minutes)
   var was_aground = false, last_events = List<Event>()
-  while passage.voyage.minutes < due and can_skip(passage.voyage) {
+  while passage.voyage.minutes < due and passage.voyage.is_in_steady_tow() {
     last_events = passage.advance(plan.helm())
     _ = plan.keep_up(passage.voyage, false)
     if passage.voyage.is_aground { was_aground = true }

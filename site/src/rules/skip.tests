@@ -101,7 +101,7 @@ test "a delivery ends a skip in its own minute" {
   _ = skip_ahead(edit passage, edit plan)
   expect passage.voyage.status == :delivered and passage.voyage.minutes == minute_of(5, 20, 39)
   expect passage.voyage.ice.delivered == 6_295_524 and Contract.cold_river.stars_for(6_295_524) == 1
-  expect not can_skip(passage.voyage)
+  expect not passage.voyage.is_in_steady_tow()
 }
 
 test "a berg that goes to pieces ends a skip in that minute" {
@@ -109,7 +109,7 @@ test "a berg that goes to pieces ends a skip in that minute" {
   expect plan.set_course(180) is none
   var watched = copy passage, last_skip = 0
   while passage.voyage.status == :underway {
-    pilot_until(edit passage, can_skip)
+    pilot_until(edit passage, it => it.is_in_steady_tow())
     watched = copy passage
     last_skip = skip_ahead(edit passage, edit plan).minutes
   }
@@ -121,7 +121,9 @@ test "a berg that goes to pieces ends a skip in that minute" {
 test "a skip stops as she starts to rock, and no other passes a minute of the warning" {
   var passage = straight_passage(:cold_river, minute_of(3, 0, 0))
   var plan = plan_of(passage.voyage, [order_for(4, 2, 0, engine: :stop), order_for(4, 6, 0)])
-  expect skip_ahead(edit passage, edit plan).last_events == [:began_rocking]
+  skipped = skip_ahead(edit passage, edit plan)
+  expect skipped.last_events == [:began_rocking]
+  expect skipped.minutes_before_warning() == 19 * 60 + 20
   expect passage.voyage.minutes == minute_of(3, 19, 21) and plan.orders.size == 2
 
   // She rolls at 02:21, and the line is then off.
@@ -137,7 +139,7 @@ test "nothing is skipped before the line is fast, or after casting off" {
   var passage = straight_passage(:cold_river, each(0, 120, 600)), plan = plan_of(passage.voyage, [])
   _ = passage.cast_off()
   before = copy passage
-  expect not can_skip(passage.voyage)
+  expect not passage.voyage.is_in_steady_tow()
   expect skip_ahead(edit passage, edit plan).minutes == 0 and passage == before
 }
 
@@ -166,7 +168,7 @@ test "whatever the plan, skipping leaves all just as a hand on the wheel would" 
   for wait in waits {
     watch_until(edit passage, edit plan, passage.voyage.minutes + wait)
     from = copy passage.voyage
-    if not can_skip(from) { return }
+    if not from.is_in_steady_tow() { return }
     skipped = skip_ahead(edit passage, edit plan)
 
     goal =

@@ -80,6 +80,12 @@ pub fn Voyage.was_aground_within(self, minutes: Int) -> Bool {
   @last_aground is some(minute) and @minutes - minute <= minutes
 }
 
+// Only then can the voyage be hurried or skipped. Nobody should race through a warning, or try to
+// circle at three times the speed.
+pub fn Voyage.is_in_steady_tow(self) -> Bool {
+  @status == :underway and @tow.line is :fast(_) and @ice.balance == :upright
+}
+
 // Whether she's under tow, in the last two hours of a warning.
 pub fn Voyage.is_time_to_stop(self) -> Bool {
   claim result == (@tow.line is :fast(_) and @ice.balance is :rocking(rocked) and rocked >= 5 * 60)
