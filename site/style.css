@@ -2,7 +2,12 @@
 
 @palette { color: #ffc94d; gray: cool }
 
-:root { --font-heading: "Iowan Old Style", "Palatino Linotype", Palatino, Georgia, serif; }
+:root {
+  --font-heading: "Iowan Old Style", "Palatino Linotype", Palatino, Georgia, serif;
+
+  /* paint/colors.stet has the same gold, for the canvases. */
+  --gold: #ffc94d;
+}
 
 main {
   position: fixed;

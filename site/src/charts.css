@@ -16,7 +16,7 @@
   white-space: nowrap;
 }
 
-#next-order { padding-top: 4px; border-top: 1px solid rgb(255 255 255 / 0.12); color: #ffc94d; white-space: normal; }
+#next-order { padding-top: 4px; border-top: 1px solid rgb(255 255 255 / 0.12); color: var(--gold); white-space: normal; }
 #next-order small { font-size: inherit; }
 
 @media (max-width: 700px) {

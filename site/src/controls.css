@@ -23,7 +23,7 @@ span :global(svg) { display: block; }
 .segmented { background: rgb(255 255 255 / 0.08); }
 
 button[aria-pressed="true"] {
-  background: #ffc94d;
+  background: var(--gold);
   color: #1b2430;
 }
 

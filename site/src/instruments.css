@@ -48,10 +48,10 @@ h1 { margin: 0; font-size: 1.05rem; }
 }
 
 .advice span { font-size: 0.875rem; opacity: 0.85; }
-.advice.caution { border-color: #ffc94d; }
-.advice.caution b { color: #ffc94d; }
+.advice.caution { border-color: var(--gold); }
+.advice.caution b { color: var(--gold); }
 .advice.alarm { border-color: #ff9d8c; background: rgb(150 32 24 / 0.92); }
-.advice.urgent { border-color: #fff; background: #ffc94d; color: #1c1400; box-shadow: 0 0 0 3px #fff; }
+.advice.urgent { border-color: #fff; background: var(--gold); color: #1c1400; box-shadow: 0 0 0 3px #fff; }
 .advice.urgent b { font-size: 1.15em; line-height: 1.3; text-wrap: balance; }
 
 /* There's no room for the advice between the other two panels. */

@@ -13,7 +13,7 @@
   inset-block: -4px;
   width: 3px;
   border-radius: 2px;
-  background: #ffc94d;
+  background: var(--gold);
   box-shadow: 0 0 0 1.5px #0a1c2e;
 }
 
@@ -40,7 +40,7 @@
 dt { color: #a3bccd; font-weight: 400; }
 dd { margin: 0; }
 dt span { display: inline-block; width: 9px; height: 9px; margin-right: 8px; border-radius: 2px; }
-dt .order { width: 3px; margin-inline: 3px 11px; background: #ffc94d; }
+dt .order { width: 3px; margin-inline: 3px 11px; background: var(--gold); }
 .lead dd { font-size: 1.3rem; font-weight: 700; }
 .short dd { color: #ff9d8c; }
 .total { margin-top: 4px; padding-top: 6px; border-top: 1px solid rgb(255 255 255 / 0.2); }

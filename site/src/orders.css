@@ -13,7 +13,7 @@ li, .new {
 /* An order has the same numbered pin on the chart. */
 .pin {
   border-radius: 50%;
-  background: #ffc94d;
+  background: var(--gold);
   color: #1b2430;
   font-size: 0.8rem;
   line-height: 22px;

@@ -14,10 +14,10 @@ h1 em { display: block; color: #bfeaff; font-size: 2.6rem; font-weight: 700; }
 }
 
 .record { display: flex; align-items: center; gap: 8px; }
-.best { color: #ffc94d; font-size: 0.8rem; }
+.best { color: var(--gold); font-size: 0.8rem; }
 .offer small { grid-column: 1 / -1; }
 .offer:hover { background: rgb(255 255 255 / 0.06); }
-.offer[aria-pressed="true"] { border-color: #ffc94d; background: rgb(255 201 77 / 0.12); }
+.offer[aria-pressed="true"] { border-color: var(--gold); background: rgb(255 201 77 / 0.12); }
 
 .brief { min-height: 3em; font-style: italic; }
 

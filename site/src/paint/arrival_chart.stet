@@ -1,14 +1,14 @@
 // The chart of a finished voyage: its route, with the berg's outline stamped along it.
 import browser
-import ../rules/logbook { Entry, Stamp }
+import ../rules/logbook { Stamp }
 import ../rules/passage { Passage }
 import ../rules/vector { Vector }
 import ../words
-import ./lettering { Label, Lettering, enlargement, font_size, mean_radius, mishap_radius }
-import ./paper { Sheet, ink, paint_paper, paper }
-import ./strokes { Pen, circle, dash, fill, label, path, polygon, stroke }
-
-pub const red_ink = "#b8402a"
+import ./colors { faint_ice_blue, ink, shelf_white }
+import ./lettering { Lettering, enlargement, mean_radius, paint_label }
+import ./marks { paint_mishap, paint_outline }
+import ./paper { Sheet, paint_paper }
+import ./strokes { Pen, circle, dash, label, path, polygon, stroke }
 
 // This inks in the voyage as far as `minutes`, so that it can be shown being drawn.
 pub fn paint_arrival(pen: Pen, sheet: Sheet, passage: Passage, minutes: Int) {
@@ -40,7 +40,7 @@ fn paint_stamps(pen: Pen, sheet: Sheet, stamps: [Stamp], first: Stamp) {
   for stamp in stamps {
     pen.save()
     if stamp.tons > 0 and stamps.last() is some(last) and last.tons == 0 {
-      trace_outline(pen, sheet, last)
+      polygon(pen, corners_of(last, sheet))
       pen.rect(0, 0, sheet.width, sheet.height())
       pen.clip(:evenodd)
     }
@@ -50,47 +50,15 @@ fn paint_stamps(pen: Pen, sheet: Sheet, stamps: [Stamp], first: Stamp) {
   }
 }
 
-fn trace_outline(pen: Pen, sheet: Sheet, stamp: Stamp) {
-  polygon(pen, sheet.all_at(stamp.outline.map(corner => stamp.place + corner * enlargement)))
+fn corners_of(stamp: Stamp, sheet: Sheet) -> List<Vector> {
+  sheet.all_at(stamp.outline.map(corner => stamp.place + corner * enlargement))
 }
 
 // The dotted line round each stamp is the berg as it set out.
 fn paint_stamp(pen: Pen, sheet: Sheet, stamp: Stamp, first: Stamp) {
   circle(pen, sheet.at(stamp.place), mean_radius(first) * sheet.scale())
-  dash(pen, "rgb(20 96 143 / 0.55)", 1.0, 0.5, 3.0)
-  trace_outline(pen, sheet, stamp)
-  if stamp.tons == 0 {
-    dash(pen, red_ink, 1.6, 3.0, 3.0)
-  } else {
-    fill(pen, "#f0fbff")
-    stroke(pen, "#14608f", 1.6)
-  }
-}
-
-pub fn paint_label(pen: Pen, sheet: Sheet, due: Label) {
-  (style, color, halo) = match due.kind {
-    :weight => ("bold", "#14608f", "#f0fbff")
-    :day => ("italic", ink, paper)
-    :mishap => ("bold", red_ink, paper)
-  }
-
-  label(pen, due.text, due.patch.center, sheet.font(style, font_size), color, halo)
-}
-
-pub fn paint_mishap(pen: Pen, sheet: Sheet, entry: Entry) {
-  center = sheet.at(entry.place)
-  match entry.event {
-    :rolled(_) => {
-      circle(pen, center, mishap_radius)
-      stroke(pen, paper, 3.0)
-      fill(pen, red_ink)
-    }
-    :grounded => for lean in [-4.0, 4.0] {
-      path(pen, [center - Vector { x: lean, y: 4.0 }, center + Vector { x: lean, y: 4.0 }])
-      stroke(pen, red_ink, 2.4)
-    }
-    else => {}
-  }
+  dash(pen, faint_ice_blue, 1.0, 0.5, 3.0)
+  paint_outline(pen, corners_of(stamp, sheet), stamp.tons)
 }
 
 // The caption is on the ice shelf, so that a saved chart says what it is.
@@ -102,14 +70,13 @@ fn paint_caption(pen: Pen, sheet: Sheet, passage: Passage) {
 
   voyage = passage.voyage
   figures = "{words.tons(voyage.ice.delivered)} of {words.tons(voyage.ice.starting_tons)} delivered"
-  shelf = "#fbfaf4"
   label(
     pen,
     voyage.contract.terms().title,
     sheet.at(Vector { x: 1600.0, y: 5950.0 }),
     sheet.font("bold", 15.0),
     ink,
-    shelf,
+    shelf_white,
   )
   label(
     pen,
@@ -117,6 +84,6 @@ fn paint_caption(pen: Pen, sheet: Sheet, passage: Passage) {
     sheet.at(Vector { x: 1600.0, y: 6110.0 }),
     sheet.font("italic", 12.0),
     ink,
-    shelf,
+    shelf_white,
   )
 }

@@ -3,6 +3,7 @@ import browser
 import ../camera { Camera }
 import ../rules/forecast { Forecast }
 import ../rules/vector { Vector, toward }
+import ./colors { gold }
 import ./strokes { Pen, circle, dash, fill, label, path, polygon, stroke }
 
 const font = "600 12px system-ui, sans-serif"
@@ -63,6 +64,6 @@ pub fn paint_way_back(pen: Pen, camera: Camera, tug: Vector, berg: Vector) {
   back = (berg - tug).unit()
   base = camera.to_screen(tug) + back * 110.0
   polygon(pen, [base + back * 16.0, base + back.sideways() * 9.0, base - back.sideways() * 9.0])
-  fill(pen, "#ffc94d")
-  label(pen, "Berg", base - back * 20.0, font, "#ffc94d", halo)
+  fill(pen, gold)
+  label(pen, "Berg", base - back * 20.0, font, gold, halo)
 }

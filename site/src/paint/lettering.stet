@@ -1,18 +1,19 @@
 // Where the words go on a chart, so that they hide nothing. All of it is in the sheet's pixels.
+import browser
 import math { tau }
 import ../rules/coast
 import ../rules/logbook { Logbook, Stamp }
 import ../rules/vector { Vector, north, toward }
 import ../words
+import ./colors { ice_blue, ice_white, ink, paper_color, red_ink }
+import ./marks { mishap_radius }
 import ./paper { Sheet }
+import ./strokes { Pen }
 
 pub const font_size = 12.0
 
 // At their own size the outlines would be too small to compare.
 pub const enlargement = 2.1
-
-// The mark of a roll or a grounding is this large on any sheet.
-pub const mishap_radius = 5.0
 
 // A rectangle, which reaches `half` to either side of its center.
 pub data Patch { center: Vector, half: Vector }
@@ -167,4 +168,14 @@ pub fn square(center: Vector, half: F64) -> Patch {
 // The fonts differ from one device to the next, so this allows for a wide one.
 fn half_of(text: Str, sheet: Sheet) -> Vector {
   Vector { x: 0.3 * F64(text.size), y: 0.55 } * sheet.font_pixels(font_size)
+}
+
+pub fn paint_label(pen: Pen, sheet: Sheet, due: Label) {
+  (style, color, halo) = match due.kind {
+    :weight => ("bold", ice_blue, ice_white)
+    :day => ("italic", ink, paper_color)
+    :mishap => ("bold", red_ink, paper_color)
+  }
+
+  strokes.label(pen, due.text, due.patch.center, sheet.font(style, font_size), color, halo)
 }

@@ -7,12 +7,10 @@ import ../rules/contract { Contract, anchorage_radius }
 import ../rules/sea { Eddy, Sea, Stream }
 import ../rules/vector { Vector, north, toward }
 import ../rules/weather { Gale }
+import ./colors { ink, paper_color, red_ink, shelf_white }
 import ./land { island_outline, mainland }
 import ./strokes { Pen, circle, dash, fill, glow, label, path, polygon, stroke }
 import ./water { eddy_arm, stream_band }
-
-pub const ink = "#24384a"
-pub const paper = "#f4ecd8"
 
 // The chart shows this much, which is the sea and a margin of land. Its canvas has the same shape.
 const top_left = Vector { x: -300.0, y: -420.0 }
@@ -37,7 +35,7 @@ pub fn Sheet.font(self, style: Str, size: F64) -> Text {
 
 pub fn paint_paper(pen: Pen, sheet: Sheet, contract: Contract, hours: F64) {
   chart = contract.chart()
-  pen.fill_style = paper
+  pen.fill_style = paper_color
   pen.fill_rect(sheet.corner.x, sheet.corner.y, sheet.width + 1.0, sheet.height() + 1.0)
   paint_grid(pen, sheet)
   for stream in chart.sea.streams { paint_stream(pen, sheet, stream) }
@@ -49,7 +47,7 @@ pub fn paint_paper(pen: Pen, sheet: Sheet, contract: Contract, hours: F64) {
   each_land(pen, sheet, chart.sea, 0.0, () => fill(pen, "#dcc392"))
   polygon(pen, sheet.all_at(mainland(:south, 0.0, top_left, top_left + extent)))
   stroke(pen, "#7d9bb0", 1.4)
-  fill(pen, "#fbfaf4")
+  fill(pen, shelf_white)
 
   circle(pen, sheet.at(chart.anchorage), anchorage_radius * sheet.scale())
   fill(pen, "rgb(40 150 100 / 0.2)")
@@ -136,6 +134,6 @@ fn paint_rose(pen: Pen, center: Vector, radius: F64) {
       center + point.sideways() * 0.24,
       center - point.sideways() * 0.24,
     ])
-    fill(pen, if quarter == 0 { "#b8402a" } else { ink })
+    fill(pen, if quarter == 0 { red_ink } else { ink })
   }
 }

@@ -3,7 +3,8 @@ import browser
 import ../rules/passage { Passage }
 import ../rules/plan { Order, course_of }
 import ../rules/vector { Vector, toward }
-import ./paper { Sheet, ink, paint_gale, paint_paper }
+import ./colors { gold, ice_blue, ink }
+import ./paper { Sheet, paint_gale, paint_paper }
 import ./strokes { Pen, circle, fill, path, stroke }
 
 // The chart as it stands during a voyage, with the berg, the tug and the gales where they are now,
@@ -17,7 +18,7 @@ pub fn paint_progress(pen: Pen, sheet: Sheet, passage: Passage, orders: [(Order,
 
   circle(pen, sheet.at(voyage.tow.berg.position), max(3.5, 110.0 * sheet.scale()))
   fill(pen, "#fff")
-  stroke(pen, "#14608f", 2.0)
+  stroke(pen, ice_blue, 2.0)
   circle(pen, sheet.at(voyage.tow.tug.position), max(2.0, 50.0 * sheet.scale()))
   fill(pen, "#e8432e")
 
@@ -29,7 +30,7 @@ pub fn paint_progress(pen: Pen, sheet: Sheet, passage: Passage, orders: [(Order,
     ])
     stroke(pen, ink, 1.5)
     circle(pen, sheet.at(place), radius)
-    fill(pen, "#ffc94d")
+    fill(pen, gold)
     stroke(pen, ink, 1.0)
   }
 }

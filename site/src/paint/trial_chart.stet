@@ -7,13 +7,13 @@ import ../rules/plan { Plan, course_of }
 import ../rules/trial { Sighting, Trial }
 import ../rules/vector { Vector, toward }
 import ../words
-import ./arrival_chart { paint_label, paint_mishap, red_ink }
-import ./lettering { Kind, Lettering, Patch, mishap_radius, square }
-import ./paper { Sheet, ink, paint_gale, paint_paper, paper }
+import ./colors { gold, ice_blue, ink, paper_color, red_ink }
+import ./lettering { Kind, Lettering, Patch, paint_label, square }
+import ./marks { mishap_radius, paint_mishap, paint_outline }
+import ./paper { Sheet, paint_gale, paint_paper }
 import ./strokes { Pen, circle, dash, fill, label, path, polygon, stroke }
 
-const gold = "#ffc94d"
-const ice_blue = "#14608f"
+const picked_ice = "#8fd8f5"
 
 // These are in pixels, and so is the lettering, however far the chart is zoomed in.
 const pin_radius = 9.0
@@ -86,8 +86,11 @@ pub fn paint_trial(
     stroke(pen, "rgb(36 56 74 / 0.45)", 1.0)
   }
 
-  for seen in [trial.track[0]] + trial.stamps { paint_berg(pen, sheet, seen, "#f0fbff") }
-  paint_berg(pen, sheet, picked, "#8fd8f5")
+  for seen in [trial.track[0]] + trial.stamps {
+    paint_outline(pen, corners_of(seen, sheet), seen.tons)
+  }
+
+  paint_outline(pen, corners_of(picked, sheet), picked.tons, color: picked_ice)
   circle(pen, sheet.at(picked.place), radius_of(picked, sheet) + 5.0)
   stroke(pen, ice_blue, 2.5)
 
@@ -100,14 +103,8 @@ pub fn paint_trial(
   for due in labels { paint_label(pen, lettered_as, due) }
 }
 
-fn paint_berg(pen: Pen, sheet: Sheet, seen: Sighting, color: Str) {
-  polygon(pen, sheet.all_at(seen.outline.map(corner => seen.place + corner)))
-  if seen.tons == 0 {
-    dash(pen, red_ink, 1.6, 3.0, 3.0)
-  } else {
-    fill(pen, color)
-    stroke(pen, ice_blue, 1.6)
-  }
+fn corners_of(seen: Sighting, sheet: Sheet) -> List<Vector> {
+  sheet.all_at(seen.outline.map(corner => seen.place + corner))
 }
 
 fn radius_of(seen: Sighting, sheet: Sheet) -> F64 {
@@ -136,10 +133,10 @@ fn paint_pin(pen: Pen, center: Vector, number: Int) {
   label(pen, "{number}", center, "bold 12px system-ui, sans-serif", ink, gold)
 }
 
-// A roll and a grounding have the arrival chart's marks, and the start of rocking has a hollow one.
+// A roll and a grounding have their usual marks, and the start of rocking has a hollow one.
 fn paint_mark(pen: Pen, sheet: Sheet, entry: Entry) {
   circle(pen, sheet.at(entry.place), if entry.event == :grounded { 8.0 } else { mishap_radius })
-  fill(pen, paper)
+  fill(pen, paper_color)
   if entry.event == :began_rocking { stroke(pen, red_ink, 2.4) }
   paint_mishap(pen, sheet, entry)
 }

@@ -9,6 +9,7 @@ import ../rules/shape { Shape }
 import ../rules/tow { Tow }
 import ../rules/tug { Tug }
 import ../rules/vector { Vector, north, toward }
+import ./colors { gold }
 import ./strokes { Pen, circle, dash, fill, path, polygon, stroke, tint }
 
 const rope = "#ffb13d"
@@ -41,7 +42,7 @@ pub fn paint_tug(pen: Pen, tug: Tug) {
   box(pen, 9.0, 4.0, 11.0, "#23445f")
   circle(pen, Vector { x: 0.5 }, 4.0)
   fill(pen, "#161d28")
-  stroke(pen, "#ffc94d", 2.4)
+  stroke(pen, gold, 2.4)
   pen.restore()
 }
 
@@ -103,7 +104,7 @@ pub fn paint_lap_ring(pen: Pen, tow: Tow) {
   (from, to) = lap_angles(laid)
   pen.begin_path()
   pen.arc(center.x, center.y, lap.range, from, to, to < from)
-  stroke(pen, "#ffc94d", 9.0)
+  stroke(pen, gold, 9.0)
 }
 
 // The line trails from a buoy where the lap began, round the berg, and out to the tug.
