@@ -4,8 +4,9 @@ import ../rules/logbook { Stamp }
 import ../rules/passage { Passage }
 import ../rules/vector { Vector }
 import ../words
+import ./arrival_labels { enlargement, letter_stamps, mean_radius }
 import ./colors { faint_ice_blue, ink, shelf_white }
-import ./lettering { Lettering, enlargement, mean_radius, paint_label }
+import ./lettering { paint_label }
 import ./marks { paint_mishap, paint_outline }
 import ./paper { Sheet, paint_paper }
 import ./strokes { Pen, circle, dash, label, path, polygon, stroke }
@@ -13,7 +14,7 @@ import ./strokes { Pen, circle, dash, label, path, polygon, stroke }
 // This inks in the voyage as far as `minutes`, so that it can be shown being drawn.
 pub fn paint_arrival(pen: Pen, sheet: Sheet, passage: Passage, minutes: Int) {
   // Each label so far is written in its place. No test can read that back from the picture.
-  claim every due in Lettering(sheet, passage.logbook).labels {
+  claim every due in letter_stamps(sheet, passage.logbook).labels {
     due.minutes > minutes or any label(_, text, at, _, _, _) returned _ {
       text == due.text and identical(at, due.patch.center)
     }
@@ -30,7 +31,7 @@ pub fn paint_arrival(pen: Pen, sheet: Sheet, passage: Passage, minutes: Int) {
     if entry.minutes <= minutes { paint_mishap(pen, sheet, entry) }
   }
 
-  for due in Lettering(sheet, logbook).labels {
+  for due in letter_stamps(sheet, logbook).labels {
     if due.minutes <= minutes { paint_label(pen, sheet, due) }
   }
 }

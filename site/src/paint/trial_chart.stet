@@ -8,7 +8,7 @@ import ../rules/trial { Sighting, Trial }
 import ../rules/vector { Vector, toward }
 import ../words
 import ./colors { gold, ice_blue, ink, paper_color, red_ink }
-import ./lettering { Kind, Lettering, Patch, paint_label, square }
+import ./lettering { Kind, Label, Lettering, Patch, paint_label, square }
 import ./marks { mishap_radius, paint_mishap, paint_outline }
 import ./paper { Sheet, paint_gale, paint_paper }
 import ./strokes { Pen, circle, dash, fill, label, path, polygon, stroke }
@@ -144,7 +144,7 @@ fn paint_mark(pen: Pen, sheet: Sheet, entry: Entry) {
 // No label hides the track, an order, an outline or a mark, or is itself hidden.
 fn letter(loupe: Loupe, trial: Trial, arrows: [Arrow], captions: [Caption]) -> Lettering {
   sheet = loupe.sheet()
-  var lettering = Lettering.around(
+  var lettering = Lettering(
     out_of_sight(loupe.size)
       + trial.track.map(seen => square(sheet.at(seen.place), 3.0))
       + ([trial.track[0]] + trial.stamps).map(
@@ -157,7 +157,7 @@ fn letter(loupe: Loupe, trial: Trial, arrows: [Arrow], captions: [Caption]) -> L
   )
 
   for it in captions {
-    lettering.add_near(lettered_as, it.kind, it.text, it.minutes, sheet.at(it.place))
+    lettering.add(Label(lettered_as, it.kind, it.text, it.minutes, sheet.at(it.place)))
   }
 
   lettering

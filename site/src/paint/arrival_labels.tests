@@ -2,6 +2,7 @@ import ../rules/contract { Contract }
 import ../rules/passage { Passage }
 import ../rules/pilot
 import ../rules/tug { Helm }
+import ./lettering { font_size }
 
 // The berg is towed on each compass course in turn for twenty hours, and then left to the pilot.
 fn logbook_of(contract: Contract, courses: [u16]) -> Logbook {
@@ -37,19 +38,19 @@ test "a berg that's lost where it started has both of its weights and days in th
   set_time_limit(120s)
   var passage = Passage(:kettles)
   while passage.voyage.status == :underway { _ = passage.advance(Helm {}) }
-  labels = Lettering(Sheet { width: 400.0 }, passage.logbook).labels
+  labels = letter_stamps(Sheet { width: 400.0 }, passage.logbook).labels
   expect labels.map(label => label.text) == ["14.0", "Lost", "Day 1", "Day 39"]
   expect overwritten(labels) == []
 }
 
 test "where the route runs east and west, no day is written over a weight" {
-  labels = Lettering(Sheet { width: 400.0 }, logbook_of(:kettles, [0, 90, 90])).labels
+  labels = letter_stamps(Sheet { width: 400.0 }, logbook_of(:kettles, [0, 90, 90])).labels
   expect overwritten(labels) == []
 }
 
 test "a weight doesn't hide a roll or a grounding that happened at its stamp" {
   (sheet, logbook) = (Sheet { width: 400.0 }, logbook_of(:teeth, [0, 0, 90]))
-  expect hiding_mishaps(Lettering(sheet, logbook).labels, sheet, logbook) == []
+  expect hiding_mishaps(letter_stamps(sheet, logbook).labels, sheet, logbook) == []
 }
 
 type Courses = List<u16> where it.size <= 6
@@ -62,7 +63,7 @@ test "on any route and any size of chart, each label is on the sheet, by its sta
   logbook = logbook_of(contract, courses)
   for width in [240.0, 400.0, 680.0] {
     sheet = Sheet { width }
-    labels = Lettering(sheet, logbook).labels
+    labels = letter_stamps(sheet, logbook).labels
     expect overwritten(labels) == [] and hiding_mishaps(labels, sheet, logbook) == []
     for label in labels {
       (center, half) = (label.patch.center, label.patch.half)
