@@ -9,6 +9,33 @@
   --gold: #ffc94d;
 }
 
+/* The room that the panels take at sea. The advice and the notices are placed from these, in
+   instruments.css and notices.css. A panel's contents set its height, so the heights here are
+   measured, and the tests notice if a panel outgrows one and covers another. */
+:root {
+  --edge: 16px;             /* from the window's edge to the figures or the controls */
+  --figures-width: 272px;
+  --figures-height: 216px;
+  --controls-height: 62px;  /* on a touch screen, whose buttons are the taller */
+  --advice-room: 72px;      /* the advice and a gap, when it's above the controls */
+
+  --beside-figures: calc(var(--edge) + var(--figures-width) + 8px);
+  --under-figures: calc(var(--edge) + var(--figures-height) + 8px);
+  --above-controls: calc(var(--edge) + var(--controls-height));
+  --above-advice: calc(var(--above-controls) + var(--advice-room));
+}
+
+/* On a phone the panels are smaller, and the advice may need another line. */
+@media (max-width: 700px), (max-height: 520px) {
+  :root {
+    --edge: 8px;
+    --figures-width: 226px;
+    --figures-height: 136px;
+    --controls-height: 58px;
+    --advice-room: 84px;
+  }
+}
+
 main {
   position: fixed;
   inset: 0;
@@ -65,21 +92,8 @@ main {
 .page button.primary { min-height: 44px; font-size: 1.05rem; }
 .sheet { width: clamp(260px, (100dvh - 96px) * 4 / 7, 520px); padding: 10px; }
 
-.toasts { --toasts-inset: auto 16px 84px auto; }
-
-/* The advice moves down to just above the controls, so the news goes above that. */
-@media (max-width: 1000px) {
-  .toasts { --toasts-inset: auto 16px 150px auto; }
-}
-
 @media (max-width: 700px) {
   .spread { flex-direction: column; justify-content: start; gap: 8px; padding: 36dvh 8px 8px; }
   .page { gap: 12px; width: 100%; padding: 20px; }
   .sheet { width: 100%; }
-  .toasts { --toasts-inset: auto 8px 150px 8px; }
-}
-
-/* On a phone that's on its side, the only room is at the top, between the two panels. */
-@media (min-width: 480px) and (max-height: 520px) {
-  .toasts { --toasts-inset: 8px auto auto 242px; width: min(336px, 100vw - 392px); }
 }

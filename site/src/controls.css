@@ -1,5 +1,5 @@
 .controls {
-  bottom: 16px;
+  bottom: var(--edge);
   left: 50%;
   translate: -50%;
   display: flex;
@@ -31,7 +31,7 @@ button[aria-pressed="true"] {
 .segmented button[aria-pressed="true"] { color: #1b2430; }
 
 @media (max-width: 700px), (max-height: 520px) {
-  .controls { bottom: 8px; gap: 0; padding: 6px 4px 6px 10px; }
+  .controls { gap: 0; padding: 6px 4px 6px 10px; }
   .course { margin-right: 6px; }
 }
 

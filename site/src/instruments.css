@@ -1,7 +1,7 @@
 .berg {
-  top: 16px;
-  left: 16px;
-  width: 272px;
+  top: var(--edge);
+  left: var(--edge);
+  width: var(--figures-width);
   padding: 12px 16px;
   pointer-events: none;
 }
@@ -35,14 +35,12 @@ h1 { margin: 0; font-size: 1.05rem; }
 .gauge span { display: block; height: 100%; border-radius: inherit; background: currentColor; }
 
 .advice {
-  top: 16px;
   left: 50%;
   translate: -50%;
   display: grid;
   width: max-content;
   max-width: calc(100vw - 16px);
   margin: 0;
-  padding: 8px 20px;
   text-align: center;
   pointer-events: none;
 }
@@ -54,36 +52,37 @@ h1 { margin: 0; font-size: 1.05rem; }
 .advice.urgent { border-color: #fff; background: var(--gold); color: #1c1400; box-shadow: 0 0 0 3px #fff; }
 .advice.urgent b { font-size: 1.15em; line-height: 1.3; text-wrap: balance; }
 
-/* There's no room for the advice between the other two panels. */
-@media (max-width: 1000px) {
-  .advice { top: auto; bottom: 78px; padding: 6px 14px; }
-}
-
 @media (max-width: 700px), (max-height: 520px) {
-  .berg { top: 8px; left: 8px; width: 226px; padding: 8px 12px; }
+  .berg { padding: 8px 12px; }
   h1 { font-size: 0.875rem; }
 
   /* The bar shows the losses well enough, and the sea ahead needs the room. */
   .berg :global(.loss) { display: none; }
   .stability { margin-top: 4px; padding-top: 4px; font-size: 0.75rem; }
-  .advice { bottom: 66px; }
   .advice span { font-size: 0.8rem; }
 }
 
-/* In a wide window, the advice would cover the berg down there, so it goes under her figures. The
-   camera keeps the tow within 40dvh of the middle, and the advice stops short of that. */
+/* The advice is centered at the top if there's room between the other two panels, and otherwise
+   just above the controls. */
+@media (width > 1000px) {
+  .advice { top: var(--edge); padding: 8px 20px; }
+}
+
+@media (width <= 1000px) {
+  .advice { bottom: var(--above-controls); padding: 6px 14px; }
+}
+
+/* In a window that's wide for its height, it would cover the tow in either place, so it goes under
+   the figures. The camera keeps the tow within 40dvh of the middle, and the advice stops short of
+   that. */
 @media (min-width: 701px) and (max-height: 520px),
   (568px <= width <= 1000px) and (min-height: 320px) and (min-aspect-ratio: 3 / 2) {
   .advice {
-    inset: 152px auto auto 8px;
+    inset: var(--under-figures) auto auto var(--edge);
     translate: none;
-    width: min(226px, 50vw - 40dvh - 12px);
+    width: min(var(--figures-width), 50vw - 40dvh - var(--edge) - 4px);
     padding-inline: 12px;
     text-align: left;
-  }
-
-  @media (height > 520px) {
-    .advice { inset: 240px auto auto 16px; width: min(272px, 50vw - 40dvh - 20px); }
   }
 
   /* On the smallest phones it only just fits above the controls. */
