@@ -47,8 +47,8 @@ fn rocking_advice(
   if voyage.tow.line is not :fast(_) {
     say(:alarm, "Rocking! {countdown}", "She'll throw off any line that you lay.")
   } else if voyage.is_time_to_stop() {
-    order = if is_engine_stopped { "Keep the engine stopped." } else { "Stop the engine!" }
-    say(:urgent, "{order} {countdown}", "Hauling as she goes over tears off more ice.")
+    instruction = if is_engine_stopped { "Keep the engine stopped." } else { "Stop the engine!" }
+    say(:urgent, "{instruction} {countdown}", "Hauling as she goes over tears off more ice.")
   } else if voyage.was_aground_within(grinding_minutes)
       or forecast.minutes_to_grounding is not none {
     say(:alarm, "Rocking! {countdown}", "Turn away from the shore, and be ready to stop.")

@@ -146,8 +146,8 @@ test "in each minute of a warning under tow, the advice gives the hours and just
     }
 
     advice = advise(voyage, outlook, is_stopped)
-    orders = ["tow on", "turn away", "stop the engine", "keep the engine stopped", "cast off"]
-    expect orders.filter(order => says(advice, order)) == [wanted]
+    instructions = ["tow on", "turn away", "stop the engine", "keep the engine stopped", "cast off"]
+    expect instructions.filter(it => says(advice, it)) == [wanted]
     expect advice.headline.ends_with("rolls in {(minutes_left + 59) / 60} h")
     if minutes_left > 120 {
       earlier_tones.add(advice.tone)

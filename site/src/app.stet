@@ -6,7 +6,7 @@ import ./controls { Controls }
 import ./instruments { AdvicePanel, BergPanel }
 import ./notices { Notices }
 import ./pause { PauseDialog }
-import ./planner { Planner }
+import ./plan_dialog { PlanDialog }
 import ./presses
 import ./screens
 import ./sea_view { SeaView }
@@ -35,7 +35,7 @@ view Page() {
       }
     }
     if screens.current == :paused { <PauseDialog/> }
-    if screens.current == :planning { <Planner/> }
+    if screens.current == :planning { <PlanDialog/> }
     // The plan fills the window, and a notice would cover its orders.
     <Notices is_hidden={screens.current == :planning}/>
     <tooltips.Tooltips/>

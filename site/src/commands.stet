@@ -1,4 +1,4 @@
-// The keys that give an order, apart from those that are held down to steer.
+// The keys that work at sea. Those that are held down to steer are passed to the wheel.
 import widgets/shortcuts { Command }
 import ./game
 import ./planning
@@ -7,9 +7,9 @@ import ./screens
 import ./sounds
 import ./wheel
 
-pub type Order = speed_up | slow_down | plan | cast_off | hurry | skip | mute | pause
+pub type Shortcut = speed_up | slow_down | plan | cast_off | hurry | skip | mute | pause
 
-pub const commands: List<Command<Order>> = [
+pub const commands: List<Command<Shortcut>> = [
   Command { id: :speed_up, label: "More power", keys: "up" },
   Command { id: :slow_down, label: "Less power", keys: "down" },
   Command { id: :plan, label: "Plan the tow", keys: "l" },
@@ -21,7 +21,7 @@ pub const commands: List<Command<Order>> = [
 ]
 
 // These do the same as others, so the help doesn't list them.
-const alternatives: List<Command<Order>> = [
+const alternatives: List<Command<Shortcut>> = [
   Command { id: :speed_up, label: "More power", keys: "w" },
   Command { id: :slow_down, label: "Less power", keys: "s" },
   Command { id: :pause, label: "Pause", keys: "escape" },
@@ -30,8 +30,8 @@ const alternatives: List<Command<Order>> = [
 pub fn press(event: KeyEvent) {
   if screens.current != :sailing { return }
   wheel.hold_key(event)
-  order = presses.command_of(event, commands + alternatives) else return
-  match order {
+  shortcut = presses.command_of(event, commands + alternatives) else return
+  match shortcut {
     :speed_up => game.ring(wheel.faster)
     :slow_down => game.ring(wheel.slower)
     :plan => planning.open()

@@ -2,7 +2,7 @@
 import icons { Icon }
 import ./game
 import ./planning
-import ./rules/plan { Engine, Order, first_hour, last_hour }
+import ./rules/plan { Engine, Order, Row, first_hour, last_hour }
 import ./rules/vector { compass_degrees }
 import ./wheel
 import ./words
@@ -11,7 +11,7 @@ pub view Orders() {
   <ol class="orders" aria-label="Orders" tabindex="-1">
     <li>
       <b class="now">"Now"</b>
-      <CourseField aria-label="Course now" hour={none} degrees={compass_degrees(wheel.course)}/>
+      <CourseField aria-label="Course now" row={:now} degrees={compass_degrees(wheel.course)}/>
       <PowerField
         aria-label="Power now"
         engine={wheel.engine}
@@ -42,7 +42,11 @@ view OrderRow(number: Int, order: Order) {
         <option value={hour}>{words.clock(hour * 60)}</option>
       }
     </select>
-    <CourseField aria-label="Course of order {number}" hour={order.hour} degrees={order.degrees}/>
+    <CourseField
+      aria-label="Course of order {number}"
+      row={:order(order.hour)}
+      degrees={order.degrees}
+    />
     <PowerField
       aria-label="Power of order {number}"
       engine={order.engine}
@@ -104,13 +108,12 @@ view NewOrder() {
   </form>
 }
 
-// The course of the order for `hour`, or with none the present course.
-view CourseField(hour: Int?, degrees: Int, ...input) {
+view CourseField(row: Row, degrees: Int, ...input) {
   <input
     type="number"
     inputmode="numeric"
     value={degrees.zero_pad(3)}
-    on.change={planning.enter_course(hour, value)}
+    on.change={planning.enter_course(row, value)}
     ...
   />
 }

@@ -6,7 +6,7 @@ import ./charts { ChartKey }
 import ./game
 import ./loupe { Loupe, margin, most_zoom }
 import ./paint/strokes { fit }
-import ./paint/trial_chart { arrow_near, arrows_of, hour_near, paint_trial }
+import ./paint/trial_chart { Arrow, arrow_near, arrows_of, hour_near, paint_trial }
 import ./planning
 import ./rules/vector { Vector, compass_degrees }
 import ./wheel
@@ -16,9 +16,8 @@ import ./words
 const finger_reach = 22.0
 const mouse_reach = 12.0
 
-// The arrow that's held, which has no hour if it's the present course. `is_new` says that this
-// press added its order.
-data Grip { hour: Int?, foot: Vector, is_new: Bool }
+// `is_new` says that this press added the arrow's order.
+data HeldArrow { arrow: Arrow, is_new: Bool }
 
 fn pixel_of(event: PointerEvent) -> Vector { Vector { x: event.x, y: event.y } }
 
@@ -30,7 +29,7 @@ pub view PlanChart(...figure) {
   var loupe = Loupe { size: Vector {} }
   var is_framed_by_hand = false
   var pointers = gestures.Pointers.new()
-  var grip: Grip? = none
+  var holding: HeldArrow? = none
 
   live arrows = arrows_of(@loupe.sheet(), wheel.plan, planning.trial)
 
@@ -44,37 +43,44 @@ pub view PlanChart(...figure) {
     @pointers.press(event)
     if @pointers.count() > 1 {
       // It's a pinch, so the first finger wasn't meant to add anything.
-      if @grip is some(held) and held.is_new and held.hour is some(hour) { planning.remove(hour) }
-      @grip = none
+      if @holding is some(held) and held.is_new and held.arrow.row is :order(hour) {
+        planning.remove(hour)
+      }
+
+      @holding = none
     } else if arrow_near(pixel_of(event), reach_of(event), @arrows) is some(arrow) {
-      @grip = Grip { hour: arrow.hour, foot: arrow.foot, is_new: false }
+      @holding = HeldArrow { arrow, is_new: false }
     } else {
-      @grip = add_at(pixel_of(event), reach_of(event))
+      @holding = add_at(pixel_of(event), reach_of(event))
     }
   }
 
-  fn add_at(pixel: Vector, reach: F64) -> Grip? {
+  fn add_at(pixel: Vector, reach: F64) -> HeldArrow? {
     hour = try hour_near(pixel, reach, @loupe.sheet(), planning.trial)
     if not planning.add(wheel.plan.order_at(hour)) { return none }
-    @arrows.first_where(it => it.hour == hour).map(it => Grip { hour, foot: it.foot, is_new: true })
+    @arrows
+      .first_where(it => it.row == :order(hour))
+      .map(arrow => HeldArrow { arrow, is_new: true })
   }
 
   fn drag(event: PointerEvent) {
     motion = @pointers.move(event) else return
-    held = @grip else return move_chart(motion)
+    held = @holding else return move_chart(motion)
 
     // So near its foot, a tremble would spin the arrow.
-    way = pixel_of(event) - held.foot
-    if way.length() > reach_of(event) { planning.turn(held.hour, compass_degrees(way.angle())) }
+    way = pixel_of(event) - held.arrow.foot
+    if way.length() > reach_of(event) {
+      planning.turn(held.arrow.row, compass_degrees(way.angle()))
+    }
   }
 
   // An arrow often lies along the track, so a tap that falls squarely on both is for the track.
   fn lift(event: PointerEvent) {
-    if @pointers.lift(event) and @grip is some(held) and not held.is_new {
+    if @pointers.lift(event) and @holding is some(held) and not held.is_new {
       _ = add_at(pixel_of(event), reach_of(event) / 2.0)
     }
 
-    @grip = none
+    @holding = none
   }
 
   fn move_chart(motion: Motion) {
@@ -84,7 +90,7 @@ pub view PlanChart(...figure) {
 
   // The chart holds still during a drag, and for as long as all of the track is in sight.
   fn keep_in_frame(size: Vector) {
-    if @grip is not none { return }
+    if @holding is not none { return }
     if @is_framed_by_hand {
       @loupe.size = size
       return
@@ -126,11 +132,11 @@ pub view PlanChart(...figure) {
         on.pointerup={lift(event)}
         on.pointercancel={
           @pointers.cancel(event)
-          @grip = none
+          @holding = none
         }
         on.wheel={
           event.prevent_default()
-          if @grip is none { move_chart(gestures.wheel(event, always_zooms: true)) }
+          if @holding is none { move_chart(gestures.wheel(event, always_zooms: true)) }
         }
       ></canvas>
     </div>

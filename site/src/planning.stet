@@ -1,8 +1,9 @@
-// The plan's trial, and the changes that are made on its chart. Nothing here can move the voyage.
+// The state behind the plan's dialog: the trial, and the changes that are made there. Nothing here
+// can move the voyage.
 import browser
 import ./game
 import ./presses
-import ./rules/plan { Engine, Order, Plan, Refusal }
+import ./rules/plan { Engine, Order, Plan, Refusal, Row }
 import ./rules/trial { Trial }
 import ./rules/vector { Vector }
 import ./screens
@@ -65,18 +66,17 @@ pub fn change(hour: Int, order: Order) -> ignorable Bool {
   amend(it => it.change(hour, order, game.voyage))
 }
 
-// Turns the order for this hour, or with none the present course.
-pub fn turn(hour: Int?, degrees: Int) {
-  match hour {
-    some(due) => change(due, Order { ..wheel.plan.order_at(due), degrees })
-    none => amend(it => it.set_course(degrees))
+pub fn turn(row: Row, degrees: Int) {
+  match row {
+    :now => amend(it => it.set_course(degrees))
+    :order(hour) => change(hour, Order { ..wheel.plan.order_at(hour), degrees })
   }
 }
 
 // The same, for a course that has been typed.
-pub fn enter_course(hour: Int?, typed: Str) {
+pub fn enter_course(row: Row, typed: Str) {
   @refusals.clear()
-  if read_degrees(typed) is some(degrees) { turn(hour, degrees) }
+  if read_degrees(typed) is some(degrees) { turn(row, degrees) }
   presses.set_refused(not @refusals.is_empty())
 }
 

@@ -1,4 +1,4 @@
-// The player's orders, as given by pointer, keys and buttons.
+// The player's hand on the helm, by pointer, keys and buttons, and the plan that's in force.
 import ./camera { Camera }
 import ./presses
 import ./rules/plan { Engine, Plan }
@@ -15,12 +15,12 @@ const key_turn_rate = 1.1
 const stopping_distance = 70.0
 
 // The finger or mouse that's steering, and where in the window it is.
-data Grip { id: Int, pixel: Vector }
+data SteeringPointer { id: Int, pixel: Vector }
 
 pub var plan = Plan()
 pub live engine = @plan.engine
 pub live course = @plan.course
-var grip: Grip? = none
+var pointer: SteeringPointer? = none
 
 // The way that each held key turns. They're known by their codes, which don't change if Shift goes
 // down while one is held.
@@ -37,7 +37,7 @@ pub fn adopt(take amended: Plan) { @plan = amended }
 pub fn ring(setting: Engine, voyage: Voyage) -> Bool { @plan.ring(setting, voyage) }
 
 pub fn keep_up(voyage: Voyage) -> Bool {
-  @plan.keep_up(voyage, @grip is not none or not @held_keys.is_empty())
+  @plan.keep_up(voyage, @pointer is not none or not @held_keys.is_empty())
 }
 
 pub live faster: Engine = if @engine == :stop { :half } else { :full }
@@ -45,21 +45,21 @@ pub live slower: Engine = if @engine == :full { :half } else { :stop }
 
 pub fn take_hold(event: PointerEvent, voyage: Voyage) {
   if event.button != 0 { return }
-  @grip = Grip { id: event.id, pixel: Vector { x: event.x, y: event.y } }
+  @pointer = SteeringPointer { id: event.id, pixel: Vector { x: event.x, y: event.y } }
   @plan.get_under_way(voyage)
 }
 
 pub fn drag(event: PointerEvent) {
-  if @grip?.id == event.id {
-    @grip = Grip { id: event.id, pixel: Vector { x: event.x, y: event.y } }
+  if @pointer?.id == event.id {
+    @pointer = SteeringPointer { id: event.id, pixel: Vector { x: event.x, y: event.y } }
   }
 }
 
 pub fn release(event: PointerEvent) {
-  if @grip?.id == event.id { @grip = none }
+  if @pointer?.id == event.id { @pointer = none }
 }
 
-// A key goes by its letter, as the other orders do, or by its place if it has no Latin one.
+// A key goes by its letter, as the shortcuts do, or by its place if it has no Latin one.
 fn turn_of(event: KeyEvent) -> F64 {
   if event.ctrl or event.meta or event.alt { return 0.0 }
   turn_for(if event.key.size == 1 { event.key.lower_ascii() } else { event.code })
@@ -81,7 +81,7 @@ pub fn hold_key(event: KeyEvent) {
 pub fn release_key(event: KeyEvent) { _ = @held_keys.swap_remove(event.code) }
 
 pub fn let_go() {
-  @grip = none
+  @pointer = none
   @held_keys = Map<Text, F64>()
 }
 
@@ -98,17 +98,17 @@ pub fn steer(camera: Camera, tow: Tow, hours: F64) {
 }
 
 pub fn helm(camera: Camera, tow: Tow) -> Helm {
-  var ordered = @plan.helm()
+  var wanted = @plan.helm()
   if tow.line is not :fast(_) and way_to_pointer(camera, tow) is some(way) {
-    ordered.power *= min(way.length() / stopping_distance, 1.0)
+    wanted.power *= min(way.length() / stopping_distance, 1.0)
   }
 
-  ordered
+  wanted
 }
 
 // A loose tug makes for the pointer. One that's towing hauls the berg toward it.
 fn way_to_pointer(camera: Camera, tow: Tow) -> Vector? {
-  held = try @grip
+  held = try @pointer
   camera.to_sea(held.pixel)
     - (if tow.line is :fast(_) { tow.berg.position } else { tow.tug.position })
 }

@@ -45,7 +45,7 @@ pub fn paint_forecast(pen: Pen, camera: Camera, forecast: Forecast, berg_radius:
   }
 }
 
-// A chevron ahead of the tug shows the course that's been ordered.
+// A chevron ahead of the tug shows the course that's been set.
 pub fn paint_course(pen: Pen, camera: Camera, tug: Vector, course: F64) {
   ahead = toward(course)
   tip = camera.to_screen(tug + ahead * 52.0) + ahead * 8.0

@@ -3,7 +3,7 @@ import browser
 import ../loupe { Loupe }
 import ../rules/logbook { Entry }
 import ../rules/passage { Passage }
-import ../rules/plan { Plan, course_of }
+import ../rules/plan { Plan, Row, course_of }
 import ../rules/trial { Sighting, Trial }
 import ../rules/vector { Vector, toward }
 import ../words
@@ -20,20 +20,20 @@ const pin_radius = 9.0
 const arrow_length = 46.0
 const lettered_as = Sheet { width: 420.0 }
 
-// The course of an order that the trial reaches, or with no hour the present course, in pixels.
-pub data Arrow { hour: Int?, foot: Vector, tip: Vector }
+// The course of a row that the trial reaches, in pixels.
+pub data Arrow { row: Row, foot: Vector, tip: Vector }
 
 pub fn arrows_of(sheet: Sheet, plan: Plan, trial: Trial) -> List<Arrow> {
-  var arrows: List<Arrow> = [arrow(none, sheet.at(trial.track[0].place), plan.course)]
+  var arrows: List<Arrow> = [arrow(:now, sheet.at(trial.track[0].place), plan.course)]
   for (order, place) in trial.reached {
-    arrows.push(arrow(order.hour, sheet.at(place), course_of(order.degrees)))
+    arrows.push(arrow(:order(order.hour), sheet.at(place), course_of(order.degrees)))
   }
 
   arrows
 }
 
-fn arrow(hour: Int?, foot: Vector, course: F64) -> Arrow {
-  Arrow { hour, foot, tip: foot + toward(course) * arrow_length }
+fn arrow(row: Row, foot: Vector, course: F64) -> Arrow {
+  Arrow { row, foot, tip: foot + toward(course) * arrow_length }
 }
 
 // Where arrows lie over each other, the nearest head wins.

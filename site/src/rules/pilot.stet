@@ -18,6 +18,9 @@ pub fn helm_for(voyage: Voyage, route: [Vector]) -> Helm {
   // Steering against the berg's sideways drift brings it round sooner.
   ahead = (mark - berg.position).unit()
   drift = ahead.sideways() * berg.velocity.along(ahead.sideways())
+
+  // This is a minute later than `Voyage.is_time_to_stop`, which is for the player. The pilot needs
+  // no time to react, and the title's voyage and many tests' exact tons are sailed by this minute.
   is_about_to_roll = voyage.ice.balance is :rocking(minutes) and minutes > 5 * 60
   Helm { course: (ahead * 25.0 - drift).angle(), power: if is_about_to_roll { 0.0 } else { 1.0 } }
 }

@@ -17,6 +17,9 @@ pub data Order { key hour: Int, degrees: Int, engine: Engine }
 
 pub fn Order.helm(self) -> Helm { Helm { course: course_of(@degrees), power: @engine.power } }
 
+// A plan has a row for the course and power in force, and one for each order.
+pub type Row = now | order(hour: Int)
+
 pub type Refusal = plan_is_full | hour_is_past | hour_is_too_far | hour_is_taken | no_such_course
 
 // `course` and `engine` are those that are in force now.

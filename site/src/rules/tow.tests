@@ -60,12 +60,12 @@ test "a tug that steams at the berg can't push it, by the cable or by its bow" {
 }
 
 test "however the tug is steered, the cable never drives the berg away from it" (
-  orders: List<(u8, Bool)>,
+  steps: List<(u8, Bool)>,
 ) {
   bulk = Bulk.of(round_shape(9_600_000))
   weather = Weather { prevailing: Vector { x: 150.0 } }
   var tow = tow_with(:fast(0.0), Vector { y: -340.0 })
-  for (course, is_full) in orders[..min(orders.size, 12)] {
+  for (course, is_full) in steps[..min(steps.size, 12)] {
     helm = Helm { course: F64(course), power: if is_full { 1.0 } else { 0.0 } }
     for minute in 0..90 {
       var untied = Tow { ..tow, line: :loose }

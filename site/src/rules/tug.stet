@@ -14,7 +14,7 @@ const drag_abeam = 4.0
 // The tug keeps this far from rock and ice.
 pub const fender = 20.0
 
-// The skipper's orders: the angle to steer, and the engine's power from 0 to 1.
+// The angle to steer, and the engine's power from 0 to 1.
 pub data Helm { course: F64 = north, power: F64 = 0.0 }
 
 pub data Tug { position: Vector, velocity: Vector = Vector {}, heading: F64 = north }

@@ -283,16 +283,16 @@ pub fn Voyage.cast_off(edit self) {
 }
 
 // Nobody is caught out. Whatever the skipper does, a berg that isn't rocking yet won't roll in the
-// next seven hours. Each minute's order is a helm, and whether to cast off first. This is here to
+// next seven hours. Each minute's step is a helm, and whether to cast off first. This is here to
 // be proved, and nothing calls it.
-pub fn rolls_without_warning(take start: Voyage, orders: [(Helm, Bool)]) -> Bool {
-  require start.ice.balance is not :rocking(_), orders.size <= 7 * 60
+pub fn rolls_without_warning(take start: Voyage, steps: [(Helm, Bool)]) -> Bool {
+  require start.ice.balance is not :rocking(_), steps.size <= 7 * 60
 
   claim not result
 
   rolls = start.ice.rolls
   var voyage = start
-  for minute, (helm, casts_off) in orders {
+  for minute, (helm, casts_off) in steps {
     invariant if voyage.ice.balance is :rocking(rocked) { rocked < minute }
 
     if casts_off { voyage.cast_off() }

@@ -189,17 +189,17 @@ test "a berg that's cast off short of the anchorage is delivered as it coasts ov
   expect 279.0 * 279.0 < x * x + y * y <= 280.0 * 280.0
 }
 
-type Order = steer(degrees: u16) | stop | cast_off | leave_it_to_the_pilot
+type Step = steer(degrees: u16) | stop | cast_off | leave_it_to_the_pilot
 
 test "no steering puts the berg or the tug ashore, or overstretches the cable" (
   contract: Contract,
-  orders: List<Order>,
+  steps: List<Step>,
 ) {
   set_time_limit(120s)
   var voyage = sail_until(contract, [], it => it.tow.line is :fast(_))
-  for order in orders[..min(orders.size, 8)] {
+  for step in steps[..min(steps.size, 8)] {
     for _ in 0..8 * 60 {
-      match order {
+      match step {
         :steer(degrees) => voyage.advance(Helm { course: F64(degrees).to_radians(), power: 1.0 })
         :stop => voyage.advance(Helm {})
         :cast_off => voyage.cast_off()

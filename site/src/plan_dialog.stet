@@ -1,4 +1,4 @@
-// The large chart on which the tow is planned, with the clock stopped.
+// The dialog in which the tow is planned, with the clock stopped. Its state is in planning.stet.
 import widgets/dialog
 import ./game
 import ./orders { Orders }
@@ -8,7 +8,7 @@ import ./planning
 import ./presses
 import ./words
 
-pub view Planner() {
+pub view PlanDialog() {
   <dialog.Dialog
     class="planner"
     aria-label="The plan"
