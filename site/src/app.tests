@@ -1,7 +1,35 @@
-import test_tabs { BoundingBox, css, open_tab, wait }
+import test_tabs { BoundingBox, becomes_true, css, open_tab, role, wait }
 import ./helpers { circle_berg, engine, is_in_window, number_in, sea, set_sail, text_of }
 
 with test_tabs
+
+test "the first voyage in README.md goes as it says" {
+  set_time_limit(480s)
+  tab = set_sail()
+  expect number_in(tab, "#kept") == 12_000_000 and number_in(tab, "#order") == 5_500_000
+  circle_berg(tab)
+  expect tab.is_visible("The tow is made fast.")
+
+  var warnings = List<Text>()
+  while tab.count(css("#story")) == 0 {
+    (_, bearing) = text_of(tab, "#way").replace("°", "").cut_text(", ")
+    tab.click("Plan")
+    tab.type("Course now", bearing else panic("no bearing"))
+    tab.click("Carry on")
+    tab.click("Skip")
+    if text_of(tab, "#advice").starts_with("Rocking") {
+      warnings.push(text_of(tab, "#clock").cut(',').0)
+      expect becomes_true(6s, () => text_of(tab, "#advice").starts_with("Stop the engine!"))
+      tab.click("Stop")
+      wait(5s)
+      circle_berg(tab)
+    }
+  }
+
+  expect warnings == ["Day 3"] or warnings == ["Day 4"]
+  expect (number_in(tab, "#kept") - 6_000_000).abs() < 500_000
+  expect text_of(tab, "h1") == "Order filled" and tab.is_visible(role(:img, "1 of 3 stars"))
+}
 
 test "the voyage starts with a white berg in the middle of dark water" {
   set_time_limit(120s)
