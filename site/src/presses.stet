@@ -1,8 +1,8 @@
 // What counts as a fresh press. A press is one landing of a pointer or one stroke of a key, and it
-// acts once. These are all the ways in which the page departs from the browser's idea of one.
+// acts once. All of the page's own rules about that are here, and these differences are meant.
 //
 // - A held key's repeats aren't fresh, so they give no command, close no dialog, and work neither
-//   Skip nor a waiting button. Fields and other buttons take repeats as the browser gives them.
+//   Skip nor a waiting button. Fields and other buttons are left to the browser and to Stet.
 // - Steering is meant to be held, so there a repeat does count, unless a skip dropped its key.
 // - The sea waits after a pointer closes a dialog, and a waiting button after it appears.
 // - A press that has a typed course refused can't also hide the reason.
